@@ -1,0 +1,15 @@
+# Notes
+
+## Open questions
+- **How does watching go on after an overload?** The spec rejects the batch, and wants each accepted batch to continue from the last one, so no batch after an overload could ever be accepted. The same goes for a frame that the hub has lost for good. Here a client keeps both rules without exception, and never passes a rejected batch. To go on, the program makes a new client that starts after it, so a break in the record is always the program's own choice.
+- **What are the hub's bytes?** The spec names a frame's fields but gives no layout, and no way to ask for frames. README.md has the protocol that was invented for this package.
+- **Does each rod have its own sequence?** Here the hub numbers all of its frames in one sequence, whichever rod they're from.
+
+## Rules that must always hold
+1. An accepted batch has no gaps, and begins right after the last accepted batch.
+2. No accepted batch has a reading above its rod's proof load.
+3. An overload is never hidden: a rejection names every one that arrived intact, whatever else went wrong.
+4. A batch with nothing wrong is accepted whole.
+5. Decoding an encoded frame gives back the same rod, sequence and counts.
+6. A damaged frame is never shown as a reading.
+7. A larger count never converts to a smaller tension.

@@ -1,0 +1,3 @@
+// Reads the tension in container lashing rods from a gauge hub.
+
+pub module
