@@ -1,0 +1,49 @@
+// The frames that a hub sends. README.md has their layout.
+
+must only panic explicitly
+
+import crc
+
+pub const frame_size = 20
+
+const marker: u16 = 0x4c46  // "LF"
+const checksum_at = 16
+
+// One sample from one rod's strain gauge.
+pub data Frame { rod: u16, sequence: u64, counts: i32 }
+
+pub fn Frame.encode(self) -> List<u8> {
+  claim result.size == frame_size
+
+  var bytes = List<u8>()
+  bytes.put_be16(marker)
+  bytes.put_be16(@rod)
+  bytes.put_be64(@sequence)
+  bytes.put_be32(u32.wrap(@counts))
+  bytes.put_be32(crc.crc32(0, bytes))
+  bytes
+}
+
+// Returns none unless `bytes` is exactly one undamaged frame.
+pub fn Frame.decode(bytes: [u8]) -> Frame? {
+  if bytes.size != frame_size or bytes.be16(0) != marker { return none }
+  if bytes.be32(checksum_at) != crc.crc32(0, bytes[..checksum_at]) { return none }
+  Frame {
+    rod: try bytes.be16(2),
+    sequence: try bytes.be64(4),
+    counts: i32.wrap(try bytes.be32(12)),
+  }
+}
+
+pub proof fn decoding_undoes_encoding(frame: Frame) { claim Frame.decode(frame.encode()) == frame }
+
+// Changing any one byte of a frame never gives another frame.
+pub proof fn a_damaged_byte_is_caught(intact: [u8], damaged: [u8], at: Int, byte: u8) {
+  require 0 <= at < intact.size, byte != intact[at], damaged == intact.with_item_at(at, byte)
+  claim Frame.decode(intact) is none or Frame.decode(damaged) is none
+
+  if intact.size == frame_size and at < checksum_at {
+    crc.crc32_shows_change(0, intact[..checksum_at], at, byte)
+    prove damaged[..checksum_at] == intact[..checksum_at].with_item_at(at, byte)
+  }
+}
