@@ -13,3 +13,7 @@
 5. Decoding an encoded frame gives back the same rod, sequence and counts.
 6. A damaged frame is never shown as a reading.
 7. A larger count never converts to a smaller tension.
+
+## Other rules
+- A scale is above 0 and at most 2,000,000,000 newtons a count, with up to six decimal places. A proof load is above 0.
+- A list of rods that repeats an id is refused.

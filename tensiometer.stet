@@ -3,5 +3,14 @@
 pub module
 
 import ./src/frame
+import ./src/rod
 
 pub type Frame = frame.Frame
+
+pub type Kilonewtons = rod.Kilonewtons
+pub type NewtonsPerCount = rod.NewtonsPerCount
+pub type Scale = rod.Scale
+pub type ProofLoad = rod.ProofLoad
+pub type Rod = rod.Rod
+pub type Rods = rod.Rods
+pub type DuplicateRod = rod.DuplicateRod
