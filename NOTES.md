@@ -17,3 +17,4 @@
 ## Other rules
 - A scale is above 0 and at most 2,000,000,000 newtons a count, with up to six decimal places. A proof load is above 0.
 - A list of rods that repeats an id is refused.
+- A frame from a rod with no calibration rejects its batch, since its proof load isn't known.

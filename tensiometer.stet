@@ -2,6 +2,7 @@
 
 pub module
 
+import ./src/batch
 import ./src/frame
 import ./src/rod
 
@@ -14,3 +15,8 @@ pub type ProofLoad = rod.ProofLoad
 pub type Rod = rod.Rod
 pub type Rods = rod.Rods
 pub type DuplicateRod = rod.DuplicateRod
+
+pub type Reading = batch.Reading
+pub type Batch = batch.Batch
+pub type Problem = batch.Problem
+pub type Rejection = batch.Rejection

@@ -1,0 +1,162 @@
+// Decides whether the frames that a hub sent make an acceptable batch.
+
+must only panic explicitly
+
+import ./frame { Frame }
+import ./rod { Kilonewtons, ProofLoad, Rod, Rods }
+
+// A frame's sample, converted with its rod's calibration.
+pub data Reading {
+  rod: u16,
+  sequence: u64,
+  counts: i32,
+  tension: Kilonewtons,
+  proof_load: ProofLoad,
+}
+
+pub fn Reading.newtons(self) -> Int { @tension.units }
+
+// The readings of an accepted batch, oldest first. Only `judge` can make one.
+pub type Batch { pub readonly readings: List<Reading> }
+  claim every reading in @readings { reading.tension <= reading.proof_load }
+  claim every i in 1..@readings.size { @readings[i].sequence == @readings[i - 1].sequence +% 1 }
+
+// A reason to reject a batch. A damaged frame's own number can't be trusted, so `damaged` has the
+// one that was due.
+pub type Problem =
+  | overload(Reading)
+  | out_of_sequence(expected: u64, found: u64)
+  | damaged(sequence: u64)
+  | unknown_rod(rod: u16, sequence: u64)
+
+pub Problem is Shown {
+  fn text(self) -> Text {
+    match self {
+      :overload(Reading { rod, sequence, tension, proof_load, .. }) =>
+        "rod {rod} reads {tension} kN in frame {sequence}, above its proof load of {proof_load} kN"
+      :out_of_sequence(expected, found) => if found <= expected {
+        "the sequence went back to frame {found} when frame {expected} was due"
+      } else if found - expected == 1 {
+        "frame {expected} is missing"
+      } else {
+        "frames {expected} to {found - 1} are missing"
+      }
+      :damaged(sequence) => "frame {sequence} is damaged"
+      :unknown_rod(rod, sequence) => "frame {sequence} is from rod {rod}, which has no calibration"
+    }
+  }
+}
+
+// Everything that was wrong with a batch, in the order that it arrived. `resume_at` is the sequence
+// number that follows what arrived.
+pub data Rejection { problems: List<Problem>, resume_at: u64 }
+
+pub Rejection is Shown {
+  fn text(self) -> Text {
+    "batch rejected: {@problems.map(problem => "{problem}").join("; ")}"
+  }
+}
+
+pub fn Rejection.overloads(self) -> List<Reading> {
+  claim every problem in @problems {
+    if problem is :overload(reading) { result.has(reading) }
+  }
+
+  @problems.filter_map(problem => if problem is :overload(reading) { reading } else { none })
+}
+
+// Whether `reading` says what `frame` does, by its rod's calibration.
+pub spec fn is_reading_of(reading: Reading, frame: Frame, rods: Rods) -> Bool {
+  rods.get(frame.rod) is some(rod)
+    and reading.rod == frame.rod
+    and reading.sequence == frame.sequence
+    and reading.counts == frame.counts
+    and reading.tension == rod.tension(frame.counts)
+    and reading.proof_load == rod.proof_load
+}
+
+// This goes by the unrounded tension, so it doesn't depend on how the code converts counts.
+pub spec fn is_overload(frame: Frame, rods: Rods) -> Bool {
+  rods.get(frame.rod) is some(rod)
+    and rod.exact_micronewtons(frame.counts) > rod.proof_load.units * 1_000_000
+}
+
+pub spec fn is_acceptable(slot: Frame?, due: u64, rods: Rods) -> Bool {
+  slot is some(frame)
+    and frame.sequence == due
+    and rods.get(frame.rod) is not none
+    and not is_overload(frame, rods)
+}
+
+pub spec fn names_overload(problems: [Problem], frame: Frame, rods: Rods) -> Bool {
+  any problem in problems {
+    problem is :overload(reading) and is_reading_of(reading, frame, rods)
+  }
+}
+
+// Accepts all of `frames` or none. They should start at `first`, and a damaged one is none.
+pub fn judge(frames: [Frame?], first: u64, rods: Rods) -> Batch fails Rejection {
+  claim succeeds == every i, slot in frames { is_acceptable(slot, first +% u64(i), rods) }
+  claim if succeeds {
+    result.readings.size == frames.size and every i, slot in frames {
+      slot is some(frame) and is_reading_of(result.readings[i], frame, rods)
+    }
+  }
+
+  claim if fails Rejection { problems, .. } {
+    not problems.is_empty() and every slot in frames {
+      if slot is some(frame) and is_overload(frame, rods) { names_overload(problems, frame, rods) }
+    }
+  }
+
+  var readings = List<Reading>(), problems = List<Problem>(), due = first
+
+  // This carries on after a problem, so that a lesser one can't hide an overload.
+  for at, slot in frames {
+    invariant problems.is_empty()
+      == every i in 0..at { is_acceptable(frames[i], first +% u64(i), rods) }
+    invariant if problems.is_empty() { due == first +% u64(at) and readings.size == at }
+    invariant if problems.is_empty() {
+      every i in 0..at {
+        frames[i] is some(frame) and is_reading_of(readings[i], frame, rods)
+      }
+    }
+
+    invariant every i in 0..at {
+      if frames[i] is some(frame) and is_overload(frame, rods) {
+        names_overload(problems, frame, rods)
+      }
+    }
+
+    frame = slot else {
+      problems.push(:damaged(due))
+      due = due +% 1
+      continue
+    }
+
+    if frame.sequence != due { problems.push(:out_of_sequence(due, frame.sequence)) }
+    due = frame.sequence +% 1
+
+    rod = rods.get(frame.rod) else {
+      problems.push(:unknown_rod(frame.rod, frame.sequence))
+      continue
+    }
+
+    reading = reading_of(frame, rod)
+    if reading.tension > reading.proof_load { problems.push(:overload(reading)) }
+    readings.push(reading)
+  }
+
+  if not problems.is_empty() { fail Rejection { problems, resume_at: due } }
+  Batch { readings }
+}
+
+fn reading_of(frame: Frame, rod: Rod) -> Reading {
+  Reading {
+    rod: frame.rod,
+    sequence: frame.sequence,
+    counts: frame.counts,
+    tension: rod.tension(frame.counts),
+    proof_load: rod.proof_load,
+  }
+}

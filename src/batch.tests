@@ -1,0 +1,67 @@
+// Rod 1 reaches its proof load at 151,000 counts, and rod 2 at 1,000,000.
+fn two_rods() -> Rods {
+  Rods.new([
+    Rod { id: 1, offset: 1000, scale: 2.5, proof_load: 375 },
+    Rod { id: 2, offset: 0, scale: 0.1, proof_load: 100 },
+  ])
+}
+
+fn frame_at(sequence: u64, rod: u16 = 1, counts: i32 = 41_000) -> Frame? {
+  Frame { rod, sequence, counts }
+}
+
+fn rejection_of(frames: [Frame?], first: u64) -> Rejection {
+  rods = two_rods()
+  _ = judge(frames, first, rods) catch rejection { return rejection }
+  panic("the batch was accepted")
+}
+
+fn reason(frames: [Frame?], first: u64) -> Text { "{rejection_of(frames, first)}" }
+
+test "each frame is converted with its own rod's calibration" {
+  batch = judge([frame_at(5), frame_at(6, rod: 2)], 5, two_rods())
+  expect batch.readings == [
+    Reading { rod: 1, sequence: 5, counts: 41_000, tension: 100, proof_load: 375 },
+    Reading { rod: 2, sequence: 6, counts: 41_000, tension: 4.1, proof_load: 100 },
+  ]
+  expect batch.readings[1].newtons() == 4100
+}
+
+test "a reading at the proof load is accepted, and a tenth of a newton more isn't" {
+  expect judge([frame_at(0, rod: 2, counts: 1_000_000)], 0, two_rods()) succeeds
+  expect reason([frame_at(0), frame_at(1, rod: 2, counts: 1_000_001)], 0)
+    == "batch rejected: rod 2 reads 100.001 kN in frame 1, above its proof load of 100.000 kN"
+}
+
+test "a gap is rejected, at the start or in the middle" {
+  expect reason([frame_at(6), frame_at(7)], 5) == "batch rejected: frame 5 is missing"
+  expect reason([frame_at(5), frame_at(9)], 5) == "batch rejected: frames 6 to 8 are missing"
+}
+
+test "a repeated frame is rejected" {
+  expect reason([frame_at(5), frame_at(5)], 5)
+    == "batch rejected: the sequence went back to frame 5 when frame 6 was due"
+}
+
+test "a damaged frame isn't also reported as a gap" {
+  expect reason([frame_at(5), none, frame_at(7)], 5) == "batch rejected: frame 6 is damaged"
+}
+
+test "a rod with no calibration is rejected" {
+  expect reason([frame_at(5, rod: 3)], 5)
+    == "batch rejected: frame 5 is from rod 3, which has no calibration"
+}
+
+test "other problems don't hide an overload" {
+  rejection = rejection_of([none, frame_at(1, rod: 3), frame_at(4, counts: 161_000)], 0)
+  overload = Reading { rod: 1, sequence: 4, counts: 161_000, tension: 400, proof_load: 375 }
+  expect rejection.problems
+    == [:damaged(0), :unknown_rod(3, 1), :out_of_sequence(2, 4), :overload(overload)]
+  expect rejection.overloads() == [overload]
+  expect rejection.resume_at == 5
+}
+
+test "zero follows the largest sequence number" {
+  last = u64.max_value()
+  expect judge([frame_at(last), frame_at(0)], last, two_rods()) succeeds
+}
