@@ -4,9 +4,11 @@ pub module
 
 import ./src/batch
 import ./src/frame
+import ./src/message
 import ./src/rod
 
 pub type Frame = frame.Frame
+pub type Message = message.Message
 
 pub type Kilonewtons = rod.Kilonewtons
 pub type NewtonsPerCount = rod.NewtonsPerCount
