@@ -3,6 +3,7 @@
 must only panic explicitly
 
 import ./frame { Frame }
+import ./link { LinkError }
 import ./rod { Kilonewtons, ProofLoad, Rod, Rods }
 
 // A frame's sample, converted with its rod's calibration.
@@ -22,12 +23,13 @@ pub type Batch { pub readonly readings: List<Reading> }
   claim every i in 1..@readings.size { @readings[i].sequence == @readings[i - 1].sequence +% 1 }
 
 // A reason to reject a batch. A damaged frame's own number can't be trusted, so `damaged` has the
-// one that was due.
+// one that was due, as does `cut_off`.
 pub type Problem =
   | overload(Reading)
   | out_of_sequence(expected: u64, found: u64)
   | damaged(sequence: u64)
   | unknown_rod(rod: u16, sequence: u64)
+  | cut_off(sequence: u64, cause: LinkError)
 
 pub Problem is Shown {
   fn text(self) -> Text {
@@ -43,6 +45,7 @@ pub Problem is Shown {
       }
       :damaged(sequence) => "frame {sequence} is damaged"
       :unknown_rod(rod, sequence) => "frame {sequence} is from rod {rod}, which has no calibration"
+      :cut_off(sequence, cause) => "frame {sequence} didn't arrive, as {cause}"
     }
   }
 }
@@ -63,6 +66,15 @@ pub fn Rejection.overloads(self) -> List<Reading> {
   }
 
   @problems.filter_map(problem => if problem is :overload(reading) { reading } else { none })
+}
+
+// Whether some frame failed to arrive intact and in order, so that asking again could bring
+// something new. An overload or an unknown rod will be there every time.
+pub fn Rejection.is_worth_retrying(self) -> Bool {
+  @problems.any(problem => match problem {
+    :out_of_sequence(_, _) | :damaged(_) | :cut_off(_, _) => true
+    :overload(_) | :unknown_rod(_, _) => false
+  })
 }
 
 // Whether `reading` says what `frame` does, by its rod's calibration.
@@ -95,8 +107,11 @@ pub spec fn names_overload(problems: [Problem], frame: Frame, rods: Rods) -> Boo
 }
 
 // Accepts all of `frames` or none. They should start at `first`, and a damaged one is none.
-pub fn judge(frames: [Frame?], first: u64, rods: Rods) -> Batch fails Rejection {
-  claim succeeds == every i, slot in frames { is_acceptable(slot, first +% u64(i), rods) }
+// `cut_off` says why the rest of the batch didn't arrive.
+pub fn judge(frames: [Frame?], cut_off: LinkError?, first: u64, rods: Rods) -> Batch
+    fails Rejection {
+  claim succeeds
+    == (cut_off is none and every i, slot in frames { is_acceptable(slot, first +% u64(i), rods) })
   claim if succeeds {
     result.readings.size == frames.size and every i, slot in frames {
       slot is some(frame) and is_reading_of(result.readings[i], frame, rods)
@@ -147,6 +162,7 @@ pub fn judge(frames: [Frame?], first: u64, rods: Rods) -> Batch fails Rejection 
     readings.push(reading)
   }
 
+  if cut_off is some(cause) { problems.push(:cut_off(due, cause)) }
   if not problems.is_empty() { fail Rejection { problems, resume_at: due } }
   Batch { readings }
 }

@@ -12,14 +12,14 @@ fn frame_at(sequence: u64, rod: u16 = 1, counts: i32 = 41_000) -> Frame? {
 
 fn rejection_of(frames: [Frame?], first: u64) -> Rejection {
   rods = two_rods()
-  _ = judge(frames, first, rods) catch rejection { return rejection }
+  _ = judge(frames, none, first, rods) catch rejection { return rejection }
   panic("the batch was accepted")
 }
 
 fn reason(frames: [Frame?], first: u64) -> Text { "{rejection_of(frames, first)}" }
 
 test "each frame is converted with its own rod's calibration" {
-  batch = judge([frame_at(5), frame_at(6, rod: 2)], 5, two_rods())
+  batch = judge([frame_at(5), frame_at(6, rod: 2)], none, 5, two_rods())
   expect batch.readings == [
     Reading { rod: 1, sequence: 5, counts: 41_000, tension: 100, proof_load: 375 },
     Reading { rod: 2, sequence: 6, counts: 41_000, tension: 4.1, proof_load: 100 },
@@ -28,7 +28,7 @@ test "each frame is converted with its own rod's calibration" {
 }
 
 test "a reading at the proof load is accepted, and a tenth of a newton more isn't" {
-  expect judge([frame_at(0, rod: 2, counts: 1_000_000)], 0, two_rods()) succeeds
+  expect judge([frame_at(0, rod: 2, counts: 1_000_000)], none, 0, two_rods()) succeeds
   expect reason([frame_at(0), frame_at(1, rod: 2, counts: 1_000_001)], 0)
     == "batch rejected: rod 2 reads 100.001 kN in frame 1, above its proof load of 100.000 kN"
 }
@@ -63,5 +63,5 @@ test "other problems don't hide an overload" {
 
 test "zero follows the largest sequence number" {
   last = u64.max_value()
-  expect judge([frame_at(last), frame_at(0)], last, two_rods()) succeeds
+  expect judge([frame_at(last), frame_at(0)], none, last, two_rods()) succeeds
 }

@@ -35,6 +35,19 @@ pub fn Frame.decode(bytes: [u8]) -> Frame? {
   }
 }
 
+// Decodes frames that are laid end to end. An unfinished one at the end is left out.
+pub fn decode_all(bytes: [u8]) -> List<Frame?> {
+  claim result.size == bytes.size / frame_size
+  claim every i, slot in result {
+    slot == Frame.decode(bytes[i * frame_size..(i + 1) * frame_size])
+  }
+
+  List.filled_by(
+    bytes.size / frame_size,
+    i => Frame.decode(bytes[i * frame_size..(i + 1) * frame_size]),
+  )
+}
+
 pub proof fn decoding_undoes_encoding(frame: Frame) { claim Frame.decode(frame.encode()) == frame }
 
 // Changing any one byte of a frame never gives another frame.

@@ -1,0 +1,51 @@
+// A fake gauge hub, for the tests of programs that use this package. A test that says
+// `with tensiometer` gets a new one, and calls its methods as in
+// `tensiometer.Hub.measure(rod, 90)`.
+
+with Hub = replaceable(FakeHub.new())
+
+// Speaks the hub's protocol in memory. It keeps every sample that it's given, and times out at once
+// if it's asked for more frames than it has.
+pub type FakeHub { pub readonly next_sequence: u64, frames: List<Frame> = [] }
+
+// Makes a hub whose first sample will have the sequence number `first`.
+pub fn FakeHub.new(first: u64 = 0) -> FakeHub { FakeHub { next_sequence: first } }
+
+// Takes a sample of raw counts.
+pub fn FakeHub.sample(edit self, rod: u16, counts: i32) {
+  @frames.push(Frame { rod, sequence: @next_sequence, counts })
+  @next_sequence = @next_sequence +% 1
+}
+
+// Takes a sample that reads `tension`, or as near below it as the rod's gauge can.
+pub fn FakeHub.measure(edit self, rod: Rod, tension: Kilonewtons) {
+  @sample(rod.id, gauge_counts(largest_count_within(rod, tension)))
+}
+
+pub FakeHub is Hub {
+  fn exchange(edit self, request: [u8], reply_size: Size) -> Hub.exchange {
+    bytes = match Message.decode(request) {
+      some(:ask_frames(first, count)) => @send_frames(first, count)
+      else => return :ok(Reply { bytes: [], cut_off: :closed })
+    }
+
+    :ok(Reply { bytes, cut_off: if bytes.size < reply_size { :timed_out } else { none } })
+  }
+
+  fn hang_up(self) {}
+}
+
+fn FakeHub.send_frames(self, first: u64, count: u16) -> List<u8> {
+  // A hub that doesn't have the frame starts with its oldest, unless the frame is yet to be taken.
+  start = @frames.find_where(held => held.sequence == first)
+    else if first == @next_sequence { @frames.size } else { 0 }
+  @frames[start..].first_items(count).flat_map(held => held.encode())
+}
+
+fn largest_count_within(rod: Rod, tension: Kilonewtons) -> Int {
+  Int(rod.offset) + (tension.units * 1_000_000).floor_div(rod.scale.units)
+}
+
+fn gauge_counts(counts: Int) -> i32 {
+  i32.of(counts) else panic("that tension is outside the range of the rod's gauge")
+}
