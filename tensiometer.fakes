@@ -6,7 +6,12 @@ with Hub = replaceable(FakeHub.new())
 
 // Speaks the hub's protocol in memory. It keeps every sample that it's given, and times out at once
 // if it's asked for more frames than it has.
-pub type FakeHub { pub readonly next_sequence: u64, frames: List<Frame> = [] }
+pub type FakeHub {
+  pub readonly next_sequence: u64,
+  frames: List<Frame> = [],
+  drops: Map<u64, Size> = Map(),
+  corruptions: Map<u64, Size> = Map(),
+}
 
 // Makes a hub whose first sample will have the sequence number `first`.
 pub fn FakeHub.new(first: u64 = 0) -> FakeHub { FakeHub { next_sequence: first } }
@@ -22,6 +27,19 @@ pub fn FakeHub.measure(edit self, rod: Rod, tension: Kilonewtons) {
   @sample(rod.id, gauge_counts(largest_count_within(rod, tension)))
 }
 
+// Takes the smallest sample that's above the rod's proof load.
+pub fn FakeHub.report_overload(edit self, rod: Rod) {
+  @sample(rod.id, gauge_counts(largest_count_within(rod, rod.proof_load) + 1))
+}
+
+// Leaves this frame out, the next `times` times that it should be sent.
+pub fn FakeHub.drop_frame(edit self, sequence: u64, times: Size = 1) { @drops[sequence] = times }
+
+// Gives this frame a wrong checksum, the next `times` times that it's sent.
+pub fn FakeHub.corrupt_checksum(edit self, sequence: u64, times: Size = 1) {
+  @corruptions[sequence] = times
+}
+
 pub FakeHub is Hub {
   fn exchange(edit self, request: [u8], reply_size: Size) -> Hub.exchange {
     bytes = match Message.decode(request) {
@@ -35,11 +53,28 @@ pub FakeHub is Hub {
   fn hang_up(self) {}
 }
 
-fn FakeHub.send_frames(self, first: u64, count: u16) -> List<u8> {
+fn FakeHub.send_frames(edit self, first: u64, count: u16) -> List<u8> {
   // A hub that doesn't have the frame starts with its oldest, unless the frame is yet to be taken.
   start = @frames.find_where(held => held.sequence == first)
     else if first == @next_sequence { @frames.size } else { 0 }
-  @frames[start..].first_items(count).flat_map(held => held.encode())
+
+  var bytes = List<u8>()
+  for held in @frames[start..] {
+    if bytes.size == Int(count) * frame_size { break }
+    if use_fault(edit @drops, held.sequence) { continue }
+    bytes.extend(held.encode())
+    if use_fault(edit @corruptions, held.sequence) { bytes[bytes.size - 1] ^= 0xff }
+  }
+
+  bytes
+}
+
+// Returns whether a fault is due for this frame, and if so counts it as used.
+fn use_fault(edit times_left: Map<u64, Size>, sequence: u64) -> Bool {
+  edit left = times_left.get(sequence) else return false
+  if left == 0 { return false }
+  left -= 1
+  true
 }
 
 fn largest_count_within(rod: Rod, tension: Kilonewtons) -> Int {

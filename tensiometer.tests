@@ -59,3 +59,74 @@ test "a hub that no longer has the frames is noticed" with Hub = FakeHub.new(fir
   var client = client_from(7)
   expect client.rejection(1) == Rejection { problems: [:out_of_sequence(7, 50)], resume_at: 51 }
 }
+
+test "a dropped frame rejects the batch, which comes whole when it's asked for again" {
+  for _ in 0..6 { Hub.measure(fore, 100) }
+  Hub.drop_frame(2)
+  var client = client_from(0)
+  expect sequences(client.next_batch(2)) == [0, 1]
+
+  rejection = client.rejection(2)
+  expect rejection.problems == [:out_of_sequence(2, 3)] and rejection.is_worth_retrying()
+  expect sequences(client.next_batch(2)) == [2, 3]
+}
+
+test "a bad checksum rejects the batch each time that it's sent" {
+  for _ in 0..3 { Hub.measure(fore, 100) }
+  Hub.corrupt_checksum(1, times: 2)
+  var client = client_from(0)
+  for _ in 0..2 { expect client.rejection(3).problems == [:damaged(1)] }
+  expect Hub.hang_up.calls.size == 2
+  expect sequences(client.next_batch(3)) == [0, 1, 2]
+}
+
+test "only a new client gets past an overload" {
+  Hub.measure(fore, fore.proof_load)
+  Hub.report_overload(aft)
+  for _ in 0..2 { Hub.measure(aft, 200) }
+  var client = client_from(0)
+
+  rejection = client.rejection(2)
+  expect "{rejection}"
+    == "batch rejected: rod 2 reads 245.001 kN in frame 1, above its proof load of 245.000 kN"
+  expect not rejection.is_worth_retrying() and Hub.hang_up never called
+  expect client.rejection(2) == rejection
+
+  client = client_from(rejection.resume_at)
+  expect sequences(client.next_batch(2)) == [2, 3]
+}
+
+test "the largest batch is accepted" {
+  for _ in 0..65_535 { Hub.measure(fore, 100) }
+  var client = client_from(0)
+  expect client.next_batch(65_535).readings.size == 65_535 and client.next_sequence == 65_535
+}
+
+type Fault = intact | dropped | corrupted
+data Sample { is_overload: Bool, fault: Fault }
+type SmallBatch = Int where 1 <= it <= 4
+
+test "retrying gets each whole batch before the first overload, once and in order" (
+  first: u64,
+  samples: List<Sample>,
+  size: SmallBatch,
+) with Hub = FakeHub.new(first) {
+  for sample in samples {
+    match sample.fault {
+      :intact => {}
+      :dropped => Hub.drop_frame(Hub.next_sequence)
+      :corrupted => Hub.corrupt_checksum(Hub.next_sequence)
+    }
+
+    if sample.is_overload { Hub.report_overload(fore) } else { Hub.measure(fore, 375) }
+  }
+
+  // Each call gets a batch or uses up a fault, until there's no more to get.
+  var client = client_from(first), accepted = List<u64>()
+  for _ in 0..2 * samples.size {
+    accepted.append(sequences(client.next_batch(size)) catch _ { [] })
+  }
+
+  safe_count = samples.find_where(sample => sample.is_overload) else samples.size
+  expect accepted == List.filled_by(safe_count - safe_count % size, i => first +% u64(i))
+}
