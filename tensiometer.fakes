@@ -44,6 +44,7 @@ pub FakeHub is Hub {
   fn exchange(edit self, request: [u8], reply_size: Size) -> Hub.exchange {
     bytes = match Message.decode(request) {
       some(:ask_frames(first, count)) => @send_frames(first, count)
+      some(:ask_position) => Message.position(@next_sequence).encode()
       else => return :ok(Reply { bytes: [], cut_off: :closed })
     }
 

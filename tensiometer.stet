@@ -7,7 +7,7 @@ must only panic explicitly
 import ./src/batch
 import ./src/frame { frame_size }
 import ./src/link
-import ./src/message
+import ./src/message { message_size }
 import ./src/rod
 
 pub type Kilonewtons = rod.Kilonewtons
@@ -86,6 +86,15 @@ pub fn Client.next_batch(edit self, size: BatchSize) -> Batch fails Rejection us
 
   @next_sequence = @next_sequence +% u64(size)
   accepted
+}
+
+// Asks the hub for the sequence number of its next sample. A client that starts there reads live.
+pub fn live_sequence() -> u64 fails LinkError uses Hub {
+  reply = ask(:ask_position, message_size)
+  if Message.decode(reply.bytes) is some(:position(next)) { return next }
+
+  Hub.hang_up()
+  fail reply.cut_off else LinkError.garbled
 }
 
 fn ask(request: Message, reply_size: Size) -> Reply {

@@ -60,6 +60,21 @@ test "a hub that no longer has the frames is noticed" with Hub = FakeHub.new(fir
   expect client.rejection(1) == Rejection { problems: [:out_of_sequence(7, 50)], resume_at: 51 }
 }
 
+test "a client that starts live gets only new samples" {
+  for _ in 0..3 { Hub.report_overload(fore) }
+  var client = client_from(live_sequence())
+  Hub.measure(fore, 100)
+  expect sequences(client.next_batch(1)) == [3]
+}
+
+test "a bad answer isn't taken for the hub's position" {
+  Hub.exchange.answer_next(:ok(Reply { bytes: Message.ask_position.encode() }))
+  expect live_sequence() fails :garbled
+  Hub.exchange.answer_next(:ok(Reply { bytes: copy "LP".bytes, cut_off: :closed }))
+  expect live_sequence() fails :closed
+  expect Hub.hang_up.calls.size == 2
+}
+
 test "a dropped frame rejects the batch, which comes whole when it's asked for again" {
   for _ in 0..6 { Hub.measure(fore, 100) }
   Hub.drop_frame(2)
