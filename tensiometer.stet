@@ -72,6 +72,20 @@ pub fn Client.next_batch(edit self, size: BatchSize) -> Batch fails Rejection us
     }
   }
 
+  // The verdict is about the bytes that the hub sent.
+  claim Hub.exchange.calls.size == 1
+  claim if succeeds { Hub.exchange returned :ok(_) }
+  claim every Hub.exchange returned answer {
+    if answer is :ok(Reply { bytes, cut_off }) {
+      frames = frame.decode_all(bytes)
+      succeeds == (cut_off is none and batch.are_acceptable(frames, old @next_sequence, @rods))
+        and (if succeeds { batch.are_readings_of(result.readings, frames, @rods) })
+        and (if fails Rejection { problems, .. } {
+          batch.names_every_overload(problems, frames, @rods)
+        })
+    }
+  }
+
   reply = ask(:ask_frames(@next_sequence, u16(size)), size * frame_size)
   accepted = batch.judge(
     frame.decode_all(reply.bytes),

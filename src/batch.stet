@@ -78,7 +78,7 @@ pub fn Rejection.is_worth_retrying(self) -> Bool {
 }
 
 // Whether `reading` says what `frame` does, by its rod's calibration.
-pub spec fn is_reading_of(reading: Reading, frame: Frame, rods: Rods) -> Bool {
+spec fn is_reading_of(reading: Reading, frame: Frame, rods: Rods) -> Bool {
   rods.get(frame.rod) is some(rod)
     and reading.rod == frame.rod
     and reading.sequence == frame.sequence
@@ -88,21 +88,37 @@ pub spec fn is_reading_of(reading: Reading, frame: Frame, rods: Rods) -> Bool {
 }
 
 // This goes by the unrounded tension, so it doesn't depend on how the code converts counts.
-pub spec fn is_overload(frame: Frame, rods: Rods) -> Bool {
+spec fn is_overload(frame: Frame, rods: Rods) -> Bool {
   rods.get(frame.rod) is some(rod)
     and rod.exact_micronewtons(frame.counts) > rod.proof_load.units * 1_000_000
 }
 
-pub spec fn is_acceptable(slot: Frame?, due: u64, rods: Rods) -> Bool {
+spec fn is_acceptable(slot: Frame?, due: u64, rods: Rods) -> Bool {
   slot is some(frame)
     and frame.sequence == due
     and rods.get(frame.rod) is not none
     and not is_overload(frame, rods)
 }
 
-pub spec fn names_overload(problems: [Problem], frame: Frame, rods: Rods) -> Bool {
+spec fn names_overload(problems: [Problem], frame: Frame, rods: Rods) -> Bool {
   any problem in problems {
     problem is :overload(reading) and is_reading_of(reading, frame, rods)
+  }
+}
+
+pub spec fn are_acceptable(frames: [Frame?], first: u64, rods: Rods) -> Bool {
+  every i, slot in frames { is_acceptable(slot, first +% u64(i), rods) }
+}
+
+pub spec fn are_readings_of(readings: [Reading], frames: [Frame?], rods: Rods) -> Bool {
+  readings.size == frames.size and every i, slot in frames {
+    slot is some(frame) and is_reading_of(readings[i], frame, rods)
+  }
+}
+
+pub spec fn names_every_overload(problems: [Problem], frames: [Frame?], rods: Rods) -> Bool {
+  every slot in frames {
+    if slot is some(frame) and is_overload(frame, rods) { names_overload(problems, frame, rods) }
   }
 }
 
@@ -110,18 +126,10 @@ pub spec fn names_overload(problems: [Problem], frame: Frame, rods: Rods) -> Boo
 // `cut_off` says why the rest of the batch didn't arrive.
 pub fn judge(frames: [Frame?], cut_off: LinkError?, first: u64, rods: Rods) -> Batch
     fails Rejection {
-  claim succeeds
-    == (cut_off is none and every i, slot in frames { is_acceptable(slot, first +% u64(i), rods) })
-  claim if succeeds {
-    result.readings.size == frames.size and every i, slot in frames {
-      slot is some(frame) and is_reading_of(result.readings[i], frame, rods)
-    }
-  }
-
+  claim succeeds == (cut_off is none and are_acceptable(frames, first, rods))
+  claim if succeeds { are_readings_of(result.readings, frames, rods) }
   claim if fails Rejection { problems, .. } {
-    not problems.is_empty() and every slot in frames {
-      if slot is some(frame) and is_overload(frame, rods) { names_overload(problems, frame, rods) }
-    }
+    not problems.is_empty() and names_every_overload(problems, frames, rods)
   }
 
   var readings = List<Reading>(), problems = List<Problem>(), due = first
