@@ -1,0 +1,137 @@
+// Tests a client with a TcpHub, over a simulated network.
+
+import fake_net
+import grants
+import tasks
+import tensiometer { Client, Frame, Hub, Message, Problem, Rod, Rods, TcpHub }
+import test_peers { Step, with_peers }
+
+with fake_net
+
+const hub_port = 7411
+const rod = Rod { id: 1, offset: 0, scale: 1, proof_load: 100 }
+
+fn tcp_hub() -> TcpHub {
+  TcpHub.new(grants.local_peer("127.0.0.1", hub_port) else panic("that's local"), patience: 5s)
+}
+
+fn frames(first: u64, count: Int) -> List<u8> {
+  List
+    .filled_by(count, i => Frame { rod: 1, sequence: first + u64(i), counts: 90_000 }.encode())
+    .join([])
+}
+
+fn send(after_ms: Int, bytes: [u8]) -> Step { Step { after_ms, action: :send(copy bytes) } }
+
+// Describes the outcome of asking for two frames.
+fn next_pair(edit client: Client) -> Text {
+  "{client.next_batch(2).readings.map(reading => reading.sequence)}" catch rejection {
+    "{rejection}"
+  }
+}
+
+data Run { outcomes: List<Text>, connections: Int }
+
+// Asks for a pair of frames once for each reply, from a hub that answers with those replies.
+fn run(replies: [List<Step>]) -> Run {
+  var answered = 0, connections = 0
+  outcome = with_peers(
+    10m,
+    [test_peers.Server { port: hub_port }],
+    [],
+    (event, received) => {
+      if event.kind == :opened { connections += 1 }
+      if Message.decode(received) is none { return [] }
+      received.clear()
+      answered += 1
+      copy replies[answered - 1]
+    },
+    () => with Hub = tcp_hub() {
+      var client = Client.new(Rods.new([rod]) catch _ { panic("there's one rod") }, 0)
+      replies.map(_ => next_pair(edit client))
+    },
+  )
+  Run { outcomes: outcome.result else panic("the client never finished"), connections }
+}
+
+const late = "batch rejected: frame 1 didn't arrive, as the hub didn't answer in time"
+
+test "batches share a connection, however their bytes are split" {
+  bytes = frames(0, 2)
+  split = each(1..40)
+  expect run([[send(0, bytes[..split]), send(100, bytes[split..])], [send(0, frames(2, 2))]])
+    == Run { outcomes: ["[0, 1]", "[2, 3]"], connections: 1 }
+}
+
+test "a batch may take longer than the wait for one frame" {
+  expect run([[send(4000, frames(0, 1)), send(4000, frames(1, 1))]]).outcomes == ["[0, 1]"]
+}
+
+test "a late frame doesn't end up in the next reply" {
+  expect run([[send(0, frames(0, 1)), send(5500, frames(1, 1))], [send(1000, frames(0, 2))]])
+    == Run { outcomes: [late, "[0, 1]"], connections: 2 }
+}
+
+test "a trickle of bytes times out" {
+  trickle = frames(1, 1).map(byte => send(1000, [byte]))
+  expect run([[send(0, frames(0, 1))] + trickle]).outcomes == [late]
+}
+
+test "a lost connection is made again" {
+  ending = Step { after_ms: 50, action: each(test_peers.Action.close, :reset) }
+  closed = "batch rejected: frame 1 didn't arrive, as the connection to the hub was closed"
+  expect run([[send(0, frames(0, 2)[..30]), ending], [send(0, frames(0, 2))]])
+    == Run { outcomes: [closed, "[0, 1]"], connections: 2 }
+}
+
+test "a stray byte spoils one batch, and not those after it" {
+  expect run([[send(0, concat(["x", frames(0, 2)]))], [send(0, frames(0, 2))]]).outcomes
+    == ["batch rejected: frame 0 is damaged; frame 1 is damaged", "[0, 1]"]
+}
+
+test "a hub that isn't listening is unreachable" {
+  with Hub = tcp_hub() { expect tensiometer.live_sequence() fails :unreachable(_) }
+}
+
+test "a caller's deadline ends the wait, and doesn't hide an overload" {
+  overload = Frame { rod: 1, sequence: 0, counts: 100_001 }.encode()
+  rods = Rods.new([rod])
+  outcome = with_peers(
+    10m,
+    [test_peers.Server { port: hub_port }],
+    [],
+    (event, _) => if event.kind == :opened { [send(0, overload)] } else { [] },
+    () => with Hub = tcp_hub() {
+      var client = Client.new(rods, 0)
+      tasks.limit_waits(1s, () => next_pair(edit client))
+    },
+  )
+  expect outcome.result
+    == "batch rejected: rod 1 reads 100.001 kN in frame 0, above its proof load of 100.000 kN; frame 1 didn't arrive, as the wait for the hub was canceled"
+}
+
+test "whatever the network does, accepted frames come once and in order" {
+  rods = Rods.new([rod])
+  outcome = simulate(
+    () => with_peers(
+      1h,
+      [test_peers.Server { port: hub_port }],
+      [],
+      (_, received) => {
+        some(:ask_frames(first, count)) = Message.decode(received) else return []
+        received.clear()
+        frames(first, count).chunks(13).map(piece => send(10, piece))
+      },
+      () => with Hub = tcp_hub() {
+        var client = Client.new(rods, 0), accepted = List<u64>()
+        while accepted.size < 6 {
+          batch = client.next_batch(2) catch _ { continue }
+          accepted.extend(batch.readings.map(reading => reading.sequence))
+        }
+
+        accepted
+      },
+    )
+  )
+  expect outcome.result == [0, 1, 2, 3, 4, 5]
+}
