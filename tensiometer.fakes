@@ -6,7 +6,7 @@ with Hub = replaceable(FakeHub.new())
 
 // Speaks the hub's protocol in memory. It keeps every sample that it's given, and times out at once
 // if it's asked for more frames than it has.
-pub type FakeHub {
+pub shared type FakeHub {
   pub readonly next_sequence: u64,
   frames: List<Frame> = [],
   drops: Map<u64, Size> = Map(),

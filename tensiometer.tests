@@ -1,3 +1,5 @@
+import tasks
+
 with tensiometer
 
 const fore = Rod { id: 1, offset: 1000, scale: 2.5, proof_load: 375 }
@@ -144,4 +146,15 @@ test "retrying gets each whole batch before the first overload, once and in orde
 
   safe_count = samples.find_where(sample => sample.is_overload) else samples.size
   expect accepted == List.filled_by(safe_count - safe_count % size, i => first +% u64(i))
+}
+
+test "clients in different tasks each get their own run from one fake hub" {
+  for _ in 0..6 { Hub.measure(fore, 100) }
+  starts: List<u64> = [0, 1, 2]
+  runs = simulate(only: [], () => tasks.map(starts, start => {
+    var client = client_from(start)
+    sequences(client.next_batch(2)) + sequences(client.next_batch(2))
+  }))
+
+  expect runs == [[0, 1, 2, 3], [1, 2, 3, 4], [2, 3, 4, 5]]
 }
