@@ -1,0 +1,43 @@
+import system { FakeStdout }
+
+with tensiometer
+
+fn sample_every_rod(tension: tensiometer.Kilonewtons) {
+  for rod in ship.rods { Hub.measure(rod, tension) }
+}
+
+fn printed_by_watch(batches: Size) -> List<Text> {
+  var stdout = FakeStdout.new()
+  with Console = edit stdout { watch(0, batches) }
+  stdout.out.utf8_lossy().lines().map(line => copy line)
+}
+
+test "a batch is shown after its bad checksum is retried" {
+  sample_every_rod(150)
+  Hub.corrupt_checksum(2)
+  expect printed_by_watch(2) == [
+    "batch rejected: frame 2 is damaged",
+    "    0 | rod 1 150.000 kN  40% | rod 2 149.998 kN  39% | rod 3 150.000 kN  61% | rod 4 149.999 kN  61%",
+  ]
+}
+
+test "an overload is shown once, and watching goes on" {
+  for rod in ship.rods {
+    if rod.id == 3 { Hub.report_overload(rod) } else { Hub.measure(rod, 90) }
+  }
+
+  sample_every_rod(150)
+  lines = printed_by_watch(2)
+  expect lines[..2] == [
+    "batch rejected: rod 3 reads 245.002 kN in frame 2, above its proof load of 245.000 kN",
+    "starting a new run at frame 4",
+  ]
+  expect lines[2].starts_with("    4 | rod 1 150.000 kN")
+}
+
+test "a frame that's lost for good is given up after three tries" {
+  for _ in 0..2 { sample_every_rod(150) }
+  Hub.drop_frame(1, times: 99)
+  missing = "batch rejected: frame 1 is missing"
+  expect printed_by_watch(3) == [missing, missing, missing, "starting a new run at frame 5"]
+}
