@@ -8,9 +8,9 @@ import grants
 import net
 import tasks
 import ./src/batch
-import ./src/frame { frame_size }
+import ./src/frame
 import ./src/link
-import ./src/message { message_size }
+import ./src/message
 import ./src/rod
 
 pub type Kilonewtons = rod.Kilonewtons
@@ -25,11 +25,14 @@ pub type Reading = batch.Reading
 pub type Batch = batch.Batch
 pub type Problem = batch.Problem
 pub type Rejection = batch.Rejection
+pub type LinkError = link.LinkError
 
+// A program needs these only to play a hub, or to reach one some other way than TCP.
 pub type Frame = frame.Frame
 pub type Message = message.Message
 pub type Reply = link.Reply
-pub type LinkError = link.LinkError
+pub const frame_size = frame.frame_size
+pub const message_size = message.message_size
 
 // Carries bytes to and from one gauge hub. A program provides a TcpHub, and a test a FakeHub.
 pub port Hub {
