@@ -31,7 +31,9 @@ fn watch(start: u64, batches: Size) {
     batch = client.next_batch(batch_size) catch rejection {
       // Show every rejection, since it may hold an overload.
       Console.print("{rejection}")
-      tries += 1
+
+      // A try counts only if some frame arrived, so an outage never makes this give up on a batch.
+      if rejection.resume_at != client.next_sequence { tries += 1 }
       if rejection.is_worth_retrying() and tries < max_tries {
         if tasks.sleep(200ms) is not :woke { return }
       } else {

@@ -41,3 +41,8 @@ test "a frame that's lost for good is given up after three tries" {
   missing = "batch rejected: frame 1 is missing"
   expect printed_by_watch(3) == [missing, missing, missing, "starting a new run at frame 5"]
 }
+
+test "a silent hub is waited for" {
+  late = "batch rejected: frame 0 didn't arrive, as the hub didn't answer in time"
+  expect printed_by_watch(4) == [late, late, late, late]
+}
