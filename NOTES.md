@@ -18,3 +18,6 @@
 - A scale is above 0 and at most 2,000,000,000 newtons a count, with up to six decimal places. A proof load is above 0.
 - A list of rods that repeats an id is refused.
 - A frame from a rod with no calibration rejects its batch, since its proof load isn't known.
+- A count below a rod's offset gives a negative tension, which is accepted.
+- A request that fails isn't sent again unless the program asks. So a hub that closes an idle connection costs one rejection.
+- A damaged frame is taken to have used one sequence number, for its report and for `resume_at`.

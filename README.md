@@ -1,2 +1,110 @@
 # tensiometer
-A Stet package that reads the tension in container lashing rods from a gauge hub.
+A Stet package that reads the tension in container lashing rods from a gauge hub. It decodes the hub's frames, converts their counts with each rod's calibration, and hands back whole batches. A batch with a gap, a damaged frame or a reading above a rod's proof load is rejected, with every reason.
+
+## Try the demo
+demo/ has a small dashboard and a simulated hub, on a ship that rolls into an overload within ten seconds.
+
+    stet build demo/simulator.stet -o tmp/simulator
+    stet build demo/dashboard.stet -o tmp/dashboard
+    tmp/simulator --stop-after 30s &
+    sleep 1
+    tmp/dashboard --hub 127.0.0.1:7411 --from 0
+
+## Use it
+Add the package with `stet add DIR ship/tensiometer`, and put `may use network, tasks` below its entry in package.stet. It can reach only the hub that you give it. This program also needs `may connect to 127.0.0.1:7411` in its own limits, and works with the simulator.
+
+```stet
+import grants
+import tls
+import ship/tensiometer { Client, Hub, Rod, Rods, TcpHub }
+
+// The scale is in newtons a count, and the proof load is in kilonewtons.
+const lashings: List<Rod> = [
+  Rod { id: 1, offset: 1200, scale: 2.5, proof_load: 375 },
+  Rod { id: 2, offset: -340, scale: 2.48, proof_load: 375 },
+  Rod { id: 3, offset: 75, scale: 1.25, proof_load: 245 },
+  Rod { id: 4, offset: 0, scale: 1.262, proof_load: 245 },
+]
+
+fn next_report(edit client: Client) -> Text {
+  batch = client.next_batch(2) catch rejection { return "{rejection}" }
+  batch.readings.map(reading => "rod {reading.rod}: {reading.tension} kN").join(", ")
+}
+
+fn main() {
+  peer = grants.local_peer("127.0.0.1", 7411) else panic("that's a local address")
+  with Tls = tls.Off {}, Hub = TcpHub.new(peer) {
+    var client = Client.new(Rods.new(lashings), start: tensiometer.live_sequence())
+    Console.print(next_report(edit client))
+  }
+}
+```
+
+For a hub on another machine, use `grants.peer` (and drop `tls.Off`), or `grants.peer_plaintext` if it has no TLS. A `TcpHub` waits 10 seconds for each frame, unless you pass another `patience`. Give each task its own.
+
+A batch has 1 to 65,535 readings. Each has its `rod`, `sequence`, `counts`, `proof_load` and `tension` in kilonewtons, and `newtons()`. Tension is `(counts - offset) × scale`, rounded up to a whole newton. A reading exactly at the proof load is accepted.
+
+### When a batch is rejected
+Always show the rejection, since **that's where overloads are reported**. It prints as a sentence, `overloads()` gives those readings, and `problems` lists all that was wrong:
+
+| Problem | Meaning |
+|-|-|
+| `:overload(reading)` | The reading is above its rod's proof load. |
+| `:out_of_sequence(expected, found)` | Frames are missing, or the sequence went back. |
+| `:damaged(sequence)` | The frame's checksum or marker is wrong. |
+| `:unknown_rod(rod, sequence)` | The client has no calibration for the rod. |
+| `:cut_off(sequence, cause)` | The hub was unreachable, slow or hung up, or your task was canceled. |
+
+The client stays where it was, so the next call asks for the same frames, and reconnects if it has to. `is_worth_retrying()` says whether that could help. **A client never gets past an overload,** or a frame that's lost for good. To go on, start a new run with `Client.new(rods, rejection.resume_at)`. `watch` in demo/dashboard.stet is a loop that does both.
+
+### Test with the fake hub
+A test that says `with tensiometer` gets a fake hub, whose samples are numbered from 0. This one tests the program above:
+
+```stet
+test "the dashboard says why a batch was rejected" with tensiometer {
+  Hub.measure(lashings[0], 120)
+  Hub.measure(lashings[2], 80)
+  Hub.corrupt_checksum(1)
+  var client = Client.new(Rods.new(lashings), start: 0)
+  expect next_report(edit client) == "batch rejected: frame 1 is damaged"
+  expect next_report(edit client) == "rod 1: 120.000 kN, rod 3: 80.000 kN"
+}
+```
+
+| Call | What the fake does |
+|-|-|
+| `Hub.measure(rod, kilonewtons)` | Takes a sample of that tension, or the nearest count below it. |
+| `Hub.sample(rod_id, counts)` | Takes a sample of raw counts. |
+| `Hub.report_overload(rod)` | Takes a sample just above the proof load. |
+| `Hub.drop_frame(sequence, times: 1)` | Leaves that frame out, that many times. |
+| `Hub.corrupt_checksum(sequence, times: 1)` | Sends that frame with a bad checksum, that many times. |
+
+It times out at once when it runs out of samples. To start at another number, write `with Hub = tensiometer.FakeHub.new(first: 500)`.
+
+## The protocol
+It runs over TCP. Numbers are big-endian, and each record ends with the CRC-32 of its earlier bytes.
+
+| Record | From | Bytes |
+|-|-|-|
+| Frame | hub | `LF`, rod (u16), sequence (u64), counts (i32), CRC |
+| Ask for frames | client | `LR`, count (u16), first sequence (u64), CRC |
+| Ask for the position | client | `LQ`, ten zero bytes, CRC |
+| Position | hub | `LP`, two zero bytes, the next sample's sequence (u64), CRC |
+
+Asked for frames, a hub streams that many from the first one on, and waits for any that it has yet to sample. If it doesn't have the first one, it starts with the next that it has, or else with its oldest. It numbers all of its rods' samples in one sequence, in which 0 follows the largest u64.
+
+## What's proved
+- An accepted batch has as many readings as were asked for, with no gaps, and begins where the client's last accepted batch ended. A rejection leaves the client as it was.
+- No accepted reading is above its rod's proof load, even before rounding. Each reading is what its frame's bytes said, converted with that rod's calibration.
+- A batch is accepted exactly when all of its frames arrive undamaged, in sequence, from known rods and within their proof loads.
+- A rejection gives at least one reason, and names every overload in a frame that could be decoded, whatever else went wrong. After a lost or stray byte, the rest of a reply can't be decoded, and is reported as damaged.
+- Decoding an encoded frame gives back the same rod, sequence and counts, and the same goes for the other records. A frame with any one byte changed is refused.
+- A larger count never converts to a smaller tension, and a tension is the exact one rounded up to a whole newton.
+
+## What's only tested
+- The byte layout, and that the client asks for the right frames. A frame with any two bits flipped is tested on one sample. A checksum catches accidents, and not forgery.
+- A rejection's other problems, its wording, `resume_at` and `is_worth_retrying()`.
+- `live_sequence()`, and `TcpHub`'s time limits and reconnecting, on a simulated network with faults. The demo and the largest batch are also run over a real socket.
+- The fake hub and the demo.
+
+That a provider of `Hub` returns a whole reply, or says why not, is checked on every call.
