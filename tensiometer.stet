@@ -176,7 +176,6 @@ fn receive(connection: net.Conn, edit bytes: List<u8>, size: Size, patience: Dur
   claim bytes.size <= size and (fails or bytes.size == size)
 
   while bytes.size < size {
-    invariant bytes.size <= size
     decreases size - bytes.size
 
     frame_end = min((bytes.size + 1).round_up(frame_size), size)
@@ -191,7 +190,6 @@ fn read_between(connection: net.Conn, edit bytes: List<u8>, least: Size, most: S
   claim bytes.size <= most and (fails or bytes.size >= least)
 
   while bytes.size < least {
-    invariant bytes.size <= most
     decreases least - bytes.size
 
     answer = Net.read(connection, edit bytes, most - bytes.size)

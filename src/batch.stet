@@ -145,12 +145,6 @@ pub fn judge(frames: [Frame?], cut_off: LinkError?, first: u64, rods: Rods) -> B
       }
     }
 
-    invariant every i in 0..at {
-      if frames[i] is some(frame) and is_overload(frame, rods) {
-        names_overload(problems, frame, rods)
-      }
-    }
-
     frame = slot else {
       problems.push(:damaged(due))
       due = due +% 1

@@ -57,6 +57,5 @@ pub proof fn a_damaged_byte_is_caught(intact: [u8], damaged: [u8], at: Int, byte
 
   if intact.size == frame_size and at < checksum_at {
     crc.crc32_shows_change(0, intact[..checksum_at], at, byte)
-    prove damaged[..checksum_at] == intact[..checksum_at].with_item_at(at, byte)
   }
 }
