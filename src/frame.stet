@@ -12,8 +12,20 @@ const checksum_at = 16
 // One sample from one rod's strain gauge.
 pub data Frame { rod: u16, sequence: u64, counts: i32 }
 
+// Whether `bytes` is `frame` as README.md lays it out. This shares no constant with the code.
+spec fn is_laid_out(bytes: [u8], frame: Frame) -> Bool {
+  bytes.size == 20
+    and bytes[0] == 'L'
+    and bytes[1] == 'F'
+    and bytes.be16(2) == frame.rod
+    and bytes.be64(4) == frame.sequence
+    and bytes.be32(12) == u32.wrap(frame.counts)
+    and bytes.be32(16) == crc.crc32(0, bytes[..16])
+}
+
 pub fn Frame.encode(self) -> List<u8> {
   claim result.size == frame_size
+  claim is_laid_out(result, self)
 
   var bytes = List<u8>()
   bytes.put_be16(marker)
@@ -26,6 +38,8 @@ pub fn Frame.encode(self) -> List<u8> {
 
 // Returns none unless `bytes` is exactly one undamaged frame.
 pub fn Frame.decode(bytes: [u8]) -> Frame? {
+  claim every frame: Frame { (result == frame) == is_laid_out(bytes, frame) }
+
   if bytes.size != frame_size or bytes.be16(0) != marker { return none }
   if bytes.be32(checksum_at) != crc.crc32(0, bytes[..checksum_at]) { return none }
   Frame {

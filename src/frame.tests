@@ -1,4 +1,5 @@
 import codec
+import crc
 
 // These bytes were worked out with Python's struct and zlib.
 test "a frame has the documented layout" {
@@ -11,6 +12,15 @@ test "a frame that's too short or too long is refused" (frame: Frame) {
   bytes = frame.encode()
   for size in 0..frame_size { expect Frame.decode(bytes[..size]) is none }
   expect Frame.decode(concat([bytes, "\0"])) is none
+}
+
+test "any other marker is refused, even with a good checksum" {
+  fields = Frame { rod: 258, sequence: 1000, counts: -2 }.encode()[2..16]
+  for number in 0..=0xffff {
+    var bytes = concat([u16(number).be_bytes(), fields])
+    bytes.put_be32(crc.crc32(0, bytes))
+    expect (Frame.decode(bytes) is not none) == bytes.starts_with("LF")
+  }
 }
 
 test "a frame of zeros is refused" { expect Frame.decode(List.filled(frame_size, u8(0))) is none }
