@@ -65,6 +65,8 @@ pub fn Rejection.overloads(self) -> List<Reading> {
     if problem is :overload(reading) { result.has(reading) }
   }
 
+  claim every reading in result { @problems.has(:overload(reading)) }
+
   @problems.filter_map(problem => if problem is :overload(reading) { reading } else { none })
 }
 
@@ -122,6 +124,57 @@ pub spec fn names_every_overload(problems: [Problem], frames: [Frame?], rods: Ro
   }
 }
 
+// The sequence number that should follow the first `count` of `frames`.
+pub spec fn due_after(frames: [Frame?], count: Int, first: u64) -> u64 {
+  if count <= 0 or count > frames.size { return first }
+  if frames[count - 1] is some(frame) { return frame.sequence +% 1 }
+  due_after(frames, count - 1, first) +% 1
+}
+
+// All that's wrong with one frame, when `due` is the sequence number that it should have.
+spec fn problems_with(slot: Frame?, due: u64, rods: Rods) -> [Problem] {
+  frame = slot else return [:damaged(due)]
+  gap: [Problem] = if frame.sequence == due { [] } else { [:out_of_sequence(due, frame.sequence)] }
+  rod = rods.get(frame.rod) else return gap + [:unknown_rod(frame.rod, frame.sequence)]
+  if not is_overload(frame, rods) { return gap }
+
+  Frame { sequence, counts, .. } = frame
+  tension = rod.tension(counts)
+  gap
+    + [:overload(Reading { rod: frame.rod, sequence, counts, tension, proof_load: rod.proof_load })]
+}
+
+// All that's wrong with the first `count` of `frames`, in order.
+spec fn problems_in(frames: [Frame?], count: Int, first: u64, rods: Rods) -> [Problem] {
+  if count <= 0 or count > frames.size { return [] }
+  problems_in(frames, count - 1, first, rods)
+    + problems_with(frames[count - 1], due_after(frames, count - 1, first), rods)
+}
+
+// Whether `rejection` lists all that was wrong and nothing else, and resumes after what arrived.
+pub spec fn is_rejection_of(
+  rejection: Rejection,
+  frames: [Frame?],
+  cut_off: LinkError?,
+  first: u64,
+  rods: Rods,
+) -> Bool {
+  next = due_after(frames, frames.size, first)
+  ending: [Problem] = if cut_off is some(cause) { [:cut_off(next, cause)] } else { [] }
+  rejection.problems == problems_in(frames, frames.size, first, rods) + ending
+    and rejection.resume_at == next
+}
+
+// Whether each overload in `problems` is a frame that arrived, and is above its rod's proof load.
+pub spec fn raises_no_false_alarm(problems: [Problem], frames: [Frame?], rods: Rods) -> Bool {
+  every problem in problems {
+    if problem is :overload(reading) {
+      frame = Frame { rod: reading.rod, sequence: reading.sequence, counts: reading.counts }
+      frames.has(frame) and is_overload(frame, rods) and is_reading_of(reading, frame, rods)
+    }
+  }
+}
+
 // Accepts all of `frames` or none. They should start at `first`, and a damaged one is none.
 // `cut_off` says why the rest of the batch didn't arrive.
 pub fn judge(frames: [Frame?], cut_off: LinkError?, first: u64, rods: Rods) -> Batch
@@ -132,10 +185,16 @@ pub fn judge(frames: [Frame?], cut_off: LinkError?, first: u64, rods: Rods) -> B
     not problems.is_empty() and names_every_overload(problems, frames, rods)
   }
 
+  claim if fails Rejection(rejection) { is_rejection_of(rejection, frames, cut_off, first, rods) }
+  claim if fails Rejection { problems, .. } { raises_no_false_alarm(problems, frames, rods) }
+
   var readings = List<Reading>(), problems = List<Problem>(), due = first
 
   // This carries on after a problem, so that a lesser one can't hide an overload.
   for at, slot in frames {
+    invariant due == due_after(frames, at, first)
+    invariant problems == problems_in(frames, at, first, rods)
+    invariant raises_no_false_alarm(problems, frames, rods)
     invariant problems.is_empty()
       == every i in 0..at { is_acceptable(frames[i], first +% u64(i), rods) }
     invariant if problems.is_empty() { due == first +% u64(at) and readings.size == at }

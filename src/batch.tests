@@ -61,6 +61,20 @@ test "other problems don't hide an overload" {
   expect rejection.resume_at == 5
 }
 
+test "a reading at the proof load isn't called an overload when something else is wrong" {
+  expect rejection_of([none, frame_at(1, counts: 151_000)], 0).problems == [:damaged(0)]
+}
+
+test "every gap is listed, even just before an unknown rod" {
+  expect rejection_of([frame_at(1), frame_at(3), frame_at(5, rod: 3)], 0).problems
+    == [:out_of_sequence(0, 1), :out_of_sequence(2, 3), :out_of_sequence(4, 5), :unknown_rod(3, 5)]
+}
+
+test "every damaged frame is listed, and uses one sequence number" {
+  expect rejection_of(List<Frame?>.filled(100, none), 7)
+    == Rejection { problems: List.filled_by(100, i => Problem.damaged(u64(7 + i))), resume_at: 107 }
+}
+
 test "zero follows the largest sequence number" {
   last = u64.max_value()
   expect judge([frame_at(last), frame_at(0)], none, last, two_rods()) succeeds
