@@ -73,6 +73,8 @@ pub fn Rejection.overloads(self) -> List<Reading> {
 // Whether some frame failed to arrive intact and in order, so that asking again could bring
 // something new. An overload or an unknown rod will be there every time.
 pub fn Rejection.is_worth_retrying(self) -> Bool {
+  claim result == not every problem in @problems { problem is :overload(_) | :unknown_rod(_, _) }
+
   @problems.any(problem => match problem {
     :out_of_sequence(_, _) | :damaged(_) | :cut_off(_, _) => true
     :overload(_) | :unknown_rod(_, _) => false
@@ -175,6 +177,11 @@ pub spec fn raises_no_false_alarm(problems: [Problem], frames: [Frame?], rods: R
   }
 }
 
+// Whether the link did its job, whatever the frames say: each is intact and has its own number.
+pub spec fn came_whole(frames: [Frame?], first: u64) -> Bool {
+  every i, slot in frames { slot is some(frame) and frame.sequence == first +% u64(i) }
+}
+
 // Accepts all of `frames` or none. They should start at `first`, and a damaged one is none.
 // `cut_off` says why the rest of the batch didn't arrive.
 pub fn judge(frames: [Frame?], cut_off: LinkError?, first: u64, rods: Rods) -> Batch
@@ -187,6 +194,9 @@ pub fn judge(frames: [Frame?], cut_off: LinkError?, first: u64, rods: Rods) -> B
 
   claim if fails Rejection(rejection) { is_rejection_of(rejection, frames, cut_off, first, rods) }
   claim if fails Rejection { problems, .. } { raises_no_false_alarm(problems, frames, rods) }
+  claim if fails Rejection(rejection) {
+    rejection.is_worth_retrying() == (cut_off is not none or not came_whole(frames, first))
+  }
 
   var readings = List<Reading>(), problems = List<Problem>(), due = first
 
@@ -195,6 +205,9 @@ pub fn judge(frames: [Frame?], cut_off: LinkError?, first: u64, rods: Rods) -> B
     invariant due == due_after(frames, at, first)
     invariant problems == problems_in(frames, at, first, rods)
     invariant raises_no_false_alarm(problems, frames, rods)
+    invariant (every problem in problems { problem is :overload(_) | :unknown_rod(_, _) })
+      == came_whole(frames[..at], first)
+    invariant if came_whole(frames[..at], first) { due == first +% u64(at) }
     invariant problems.is_empty()
       == every i in 0..at { is_acceptable(frames[i], first +% u64(i), rods) }
     invariant if problems.is_empty() { due == first +% u64(at) and readings.size == at }

@@ -75,6 +75,17 @@ test "every damaged frame is listed, and uses one sequence number" {
     == Rejection { problems: List.filled_by(100, i => Problem.damaged(u64(7 + i))), resume_at: 107 }
 }
 
+test "asking again can't cure an unknown rod or an overload" {
+  expect not rejection_of([frame_at(0, rod: 3)], 0).is_worth_retrying()
+  expect not rejection_of([frame_at(0, rod: 3), frame_at(1, counts: 161_000)], 0)
+    .is_worth_retrying()
+}
+
+test "a missing or damaged frame is worth asking for again, even beside an overload" {
+  expect rejection_of([frame_at(1, counts: 161_000)], 0).is_worth_retrying()
+  expect rejection_of([frame_at(0, counts: 161_000), none], 0).is_worth_retrying()
+}
+
 test "zero follows the largest sequence number" {
   last = u64.max_value()
   expect judge([frame_at(last), frame_at(0)], none, last, two_rods()) succeeds
