@@ -53,7 +53,7 @@ Always show the rejection, since **that's where overloads are reported**. It pri
 | `:out_of_sequence(expected, found)` | Frames are missing, or the sequence went back. |
 | `:damaged(sequence)` | The frame's checksum or marker is wrong. |
 | `:unknown_rod(rod, sequence)` | The client has no calibration for the rod. |
-| `:cut_off(sequence, cause)` | The hub was unreachable, slow or hung up, or your task was canceled. |
+| `:cut_off(sequence, cause)` | The hub was unreachable, slow or hung up, lost or stray bytes shifted its frames, or your task was canceled. |
 
 The client stays where it was, so the next call asks for the same frames, and reconnects if it has to. `is_worth_retrying()` says whether that could help. **A client never gets past an overload,** or a frame that's lost for good. To go on, start a new run with `Client.new(rods, rejection.resume_at)`. `watch` in demo/dashboard.stet is a loop that does both.
 
@@ -97,7 +97,7 @@ Asked for frames, a hub streams that many from the first one on, and waits for a
 - An accepted batch has as many readings as were asked for, with no gaps, and begins where the client's last accepted batch ended. A rejection leaves the client as it was.
 - No accepted reading is above its rod's proof load, even before rounding. Each reading is what its frame's bytes said, converted with that rod's calibration.
 - A batch is accepted exactly when all of its frames arrive undamaged, in sequence, from known rods and within their proof loads.
-- A rejection gives at least one reason, and names every overload in a frame that could be decoded, whatever else went wrong. After a lost or stray byte, the rest of a reply can't be decoded, and is reported as damaged.
+- A rejection gives at least one reason, and names every overload whose frame is intact in the reply, even after a lost or stray byte, and whatever else went wrong.
 - Decoding an encoded frame gives back the same rod, sequence and counts, and the same goes for the other records. A frame with any one byte changed is refused.
 - A larger count never converts to a smaller tension, and a tension is the exact one rounded up to a whole newton.
 

@@ -7,6 +7,7 @@ must only panic explicitly
 import grants
 import net
 import tasks
+import ./src/arrival
 import ./src/batch
 import ./src/frame
 import ./src/link
@@ -92,13 +93,19 @@ pub fn Client.next_batch(edit self, size: BatchSize) -> Batch fails Rejection us
     }
   }
 
-  reply = ask(:ask_frames(@next_sequence, u16(size)), size * frame_size)
-  accepted = batch.judge(
-    frame.decode_all(reply.bytes),
-    reply.cut_off,
-    @next_sequence,
-    @rods,
-  ) catch rejection {
+  // No overload is hidden, wherever in the reply its frame begins.
+  claim every Hub.exchange returned answer {
+    if answer is :ok(Reply { bytes, .. }) {
+      every at in 0..bytes.size {
+        if arrival.intact_at(bytes, at) is some(sent) and batch.is_overload(sent, old @rods) {
+          fails Rejection { problems, .. } and batch.names_overload(problems, sent, old @rods)
+        }
+      }
+    }
+  }
+
+  arrived = arrival.unpack(ask(:ask_frames(@next_sequence, u16(size)), size * frame_size))
+  accepted = batch.judge(arrived.frames, arrived.cut_off, @next_sequence, @rods) catch rejection {
     // The connection may be partway through a frame, or have more of this reply still to come.
     if rejection.is_worth_retrying() { Hub.hang_up() }
     fail rejection

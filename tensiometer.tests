@@ -46,6 +46,31 @@ test "an overload is reported even if the link then fails partway through a fram
     is [:overload(Reading { tension: 400, .. }), :cut_off(1, :closed)]
 }
 
+fn stray_byte_and_three_overloads() -> List<u8> {
+  overloads = List.filled_by(3, i => Frame { rod: 1, sequence: u64(i), counts: 161_000 }.encode())
+  concat(["x", overloads.join([])])
+}
+
+test "a stray byte doesn't hide the overloads that follow it" {
+  bytes = stray_byte_and_three_overloads()
+  Hub.exchange.answer_next(:ok(Reply { bytes, cut_off: :timed_out }))
+  var client = client_from(0)
+  expect client.rejection(4).problems is [
+    :overload(Reading { sequence: 0, tension: 400, .. }),
+    :overload(Reading { sequence: 1, tension: 400, .. }),
+    :overload(Reading { sequence: 2, tension: 400, .. }),
+    :cut_off(3, :timed_out),
+  ]
+}
+
+test "a new run doesn't skip a frame that a stray byte pushed out of the reply" {
+  Hub.exchange.answer_next(:ok(Reply { bytes: copy stray_byte_and_three_overloads()[..60] }))
+  var client = client_from(0)
+  rejection = client.rejection(3)
+  expect rejection.problems is [:overload(_), :overload(_), :cut_off(2, :garbled)]
+  expect rejection.resume_at == 2 and rejection.is_worth_retrying()
+}
+
 test "a call that gets no answer is a rejection" {
   Hub.exchange.answer_next(:timed_out)
   Hub.exchange.answer_next(:canceled)

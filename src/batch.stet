@@ -92,7 +92,7 @@ spec fn is_reading_of(reading: Reading, frame: Frame, rods: Rods) -> Bool {
 }
 
 // This goes by the unrounded tension, so it doesn't depend on how the code converts counts.
-spec fn is_overload(frame: Frame, rods: Rods) -> Bool {
+pub spec fn is_overload(frame: Frame, rods: Rods) -> Bool {
   rods.get(frame.rod) is some(rod)
     and rod.exact_micronewtons(frame.counts) > rod.proof_load.units * 1_000_000
 }
@@ -104,7 +104,7 @@ spec fn is_acceptable(slot: Frame?, due: u64, rods: Rods) -> Bool {
     and not is_overload(frame, rods)
 }
 
-spec fn names_overload(problems: [Problem], frame: Frame, rods: Rods) -> Bool {
+pub spec fn names_overload(problems: [Problem], frame: Frame, rods: Rods) -> Bool {
   any problem in problems {
     problem is :overload(reading) and is_reading_of(reading, frame, rods)
   }

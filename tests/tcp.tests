@@ -85,8 +85,9 @@ test "a lost connection is made again" {
 }
 
 test "a stray byte spoils one batch, and not those after it" {
-  expect run([[send(0, concat(["x", frames(0, 2)]))], [send(0, frames(0, 2))]]).outcomes
-    == ["batch rejected: frame 0 is damaged; frame 1 is damaged", "[0, 1]"]
+  garbled = "batch rejected: frame 1 didn't arrive, as the hub's answer was garbled"
+  expect run([[send(0, concat(["x", frames(0, 2)]))], [send(0, frames(0, 2))]])
+    == Run { outcomes: [garbled, "[0, 1]"], connections: 2 }
 }
 
 test "a hub that isn't listening is unreachable" {

@@ -1,0 +1,47 @@
+fn sample(sequence: u64) -> Frame { Frame { rod: 1, sequence, counts: 90_000 } }
+
+fn encoded(sequence: u64) -> List<u8> { sample(sequence).encode() }
+
+fn frames_in(parts: [List<u8>]) -> List<Frame?> { unpack(Reply { bytes: parts.join([]) }).frames }
+
+fn noise(size: Size) -> List<u8> { List.filled(size, u8('x')) }
+
+test "a stray byte inside a frame damages only that frame" {
+  var middle = encoded(1)
+  middle.insert(each(1..frame_size), 'x')
+  expect frames_in([encoded(0), middle, encoded(2)]) == [sample(0), none, sample(2)]
+}
+
+test "a lost byte loses only its own frame" {
+  var middle = encoded(1)
+  middle.remove(each(0..frame_size))
+  expect frames_in([encoded(0), middle, encoded(2)]) == [sample(0), sample(2)]
+}
+
+test "noise counts as one damaged frame for each frame that would fit in it" {
+  size = each(0..=61)
+  damaged = List<Frame?>.filled(size / 20, none)
+  expect frames_in([noise(size), encoded(0), noise(size), encoded(1), noise(size)])
+    == damaged + [sample(0)] + damaged + [sample(1)] + damaged
+}
+
+test "a shifted reply is garbled, unless the link gave its own reason" {
+  bytes = noise(1) + encoded(0)
+  expect unpack(Reply { bytes }).cut_off == :garbled
+  expect unpack(Reply { bytes, cut_off: :closed }).cut_off == :closed
+}
+
+test "a frame is found even if the one before has borrowed its first byte" {
+  short = Frame { rod: 1, sequence: 0, counts: 207 }
+  expect short.encode().ends_with("L")
+  expect frames_in([copy short.encode()[..19], encoded(1)]) == [short, sample(1)]
+}
+
+test "two sound frames aren't taken for three" {
+  // These numbers were solved for, so that bytes 12 to 31 have a marker and a good checksum.
+  first = Frame { rod: 1, sequence: 0, counts: 1_279_679_645 }
+  second = Frame { rod: 23_189, sequence: 1, counts: 0 }
+  bytes = first.encode() + second.encode()
+  expect Frame.decode(bytes[12..32]) is not none
+  expect unpack(Reply { bytes }) == Arrival { frames: [first, second], cut_off: none }
+}
