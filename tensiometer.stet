@@ -62,6 +62,20 @@ pub fn Client.new(take rods: Rods, start: u64) -> Client {
   Client { rods, next_sequence: start }
 }
 
+// Whether `rejection` says just what was wrong with the hub's answer, and whether to ask again.
+spec fn explains(rejection: Rejection, answer: Hub.exchange, first: u64, rods: Rods) -> Bool {
+  :ok(reply) = answer
+    else return rejection.problems is [:cut_off(due, _)]
+      and due == first
+      and rejection.resume_at == first
+
+  arrived = arrival.unpack(reply)
+  batch.is_rejection_of(rejection, arrived.frames, arrived.cut_off, first, rods)
+    and batch.raises_no_false_alarm(rejection.problems, arrived.frames, rods)
+    and rejection.is_worth_retrying()
+      == (arrived.cut_off is not none or not batch.came_whole(arrived.frames, first))
+}
+
 // Waits for the next `size` frames. After a rejection, the next call asks for the same ones again.
 pub fn Client.next_batch(edit self, size: BatchSize) -> Batch fails Rejection uses Hub {
   claim if fails { identical(self, old self) }
@@ -93,6 +107,12 @@ pub fn Client.next_batch(edit self, size: BatchSize) -> Batch fails Rejection us
     }
   }
 
+  // A rejection has a reason, even if the hub never answered. Its reasons are the true ones.
+  claim if fails Rejection { problems, .. } { not problems.is_empty() }
+  claim every Hub.exchange returned answer {
+    if fails Rejection(rejection) { explains(rejection, answer, old @next_sequence, old @rods) }
+  }
+
   // No overload is hidden, wherever in the reply its frame begins.
   claim every Hub.exchange returned answer {
     if answer is :ok(Reply { bytes, .. }) {
@@ -104,7 +124,12 @@ pub fn Client.next_batch(edit self, size: BatchSize) -> Batch fails Rejection us
     }
   }
 
-  arrived = arrival.unpack(ask(:ask_frames(@next_sequence, u16(size)), size * frame_size))
+  reply = ask(:ask_frames(@next_sequence, u16(size)), size * frame_size)
+  arrived = arrival.unpack(reply)
+
+  // A reply that's neither cut off nor shifted has exactly the frames that were asked for.
+  prove if arrived.cut_off is none { arrived.frames.size == size }
+
   accepted = batch.judge(arrived.frames, arrived.cut_off, @next_sequence, @rods) catch rejection {
     // The connection may be partway through a frame, or have more of this reply still to come.
     if rejection.is_worth_retrying() { Hub.hang_up() }

@@ -35,6 +35,10 @@ pub fn unpack(reply: Reply) -> Arrival {
   }
 
   // No frame is overlooked, and none is made up.
+  claim every slot in frame.decode_all(reply.bytes) {
+    if slot is not none { result.frames.has(slot) }
+  }
+
   claim every at in 0..reply.bytes.size {
     if intact_at(reply.bytes, at) is some(sent) { result.frames.has(sent) }
   }
