@@ -93,6 +93,18 @@ pub fn Client.next_batch(edit self, size: BatchSize) -> Batch fails Rejection us
     }
   }
 
+  // It asks for just this batch, and keeps no connection that may be out of step.
+  claim before Hub.exchange(request, reply_size) {
+    Message.decode(request) == :ask_frames(old @next_sequence, u16(size))
+      and reply_size == size * frame_size
+  }
+
+  claim if fails Rejection(rejection) and rejection.is_worth_retrying() {
+    after Hub.exchange returned _ { Hub.hang_up called }
+  } else {
+    Hub.hang_up never called
+  }
+
   // The verdict is about the bytes that the hub sent.
   claim Hub.exchange.calls.size == 1
   claim if succeeds { Hub.exchange returned :ok(_) }
@@ -142,6 +154,21 @@ pub fn Client.next_batch(edit self, size: BatchSize) -> Batch fails Rejection us
 
 // Asks the hub for the sequence number of its next sample. A client that starts there reads live.
 pub fn live_sequence() -> u64 fails LinkError uses Hub {
+  claim before Hub.exchange(request, reply_size) {
+    Message.decode(request) == :ask_position and reply_size == message_size
+  }
+
+  claim Hub.exchange.calls.size == 1
+  claim every Hub.exchange returned answer {
+    if answer is :ok(reply) and Message.decode(reply.bytes) is some(:position(next)) {
+      succeeds and result == next
+    } else {
+      fails
+    }
+  }
+
+  claim fails == (Hub.hang_up called)
+
   reply = ask(:ask_position, message_size)
   if Message.decode(reply.bytes) is some(:position(next)) { return next }
 

@@ -48,3 +48,13 @@ pub fn Message.decode(bytes: [u8]) -> Message? {
 pub proof fn decoding_undoes_encoding(message: Message) {
   claim Message.decode(message.encode()) == message
 }
+
+// Changing any one byte of a position never makes a client start at some other frame.
+pub proof fn a_damaged_byte_is_caught(intact: [u8], damaged: [u8], at: Int, byte: u8) {
+  require 0 <= at < intact.size, byte != intact[at], damaged == intact.with_item_at(at, byte)
+  claim Message.decode(intact) is none or Message.decode(damaged) is none
+
+  if intact.size == message_size and at < checksum_at {
+    crc.crc32_shows_change(0, intact[..checksum_at], at, byte)
+  }
+}

@@ -12,10 +12,11 @@ test "an unknown marker is refused, even with a good checksum" {
   expect Message.decode(bytes) is none
 }
 
-test "a message with a flipped bit or a missing byte is refused" (message: Message) {
+test "a message with a flipped bit, a missing byte or an extra one is refused" (message: Message) {
   intact = message.encode()
   expect Message.decode(intact) == message
   expect Message.decode(intact[1..]) is none
+  expect Message.decode(concat([intact, "\0"])) is none
   for bit in 0..message_size * 8 {
     var bytes = copy intact
     bytes[bit / 8] ^= u8(1) << (bit % 8)
