@@ -19,6 +19,7 @@
 - A list of rods that repeats an id is refused.
 - A frame from a rod with no calibration rejects its batch, since its proof load isn't known.
 - A count below a rod's offset gives a negative tension, which is accepted.
+- Connecting to a hub gives up after 10 seconds, whatever the `patience`.
 - A request that fails isn't sent again unless the program asks. So a hub that closes an idle connection costs one rejection.
 - A damaged frame is taken to have used one sequence number, for its report and for `resume_at`.
 - A client reads only as many bytes as it asked for. A frame that stray bytes push past the end of those hasn't arrived, so an overload in it is named when it's asked for again.

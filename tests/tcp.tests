@@ -3,7 +3,7 @@
 import fake_net
 import grants
 import tasks
-import tensiometer { Client, Frame, Hub, Message, Problem, Rod, Rods, TcpHub }
+import tensiometer { Client, Frame, Hub, Message, Rejection, Rod, Rods, TcpHub }
 import test_peers { Step, with_peers }
 
 with fake_net
@@ -11,9 +11,11 @@ with fake_net
 const hub_port = 7411
 const rod = Rod { id: 1, offset: 0, scale: 1, proof_load: 100 }
 
-fn tcp_hub() -> TcpHub {
-  TcpHub.new(grants.local_peer("127.0.0.1", hub_port) else panic("that's local"), patience: 5s)
+fn hub_peer() -> grants.Peer {
+  grants.local_peer("127.0.0.1", hub_port) else panic("that's local")
 }
+
+fn tcp_hub() -> TcpHub { TcpHub.new(hub_peer(), patience: 5s) }
 
 fn frames(first: u64, count: Int) -> List<u8> {
   List
@@ -70,6 +72,41 @@ test "a batch may take longer than the wait for one frame" {
 test "a late frame doesn't end up in the next reply" {
   expect run([[send(0, frames(0, 1)), send(5500, frames(1, 1))], [send(1000, frames(0, 2))]])
     == Run { outcomes: [late, "[0, 1]"], connections: 2 }
+}
+
+fn hub_with(patience: Duration?) -> TcpHub {
+  if patience is some(chosen) { TcpHub.new(hub_peer(), chosen) } else { TcpHub.new(hub_peer()) }
+}
+
+// How long a client waits for a pair of frames from a hub that never sends any. With no
+// `patience`, it has the default.
+fn wait_for_silent_hub(patience: Duration?, dials: List<fake_net.ConnectOutcome> = []) -> Duration {
+  // A slow write of the request would add a few milliseconds before the wait began.
+  fake_net.Network.set_faults(fake_net.Faults { slow_writes_per_1000: 0 })
+  rods = Rods.new([rod])
+  outcome = with_peers(
+    1h,
+    [test_peers.Server { port: hub_port, dials }],
+    [],
+    (_, _) => [],
+    () => with Hub = hub_with(patience) {
+      var client = Client.new(rods, 0)
+      began = Clock.monotonic()
+      expect client.next_batch(2) fails Rejection { problems: [:cut_off(0, _)], .. }
+      Clock.monotonic() - began
+    },
+  )
+  outcome.result else panic("the client never gave up")
+}
+
+test "a silent hub gets 10 seconds, unless the program chooses another patience" {
+  expect wait_for_silent_hub(none) == 10s
+  expect wait_for_silent_hub(250ms) == 250ms
+  expect wait_for_silent_hub(10m) == 10m
+}
+
+test "connecting gets 10 seconds, whatever the patience" {
+  expect wait_for_silent_hub(each(250ms, 10m), dials: [:silent]) == 10s
 }
 
 test "a trickle of bytes times out" {
