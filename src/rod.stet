@@ -53,6 +53,11 @@ pub DuplicateRod is Shown {
 
 // Fails if an id is repeated, since either calibration could be the wrong one.
 pub fn Rods.new(rods: [Rod]) -> Rods fails DuplicateRod {
+  claim succeeds == every i in 0..rods.size {
+    every j in 0..i { rods[i].id != rods[j].id }
+  }
+
+  claim if fails DuplicateRod { id } { rods.count(rod => rod.id == id) >= 2 }
   claim if succeeds {
     every rod in rods { result.get(rod.id) == rod }
   }
@@ -64,7 +69,15 @@ pub fn Rods.new(rods: [Rod]) -> Rods fails DuplicateRod {
   }
 
   var by_id = Map<u16, Rod>()
-  for rod in rods {
+  for at, rod in rods {
+    invariant every id: u16 {
+      by_id.has(id) == any i in 0..at { rods[i].id == id }
+    }
+
+    invariant every id: u16 {
+      if by_id.has(id) { rods[..at].count(each => each.id == id) >= 1 }
+    }
+
     if by_id.has(rod.id) { fail DuplicateRod { id: rod.id } }
     by_id[rod.id] = rod
   }

@@ -33,5 +33,6 @@ test "rods are found by id" {
 
 test "a repeated id is refused" {
   expect Rods.new([rod, Rod { ..rod, proof_load: 500 }]) fails DuplicateRod { id: 1 }
+  expect Rods.new([rod, Rod { ..rod, id: 9 }, rod]) fails DuplicateRod { id: 1 }
   expect "{DuplicateRod { id: 1 }}" == "rod 1 is listed twice"
 }
