@@ -36,12 +36,12 @@ pub Problem is Shown {
     match self {
       :overload(Reading { rod, sequence, tension, proof_load, .. }) =>
         "rod {rod} reads {tension} kN in frame {sequence}, above its proof load of {proof_load} kN"
-      :out_of_sequence(expected, found) => if found <= expected {
+      :out_of_sequence(expected, found) => if not is_ahead(found, expected) {
         "the sequence went back to frame {found} when frame {expected} was due"
-      } else if found - expected == 1 {
+      } else if found -% expected == 1 {
         "frame {expected} is missing"
       } else {
-        "frames {expected} to {found - 1} are missing"
+        "frames {expected} to {found -% 1} are missing"
       }
       :damaged(sequence) => "frame {sequence} is damaged"
       :unknown_rod(rod, sequence) => "frame {sequence} is from rod {rod}, which has no calibration"
@@ -49,6 +49,9 @@ pub Problem is Shown {
     }
   }
 }
+
+// Sequence numbers wrap, so this goes by the shorter way around.
+fn is_ahead(found: u64, expected: u64) -> Bool { Int.wrap(found -% expected) > 0 }
 
 // Everything that was wrong with a batch, in the order that it arrived. `resume_at` is the sequence
 // number that follows what arrived.

@@ -86,6 +86,15 @@ test "a missing or damaged frame is worth asking for again, even beside an overl
   expect rejection_of([frame_at(0, counts: 161_000), none], 0).is_worth_retrying()
 }
 
+test "a gap or a repeat is described truly where the numbers wrap" {
+  last = u64.max_value()
+  expect reason([frame_at(0)], last) == "batch rejected: frame {last} is missing"
+  expect reason([frame_at(0)], last - 1)
+    == "batch rejected: frames {last - 1} to {last} are missing"
+  expect reason([frame_at(last)], 0)
+    == "batch rejected: the sequence went back to frame {last} when frame 0 was due"
+}
+
 test "zero follows the largest sequence number" {
   last = u64.max_value()
   expect judge([frame_at(last), frame_at(0)], none, last, two_rods()) succeeds
