@@ -69,6 +69,8 @@ pub fn Rejection.overloads(self) -> List<Reading> {
   }
 
   claim every reading in result { @problems.has(:overload(reading)) }
+  claim result.map(reading => Problem.overload(reading))
+    == @problems.filter(problem => problem is :overload(_))
 
   @problems.filter_map(problem => if problem is :overload(reading) { reading } else { none })
 }

@@ -95,6 +95,26 @@ test "a gap or a repeat is described truly where the numbers wrap" {
     == "batch rejected: the sequence went back to frame {last} when frame 0 was due"
 }
 
+test "a long rejection prints every overload, and gives them in order" {
+  rejection = rejection_of(List.filled_by(500, i => frame_at(u64(i), counts: 161_000)), 0)
+  expect rejection.overloads().map(reading => reading.sequence) == List.filled_by(500, i => u64(i))
+
+  clauses = List.filled_by(
+    500,
+    i => "rod 1 reads 400.000 kN in frame {i}, above its proof load of 375.000 kN",
+  )
+  expect "{rejection}" == "batch rejected: {clauses.join("; ")}"
+}
+
+test "a rejection prints each of its problems" (rejection: Rejection) {
+  for problem in rejection.problems { expect "{rejection}".contains("{problem}") }
+}
+
+test "a cut-off says what became of the link" {
+  expect "{Problem.cut_off(4, :unreachable("no route"))}"
+    == "frame 4 didn't arrive, as the hub can't be reached: no route"
+}
+
 test "zero follows the largest sequence number" {
   last = u64.max_value()
   expect judge([frame_at(last), frame_at(0)], none, last, two_rods()) succeeds
