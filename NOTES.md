@@ -23,5 +23,5 @@
 - A request that fails isn't sent again unless the program asks. So a hub that closes an idle connection costs one rejection.
 - A damaged frame is taken to have used one sequence number, for its report and for `resume_at`.
 - Sequence numbers wrap, so a rejection says "missing" or "went back" by the shorter way around.
-- A client reads only as many bytes as it asked for. A frame that stray bytes push past the end of those hasn't arrived, so an overload in it is named when it's asked for again.
+- A client reads only as many bytes as it asked for. A frame that stray bytes push past the end of those hasn't arrived, so an overload in it is named when it's asked for again. It's reported as cut off, or as damaged if it and the stray bytes just before it fill 20 bytes.
 - A reply whose frames have shifted is rejected as garbled, unless the link gave a reason of its own. Each whole 20 bytes between its intact frames, or at either end, counts as one damaged frame. So a frame that has lost a byte is reported as missing.

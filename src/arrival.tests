@@ -45,3 +45,44 @@ test "two sound frames aren't taken for three" {
   expect Frame.decode(bytes[12..32]) is not none
   expect unpack(Reply { bytes }) == Arrival { frames: [first, second], cut_off: none }
 }
+
+type NoiseSize = Int where 1 <= it <= 45
+type PartSize = Int where 1 <= it <= 15
+type Piece = intact | bad_checksum | start_of_frame(PartSize) | noise(NoiseSize)
+
+// Works out what should be found from what was sent, without decoding anything.
+fn expect_found_as_sent(pieces: [Piece]) {
+  var parts = List<List<u8>>(), expected = List<Frame?>(), unreadable = 0
+  for i, piece in pieces {
+    var bytes = encoded(u64(i))
+    match piece {
+      :intact => {}
+      :bad_checksum => bytes[16] ^= 1
+      :start_of_frame(size) => bytes.truncate(size)
+      :noise(size) => bytes = noise(size)
+    }
+
+    if piece == :intact {
+      expected.push(sample(u64(i)))
+      unreadable = 0
+    } else {
+      for _ in bytes {
+        unreadable += 1
+        if unreadable % 20 == 0 { expected.push(none) }
+      }
+    }
+
+    parts.push(bytes)
+  }
+
+  expect frames_in(parts) == expected
+}
+
+test "whatever lies between them, intact frames are found once and in order" (pieces: List<Piece>) {
+  expect_found_as_sent(pieces)
+}
+
+test "a long reply is searched to its end" {
+  pattern: List<Piece> = [:noise(1), :intact, :bad_checksum, :intact, :start_of_frame(8), :intact]
+  expect_found_as_sent(List.filled(500, pattern).join([]))
+}

@@ -35,7 +35,8 @@ fn next_pair(edit client: Client) -> Text {
 data Run { outcomes: List<Text>, connections: Int }
 
 // Asks for a pair of frames once for each reply, from a hub that answers with those replies.
-fn run(replies: [List<Step>]) -> Run {
+// `extra_calls` is for requests that never reach the hub, and `pause` comes before each call.
+fn run(replies: [List<Step>], extra_calls: Size = 0, pause: Duration = 0s) -> Run {
   var answered = 0, connections = 0
   outcome = with_peers(
     10m,
@@ -50,7 +51,10 @@ fn run(replies: [List<Step>]) -> Run {
     },
     () => with Hub = tcp_hub() {
       var client = Client.new(Rods.new([rod]) catch _ { panic("there's one rod") }, 0)
-      replies.map(_ => next_pair(edit client))
+      List.filled_by(replies.size + extra_calls, _ => {
+        _ = tasks.sleep(pause)
+        next_pair(edit client)
+      })
     },
   )
   Run { outcomes: outcome.result else panic("the client never finished"), connections }
@@ -127,8 +131,47 @@ test "a stray byte spoils one batch, and not those after it" {
     == Run { outcomes: [garbled, "[0, 1]"], connections: 2 }
 }
 
+test "a reply that ends early, after a stray byte or not, still names each whole overload in it" {
+  stray = each("", "x")
+  size = each(0..200)
+  hangs_up = each(false, true)
+  overloads = List.filled_by(10, i => Frame { rod: 1, sequence: u64(i), counts: 100_001 }.encode())
+  var reply: List<Step> = [send(0, concat([stray, overloads.join([])[..size]]))]
+  if hangs_up { reply.push(Step { after_ms: 50, action: :close }) }
+  rods = Rods.new([rod])
+  outcome = with_peers(
+    10m,
+    [test_peers.Server { port: hub_port }],
+    [],
+    (_, received) => if Message.decode(received) is none { [] } else { copy reply },
+    () => with Hub = tcp_hub() {
+      var client = Client.new(rods, 0)
+      _ = client.next_batch(10) catch rejection { return rejection }
+      panic("the overloads were accepted")
+    },
+  )
+
+  rejection = outcome.result else panic("the client never finished")
+  expect rejection.overloads().map(reading => Int(reading.sequence))
+    == List.filled_by(size / 20, i => i)
+
+  // A stray byte and 19 bytes of a frame, with nothing after them, look like one damaged frame.
+  damaged = if stray == "x" and size == 19 { 1 } else { 0 }
+  expect rejection.problems.count(problem => problem is :damaged(_)) == damaged
+  expect rejection.resume_at == u64(size / 20 + damaged)
+}
+
+test "a hub that drops an idle connection costs one rejection" {
+  ending = Step { after_ms: 50, action: each(test_peers.Action.close, :reset) }
+  closed = "batch rejected: frame 2 didn't arrive, as the connection to the hub was closed"
+  expect run([[send(0, frames(0, 2)), ending], [send(0, frames(2, 2))]], extra_calls: 1, pause: 1s)
+    == Run { outcomes: ["[0, 1]", closed, "[2, 3]"], connections: 2 }
+}
+
 test "a hub that isn't listening is unreachable" {
-  with Hub = tcp_hub() { expect tensiometer.live_sequence() fails :unreachable(_) }
+  with Hub = tcp_hub() {
+    expect tensiometer.live_sequence() fails :unreachable(why) and why.contains("refused")
+  }
 }
 
 test "a caller's deadline ends the wait, and doesn't hide an overload" {
