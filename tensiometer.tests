@@ -183,3 +183,30 @@ test "clients in different tasks each get their own run from one fake hub" {
 
   expect runs == [[0, 1, 2, 3], [1, 2, 3, 4], [2, 3, 4, 5]]
 }
+
+test "the fake sends raw counts as they were given" (counts: i32) {
+  slack = Rod { id: 9, offset: i32.max_value(), scale: 1, proof_load: 1 }
+  Hub.sample(slack.id, counts)
+  var client = Client.new(Rods.new([slack]), 0)
+  expect client.next_batch(1).readings[0].counts == counts
+}
+
+test "the fake measures the nearest count that isn't above the tension, even a negative one" {
+  newtons = each(-6..=6)
+  tension = Kilonewtons.units(newtons)
+  Hub.measure(fore, tension)
+  var client = client_from(0)
+  counts = client.next_batch(1).readings[0].counts
+  expect fore.tension(counts) <= tension < fore.tension(counts + 1)
+}
+
+test "the fake waits for its next sample, and answers a later one with its oldest" {
+  Hub.measure(fore, 100)
+  var caught_up = client_from(1), ahead = client_from(2)
+  expect caught_up.rejection(1).problems == [:cut_off(1, :timed_out)]
+  expect ahead.rejection(1).problems == [:out_of_sequence(2, 0)]
+}
+
+test "the fake hangs up on a request that it doesn't understand" {
+  expect Hub.exchange("hello", frame_size) == :ok(Reply { bytes: [], cut_off: :closed })
+}
