@@ -46,3 +46,28 @@ test "a silent hub is waited for" {
   late = "batch rejected: frame 0 didn't arrive, as the hub didn't answer in time"
   expect printed_by_watch(4) == [late, late, late, late]
 }
+
+test "an overload is shown at once, even when its batch is asked for again" {
+  for rod in ship.rods {
+    if rod.id == 3 { Hub.report_overload(rod) } else { Hub.measure(rod, 90) }
+  }
+
+  Hub.corrupt_checksum(0)
+  overload = "rod 3 reads 245.002 kN in frame 2, above its proof load of 245.000 kN"
+  expect printed_by_watch(2) == [
+    "batch rejected: frame 0 is damaged; {overload}",
+    "batch rejected: {overload}",
+    "starting a new run at frame 4",
+  ]
+}
+
+test "each batch gets its own three tries" {
+  for _ in 0..3 { sample_every_rod(150) }
+  Hub.corrupt_checksum(0, times: 2)
+  Hub.corrupt_checksum(4, times: 3)
+  Hub.corrupt_checksum(8, times: 2)
+  lines = printed_by_watch(9)
+  expect lines.filter(line => line.starts_with("starting")) == ["starting a new run at frame 8"]
+  expect lines.count(line => line == "batch rejected: frame 4 is damaged") == 3
+  expect lines[lines.size - 1].starts_with("    8 | ")
+}
