@@ -25,6 +25,10 @@ test "a scale and a proof load have to be positive" {
   expect ProofLoad.of(0) is none and ProofLoad.of(-1) is none
 }
 
+test "a scale can be as large as 2,000,000,000, and no larger" {
+  expect Scale.of(2_000_000_000) is not none and Scale.of(2_000_000_000.000001) is none
+}
+
 test "rods are found by id" {
   other = Rod { ..rod, id: 9, offset: 0 }
   rods = Rods.new([other, rod])
