@@ -1,5 +1,5 @@
 // Reads the largest batches over a real socket, with as many rods as there can be: one that's
-// sound, and one in which every frame is an overload.
+// sound, one in which every frame is an overload, and that one again after a stray byte.
 
 import grants
 import net
@@ -9,20 +9,25 @@ import tls
 
 const size = 65_535
 
+fn encoded_batch(first: u64, counts: i32) -> List<u8> {
+  List
+    .filled_by(size, i => Frame { rod: u16(i), sequence: first +% u64(i), counts })
+    .flat_map(frame => frame.encode())
+}
+
 fn play_hub(listener: net.Conn) {
   :ok(client) = Net.accept(listener) else panic("the client connects")
-  for round in 0..2 {
+  overloads = encoded_batch(size, 100_001)
+  shifted = concat(["x", overloads])
+  for reply in [encoded_batch(0, 100_000), overloads, copy shifted[..overloads.size]] {
     _ = client.next()
-    client.add(
-      List
-        .filled_by(size, i => Frame {
-          rod: u16(i),
-          sequence: u64(round * size + i),
-          counts: i32(100_000 + round),
-        })
-        .flat_map(frame => frame.encode())
-    )
+    client.add(reply)
   }
+}
+
+fn overloads_in_next_batch(edit client: Client) -> Size {
+  _ = client.next_batch(size) catch rejection { return rejection.overloads().size }
+  panic("the overloads were accepted")
 }
 
 fn read_batches(port: net.Port) {
@@ -32,12 +37,10 @@ fn read_batches(port: net.Port) {
   with Tls = tls.Off {}, Hub = TcpHub.new(peer) {
     var client = Client.new(rods, 0)
     if client.next_batch(size).readings.size != size { panic("the first batch isn't whole") }
-    _ = client.next_batch(size) catch rejection {
-      if rejection.overloads().size != size { panic("an overload is missing") }
-      return
-    }
+    if overloads_in_next_batch(edit client) != size { panic("an overload is missing") }
 
-    panic("the overloads were accepted")
+    // The stray byte pushes the end of the last frame out of the reply.
+    if overloads_in_next_batch(edit client) != size - 1 { panic("a stray byte hid an overload") }
   }
 }
 
