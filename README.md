@@ -94,17 +94,28 @@ It runs over TCP. Numbers are big-endian, and each record ends with the CRC-32 o
 Asked for frames, a hub streams that many from the first one on, and waits for any that it has yet to sample. If it doesn't have the first one, it starts with the next that it has, or else with its oldest. It numbers all of its rods' samples in one sequence, in which 0 follows the largest u64.
 
 ## What's proved
+These hold for whatever bytes a `Hub` returns.
 - An accepted batch has as many readings as were asked for, with no gaps, and begins where the client's last accepted batch ended. A rejection leaves the client as it was.
 - No accepted reading is above its rod's proof load, even before rounding. Each reading is what its frame's bytes said, converted with that rod's calibration.
-- A batch is accepted exactly when all of its frames arrive undamaged, in sequence, from known rods and within their proof loads.
-- A rejection gives at least one reason, and names every overload whose frame is intact in the reply, even after a lost or stray byte, and whatever else went wrong.
-- Decoding an encoded frame gives back the same rod, sequence and counts, and the same goes for the other records. A frame with any one byte changed is refused.
+- A batch is accepted exactly when all of its frames arrive end to end, undamaged, in sequence, from known rods and within their proof loads.
+- A rejection names every overload whose frame is intact in the reply, even after a lost or stray byte, and whatever else went wrong. A reply is only as long as was asked for, so a frame that stray bytes push past its end isn't named until it's asked for again.
+- Each overload that's named is an intact frame from the reply, and is above its rod's proof load. `overloads()` gives just those, in order.
+- A rejection gives at least one reason. Its `problems` are all that was wrong with the frames that were found, in order, and nothing else, and `resume_at` follows the last of those frames.
+- When the hub gives a reply, `is_worth_retrying()` is true exactly when it was cut off or shifted, or had a frame that was damaged or out of sequence. It's always true when there's no reply.
+- A client makes one request for each batch, for just that batch's frames, and hangs up exactly when a retry is advised. `live_sequence()` returns the position that the hub sent, and otherwise hangs up and fails.
+- A frame is encoded as the table above says, and is decoded only if its size, marker and checksum are right.
+- Decoding an encoded frame gives back the same rod, sequence and counts, and the same goes for the other records. A record with any one byte changed is refused.
 - A larger count never converts to a smaller tension, and a tension is the exact one rounded up to a whole newton.
+- `Rods.new` keeps each rod as it was given, and fails exactly when an id is repeated.
+
+In these, "intact" means that 20 bytes have the marker and a good checksum. A checksum catches accidents, and not forgery, and about one random change in four billion gets past it. The proofs rely on Stet's standard library, including its CRC-32.
 
 ## What's only tested
-- The byte layout, and that the client asks for the right frames. A frame with any two bits flipped is tested on one sample. A checksum catches accidents, and not forgery.
-- A rejection's other problems, its wording, `resume_at` and `is_worth_retrying()`.
-- `live_sequence()`, and `TcpHub`'s time limits and reconnecting, on a simulated network with faults. The demo and the largest batch are also run over a real socket.
+- In a reply that a lost or stray byte has shifted: that the intact frames are listed once and in order, and how many damaged frames the other bytes count as.
+- The byte layout of the records other than frames. A frame with any two bits flipped is tested on one sample.
+- A rejection's wording, including that it prints every problem, and `newtons()`.
+- Which `LinkError` is given when a call to the `Hub` gets no answer, or when `live_sequence()` fails.
+- That `TcpHub` hands over the bytes that it read, and its time limits and reconnecting, on a simulated network with faults. The demo and the largest batch are also run over a real socket.
 - The fake hub and the demo.
 
 That a provider of `Hub` returns a whole reply, or says why not, is checked on every call.
