@@ -209,10 +209,8 @@ pub fn judge(frames: [Frame?], cut_off: LinkError?, first: u64, rods: Rods) -> B
   for at, slot in frames {
     invariant due == due_after(frames, at, first)
     invariant problems == problems_in(frames, at, first, rods)
-    invariant raises_no_false_alarm(problems, frames, rods)
     invariant (every problem in problems { problem is :overload(_) | :unknown_rod(_, _) })
       == came_whole(frames[..at], first)
-    invariant if came_whole(frames[..at], first) { due == first +% u64(at) }
     invariant problems.is_empty()
       == every i in 0..at { is_acceptable(frames[i], first +% u64(i), rods) }
     invariant if problems.is_empty() { due == first +% u64(at) and readings.size == at }

@@ -74,10 +74,6 @@ pub fn Rods.new(rods: [Rod]) -> Rods fails DuplicateRod {
       by_id.has(id) == any i in 0..at { rods[i].id == id }
     }
 
-    invariant every id: u16 {
-      if by_id.has(id) { rods[..at].count(each => each.id == id) >= 1 }
-    }
-
     if by_id.has(rod.id) { fail DuplicateRod { id: rod.id } }
     by_id[rod.id] = rod
   }
