@@ -108,7 +108,7 @@ These hold for whatever bytes a `Hub` returns.
 - A larger count never converts to a smaller tension, and a tension is the exact one rounded up to a whole newton.
 - `Rods.new` keeps each rod as it was given, and fails exactly when an id is repeated.
 
-In these, "intact" means that 20 bytes have the marker and a good checksum. A checksum catches accidents, and not forgery, and about one random change in four billion gets past it. The proofs rely on Stet's standard library, including its CRC-32.
+In these, "intact" means that 20 bytes have the marker and a good checksum, unless they straddle two frames of a reply that's nothing but good frames. A checksum catches accidents, and not forgery, and about one random change in four billion gets past it. The proofs rely on Stet's standard library, including its CRC-32.
 
 ## What's only tested
 - In a reply that a lost or stray byte has shifted: that the intact frames are listed once and in order, and how many damaged frames the other bytes count as.

@@ -26,6 +26,20 @@ pub spec fn is_shifted(bytes: [u8]) -> Bool {
   any at in 0..bytes.size { at % frame_size != 0 and intact_at(bytes, at) is not none }
 }
 
+pub spec fn has_every_intact_frame(frames: [Frame?], bytes: [u8]) -> Bool {
+  every at in 0..bytes.size {
+    if intact_at(bytes, at) is some(sent) { frames.has(sent) }
+  }
+}
+
+pub spec fn has_only_intact_frames(frames: [Frame?], bytes: [u8]) -> Bool {
+  every slot in frames {
+    if slot is not none {
+      any at in 0..bytes.size { intact_at(bytes, at) == slot }
+    }
+  }
+}
+
 // A shifted reply always counts as cut off, since its size no longer says how many frames it has.
 pub fn unpack(reply: Reply) -> Arrival {
   claim if is_shifted(reply.bytes) {
@@ -39,19 +53,21 @@ pub fn unpack(reply: Reply) -> Arrival {
     if slot is not none { result.frames.has(slot) }
   }
 
-  claim every at in 0..reply.bytes.size {
-    if intact_at(reply.bytes, at) is some(sent) { result.frames.has(sent) }
-  }
-
-  claim every slot in result.frames {
-    if slot is not none {
-      any at in 0..reply.bytes.size { intact_at(reply.bytes, at) == slot }
-    }
-  }
+  claim has_every_intact_frame(result.frames, reply.bytes)
+  claim has_only_intact_frames(result.frames, reply.bytes)
 
   frames = frame.decode_all(reply.bytes)
   is_sound = reply.bytes.size % frame_size == 0 and frames.all(slot => slot is not none)
+  prove is_sound == is_unbroken(reply.bytes)
+  prove every i, slot in frames { slot == intact_at(reply.bytes, i * frame_size) }
   if is_sound or not has_shifted_frame(reply.bytes) {
+    // Every intact frame is in its place, so it has already been decoded.
+    prove every at in 0..reply.bytes.size {
+      if intact_at(reply.bytes, at) is some(sent) {
+        at % frame_size == 0 and frames[at / frame_size] == sent
+      }
+    }
+
     return Arrival { frames, cut_off: reply.cut_off }
   }
 
@@ -59,6 +75,9 @@ pub fn unpack(reply: Reply) -> Arrival {
 }
 
 fn has_shifted_frame(bytes: [u8]) -> Bool {
+  proved require not is_unbroken(bytes)
+  claim result == is_shifted(bytes)
+
   for at in 0..bytes.size {
     if at % frame_size != 0 and decode_at(bytes, at) is not none { return true }
   }
@@ -68,6 +87,9 @@ fn has_shifted_frame(bytes: [u8]) -> Bool {
 
 // Each whole frame's worth of bytes that's between the intact frames counts as a damaged one.
 fn search(bytes: [u8]) -> List<Frame?> {
+  proved require not is_unbroken(bytes)
+  claim has_every_intact_frame(result, bytes) and has_only_intact_frames(result, bytes)
+
   var frames = List<Frame?>(), end = 0
 
   // This doesn't skip past a frame that it finds. One that has lost its last byte can borrow it
@@ -84,6 +106,8 @@ fn search(bytes: [u8]) -> List<Frame?> {
 }
 
 fn decode_at(bytes: [u8], at: Size) -> Frame? {
+  claim if not is_unbroken(bytes) { result == intact_at(bytes, at) }
+
   if at > bytes.size - frame_size { return none }
   Frame.decode(bytes[at..at + frame_size])
 }
