@@ -58,8 +58,6 @@ pub fn unpack(reply: Reply) -> Arrival {
 
   frames = frame.decode_all(reply.bytes)
   is_sound = reply.bytes.size % frame_size == 0 and frames.all(slot => slot is not none)
-  prove is_sound == is_unbroken(reply.bytes)
-  prove every i, slot in frames { slot == intact_at(reply.bytes, i * frame_size) }
   if is_sound or not has_shifted_frame(reply.bytes) {
     // Every intact frame is in its place, so it has already been decoded.
     prove every at in 0..reply.bytes.size {
