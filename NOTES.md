@@ -8,7 +8,7 @@
 ## Rules that must always hold
 1. An accepted batch has no gaps, and begins right after the last accepted batch.
 2. No accepted batch has a reading above its rod's proof load.
-3. An overload is never hidden: a rejection names every one that arrived intact, whatever else went wrong.
+3. An overload is never hidden: a rejection names every one that arrived intact, whatever else went wrong, even after a lost or stray byte. A frame has arrived if all of it is in the reply that the client read.
 4. A batch with nothing wrong is accepted whole.
 5. Decoding an encoded frame gives back the same rod, sequence and counts.
 6. A damaged frame is never shown as a reading.
