@@ -47,6 +47,12 @@ test "a silent hub is waited for" {
   expect printed_by_watch(4) == [late, late, late, late]
 }
 
+test "a hub that pauses partway through a batch is waited for" {
+  for rod in ship.rods[..2] { Hub.measure(rod, 150) }
+  late = "batch rejected: frame 2 didn't arrive, as the hub didn't answer in time"
+  expect printed_by_watch(4) == [late, late, late, late]
+}
+
 test "an overload is shown at once, even when its batch is asked for again" {
   for rod in ship.rods {
     if rod.id == 3 { Hub.report_overload(rod) } else { Hub.measure(rod, 90) }
