@@ -1,4 +1,6 @@
 import system { FakeStdout }
+import tasks
+import tensiometer { LinkError, Reply, frame_size }
 
 with tensiometer
 
@@ -76,4 +78,49 @@ test "each batch gets its own three tries" {
   expect lines.filter(line => line.starts_with("starting")) == ["starting a new run at frame 8"]
   expect lines.count(line => line == "batch rejected: frame 4 is damaged") == 3
   expect lines[lines.size - 1].starts_with("    8 | ")
+}
+
+type FewTries = Int where 0 <= it <= 5
+
+// What comes before a sample: a wait, in the dashboard's tries, and then calls that get no answer.
+data Outage { pause: FewTries, lost_calls: FewTries }
+
+fn sample_after_each(outages: [Outage]) {
+  for outage in outages {
+    _ = tasks.sleep(200ms * outage.pause)
+    for _ in 0..outage.lost_calls { Hub.exchange.answer_next(:timed_out) }
+    Hub.measure(ship.rods[0], 150)
+  }
+}
+
+test "outages never cost a batch, wherever they fall" (outages: List<Outage>) {
+  enough_tries = outages.sum(outage => outage.pause + outage.lost_calls + 1)
+  (lines, _) = tasks.all(() => printed_by_watch(enough_tries), () => sample_after_each(outages))
+  expect lines.filter_map(line => line.cut('|').0.trim().to_int())
+    == List.filled_by(outages.size / batch_size, i => i * batch_size)
+  expect not lines.any(line => line.starts_with("starting a new run"))
+}
+
+// A link to the fake hub that never carries more than `most` bytes of a reply.
+type ShortLink { most: Size, cause: LinkError }
+
+ShortLink is Hub {
+  fn exchange(self, request: [u8], reply_size: Size) -> Hub.exchange {
+    answer = Hub.exchange(request, reply_size)
+    :ok(reply) = answer else return answer
+    if reply.bytes.size <= @most { return answer }
+    :ok(Reply { bytes: copy reply.bytes[..@most], cut_off: @cause })
+  }
+
+  fn hang_up(self) {}
+}
+
+test "a link that cuts every batch short doesn't hide a later overload" {
+  for _ in 0..2 { sample_every_rod(150) }
+  Hub.report_overload(ship.rods[0])
+  most = each(frame_size..batch_size * frame_size)
+  with Hub = ShortLink { most, cause: each(LinkError.timed_out, :closed) } {
+    expect printed_by_watch(9 * max_tries)
+      .any(line => line.contains("in frame 8, above its proof load"))
+  }
 }
