@@ -5,7 +5,7 @@ import cli
 import grants
 import settings
 import tasks
-import tensiometer { Client, Hub, Reading, Rods, TcpHub }
+import tensiometer { Client, Hub, Reading, Rejection, Rods, TcpHub }
 import tls
 import ./ship
 
@@ -24,16 +24,29 @@ fn describe(reading: Reading) -> Text {
   "rod {reading.rod} {"{reading.tension}".pad_start(7)} kN {"{percent}".pad_start(3)}%"
 }
 
+// Whether the batch that begins at `first` is only waiting for the hub. `sampled` is the hub's
+// position when it was last asked.
+fn is_outage(rejection: Rejection, first: u64, edit sampled: u64) -> Bool {
+  if rejection.resume_at == first { return true }
+  if not rejection.problems.any(problem => problem is :cut_off(_, _)) { return false }
+
+  // The hub may have paused, or the link may be unable to carry a whole batch. It's the link if the
+  // hub had the next frame before this try began, or if the link garbles the hub's position too.
+  hub_had_more = Int.wrap(sampled -% rejection.resume_at) > 0
+  sampled = tensiometer.live_sequence() catch cause { return cause != :garbled }
+  not hub_had_more
+}
+
 fn watch(start: u64, batches: Size) {
   rods = Rods.new(ship.rods)
-  var client = Client.new(rods, start), tries = 0
+  var client = Client.new(rods, start), tries = 0, sampled = start
   for _ in 0..batches {
     batch = client.next_batch(batch_size) catch rejection {
       // Show every rejection, since it may hold an overload.
       Console.print("{rejection}")
 
-      // A try counts only if some frame arrived, so an outage never makes this give up on a batch.
-      if rejection.resume_at != client.next_sequence { tries += 1 }
+      // An outage doesn't count as a try, so it never makes this give up on a batch.
+      if not is_outage(rejection, client.next_sequence, edit sampled) { tries += 1 }
       if rejection.is_worth_retrying() and tries < max_tries {
         if tasks.sleep(200ms) is not :woke { return }
       } else {

@@ -124,3 +124,25 @@ test "a link that cuts every batch short doesn't hide a later overload" {
       .any(line => line.contains("in frame 8, above its proof load"))
   }
 }
+
+// A link to the fake hub that puts a stray byte before each reply.
+type NoisyLink {}
+
+NoisyLink is Hub {
+  fn exchange(self, request: [u8], reply_size: Size) -> Hub.exchange {
+    answer = Hub.exchange(request, reply_size)
+    :ok(reply) = answer else return answer
+    :ok(Reply { ..reply, bytes: copy concat(["x", reply.bytes]).first_items(reply_size) })
+  }
+
+  fn hang_up(self) {}
+}
+
+test "a link that shifts every reply doesn't hide a later overload" {
+  for _ in 0..2 { sample_every_rod(150) }
+  Hub.report_overload(ship.rods[0])
+  with Hub = NoisyLink {} {
+    expect printed_by_watch(9 * max_tries)
+      .any(line => line.contains("in frame 8, above its proof load"))
+  }
+}
