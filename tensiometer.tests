@@ -210,3 +210,18 @@ test "the fake waits for its next sample, and answers a later one with its oldes
 test "the fake hangs up on a request that it doesn't understand" {
   expect Hub.exchange("hello", frame_size) == :ok(Reply { bytes: [], cut_off: :closed })
 }
+
+fn counts_of_first_sample() -> i32? {
+  :ok(reply) = Hub.exchange(Message.ask_frames(0, 1).encode(), frame_size) else return none
+  Frame.decode(reply.bytes)?.counts
+}
+
+test "the fake measures a tension that's above the gauge's range as its largest count" {
+  Hub.measure(Rod { ..fore, scale: 0.0001 }, 300)
+  expect counts_of_first_sample() == i32.max_value()
+}
+
+test "the fake overloads a rod with the largest scale" {
+  Hub.report_overload(Rod { id: 1, offset: 0, scale: 2_000_000_000, proof_load: 10_000_000_000 })
+  expect counts_of_first_sample() == 5001
+}
