@@ -225,3 +225,25 @@ test "the fake overloads a rod with the largest scale" {
   Hub.report_overload(Rod { id: 1, offset: 0, scale: 2_000_000_000, proof_load: 10_000_000_000 })
   expect counts_of_first_sample() == 5001
 }
+
+test "for any rod, the fake measures the largest count that isn't above the tension" (
+  gauge: Rod,
+  tension: Kilonewtons,
+) {
+  // No count reads less than this, so the fake has nothing to send.
+  if tension < gauge.tension(i32.min_value()) { return }
+
+  Hub.measure(gauge, tension)
+  counts = counts_of_first_sample() else panic("there's a sample")
+  expect gauge.tension(counts) <= tension
+  expect counts == i32.max_value() or gauge.tension(counts + 1) > tension
+}
+
+test "for any rod, the fake's overload is the smallest count above the proof load" (gauge: Rod) {
+  // No count overloads this rod, so the fake has nothing to send.
+  if gauge.tension(i32.max_value()) <= gauge.proof_load { return }
+
+  Hub.report_overload(gauge)
+  counts = counts_of_first_sample() else panic("there's a sample")
+  expect gauge.tension(counts - 1) <= gauge.proof_load < gauge.tension(counts)
+}
