@@ -79,7 +79,7 @@ test "the dashboard says why a batch was rejected" with tensiometer {
 | `Hub.drop_frame(sequence, times: 1)` | Leaves that frame out, that many times. |
 | `Hub.corrupt_checksum(sequence, times: 1)` | Sends that frame with a bad checksum, that many times. |
 
-It times out at once when it runs out of samples. To start at another number, write `with Hub = tensiometer.FakeHub.new(first: 500)`.
+It times out at once when it runs out of samples, and panics if the rod's gauge has no such count. To start at another number, write `with Hub = tensiometer.FakeHub.new(first: 500)`.
 
 ## The protocol
 It runs over TCP. Numbers are big-endian, and each record ends with the CRC-32 of its earlier bytes.

@@ -78,10 +78,12 @@ fn use_fault(edit times_left: Map<u64, Size>, sequence: u64) -> Bool {
   true
 }
 
-fn largest_count_within(rod: Rod, tension: Kilonewtons) -> Int {
-  Int(rod.offset) + (tension.units * 1_000_000).floor_div(rod.scale.units)
+// A gauge reads its largest count for any tension that's above its range.
+fn largest_count_within(rod: Rod, tension: Kilonewtons) -> i128 {
+  strain = (i128(tension.units) * 1_000_000).floor_div(rod.scale.units)
+  min(strain + rod.offset, i32.max_value())
 }
 
-fn gauge_counts(counts: Int) -> i32 {
+fn gauge_counts(counts: i128) -> i32 {
   i32.of(counts) else panic("that tension is outside the range of the rod's gauge")
 }
