@@ -247,3 +247,11 @@ test "for any rod, the fake's overload is the smallest count above the proof loa
   counts = counts_of_first_sample() else panic("there's a sample")
   expect gauge.tension(counts - 1) <= gauge.proof_load < gauge.tension(counts)
 }
+
+// A test's limit on its work stops this if each request costs more than the one before.
+test "the fake answers as quickly late in a long voyage as early in it" {
+  samples = 300_000
+  for _ in 0..samples { Hub.sample(fore.id, 0) }
+  var client = client_from(0)
+  for _ in 0..samples / 4 { expect client.next_batch(4) succeeds }
+}
