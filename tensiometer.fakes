@@ -55,9 +55,10 @@ pub FakeHub is Hub {
 }
 
 fn FakeHub.send_frames(edit self, first: u64, count: u16) -> List<u8> {
-  // A hub that doesn't have the frame starts with its oldest, unless the frame is yet to be taken.
-  start = @frames.find_where(held => held.sequence == first)
-    else if first == @next_sequence { @frames.size } else { 0 }
+  // The samples are numbered without gaps. A hub that doesn't have the frame starts with its
+  // oldest, unless the frame is the next to be taken.
+  behind = @next_sequence -% first
+  start = if behind <= u64(@frames.size) { @frames.size - Int(behind) } else { 0 }
 
   var bytes = List<u8>()
   for held in @frames[start..] {
