@@ -45,7 +45,7 @@ For a hub on another machine, use `grants.peer` (and drop `tls.Off`), or `grants
 A batch has 1 to 65,535 readings. Each has its `rod`, `sequence`, `counts`, `proof_load` and `tension` in kilonewtons, and `newtons()`. Tension is `(counts - offset) × scale`, rounded up to a whole newton. A reading exactly at the proof load is accepted.
 
 ### When a batch is rejected
-Always show the rejection, since **that's where overloads are reported**. It prints as a sentence, `overloads()` gives those readings, and `problems` lists all that was wrong:
+Always show the rejection, since **that's where overloads are reported**. It comes only when the batch ends, so a smaller batch warns sooner. It prints as a sentence, `overloads()` gives those readings, and `problems` lists all that was wrong:
 
 | Problem | Meaning |
 |-|-|
@@ -55,7 +55,9 @@ Always show the rejection, since **that's where overloads are reported**. It pri
 | `:unknown_rod(rod, sequence)` | The client has no calibration for the rod. |
 | `:cut_off(sequence, cause)` | The hub was unreachable, slow or hung up, lost or stray bytes shifted its frames, or your task was canceled. |
 
-The client stays where it was, so the next call asks for the same frames, and reconnects if it has to. `is_worth_retrying()` says whether that could help. **A client never gets past an overload,** or a frame that's lost for good. To go on, start a new run with `Client.new(rods, rejection.resume_at)`. `watch` in demo/dashboard.stet is a loop that does both.
+The client stays where it was, so the next call asks for the same frames, and reconnects if it has to. `is_worth_retrying()` says whether that could help. It's true even when your task was canceled, so wait between tries, and stop if that wait is canceled.
+
+**A client never gets past an overload,** or a frame that's lost for good. To go on, start a new run with `Client.new(rods, rejection.resume_at)`. Retry first if that's advised, since the new run skips the frames that were damaged or missing, and any of those could be an overload. `watch` in demo/dashboard.stet is a loop that does both.
 
 ### Test with the fake hub
 A test that says `with tensiometer` gets a fake hub, whose samples are numbered from 0. This one tests the program above:
@@ -98,7 +100,7 @@ These hold for whatever bytes a `Hub` returns.
 - An accepted batch has as many readings as were asked for, with no gaps, and begins where the client's last accepted batch ended. A rejection leaves the client as it was.
 - No accepted reading is above its rod's proof load, even before rounding. Each reading is what its frame's bytes said, converted with that rod's calibration.
 - A batch is accepted exactly when all of its frames arrive end to end, undamaged, in sequence, from known rods and within their proof loads.
-- A rejection names every overload whose frame is intact in the reply, even after a lost or stray byte, and whatever else went wrong. A reply is only as long as was asked for, so a frame that stray bytes push past its end isn't named until it's asked for again.
+- A rejection names every overload whose frame is intact in the reply, even after a lost or stray byte, and whatever else went wrong. A reply is only as long as was asked for, so a frame that stray bytes push past its end isn't named until a retry brings it whole.
 - Each overload that's named is an intact frame from the reply, and is above its rod's proof load. `overloads()` gives just those, in order.
 - A rejection gives at least one reason. Its `problems` are all that was wrong with the frames that were found, in order, and nothing else, and `resume_at` follows the last of those frames.
 - When the hub gives a reply, `is_worth_retrying()` is true exactly when it was cut off or shifted, or had a frame that was damaged or out of sequence. It's always true when there's no reply.
@@ -111,11 +113,11 @@ These hold for whatever bytes a `Hub` returns.
 In these, "intact" means that 20 bytes have the marker and a good checksum, unless they straddle two frames of a reply that's nothing but good frames. A checksum catches accidents, and not forgery, and about one random change in four billion gets past it. The proofs rely on Stet's standard library, including its CRC-32.
 
 ## What's only tested
-- In a reply that a lost or stray byte has shifted: that the intact frames are listed once and in order, and how many damaged frames the other bytes count as.
+- In a reply that a lost or stray byte has shifted: that the intact frames are listed once and in order, and how many damaged frames the other bytes count as. Its `resume_at` depends on both.
 - The byte layout of the records other than frames. A frame with any two bits flipped is tested on one sample.
 - A rejection's wording, including that it prints every problem, and `newtons()`.
 - Which `LinkError` is given when a call to the `Hub` gets no answer, or when `live_sequence()` fails.
-- That `TcpHub` hands over the bytes that it read, and its time limits and reconnecting, on a simulated network with faults. The demo and the largest batch are also run over a real socket.
+- That `TcpHub` hands over the bytes that it read, and its time limits and reconnecting, on a simulated network with faults. The demo and the largest batch are also run over a real socket. No test uses TLS.
 - The fake hub and the demo.
 
 That a provider of `Hub` returns a whole reply, or says why not, is checked on every call.
