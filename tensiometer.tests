@@ -138,6 +138,14 @@ test "only a new client gets past an overload" {
   expect sequences(client.next_batch(2)) == [2, 3]
 }
 
+test "a rod that only its largest count overloads still rejects a batch" {
+  narrow = Rod { id: 7, offset: 2_147_383_646, scale: 1, proof_load: 100 }
+  Hub.sample(narrow.id, 2_147_483_647)
+  var client = Client.new(Rods.new([narrow]), 0)
+  expect "{client.rejection(1)}"
+    == "batch rejected: rod 7 reads 100.001 kN in frame 0, above its proof load of 100.000 kN"
+}
+
 test "the largest batch is accepted" {
   for _ in 0..65_535 { Hub.measure(fore, 100) }
   var client = client_from(0)

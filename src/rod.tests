@@ -40,3 +40,46 @@ test "a repeated id is refused" {
   expect Rods.new([rod, Rod { ..rod, id: 9 }, rod]) fails DuplicateRod { id: 1 }
   expect "{DuplicateRod { id: 1 }}" == "rod 1 is listed twice"
 }
+
+const sound = Rod { id: 7, offset: 0, scale: 0.05, proof_load: 245 }
+
+// Its scale was typed in kilonewtons.
+const mistyped = Rod { ..sound, scale: 0.00005 }
+
+const mistyped_refusal = "rod 7 can never show an overload: its gauge reads at most 107.375 kN, and its proof load is 245.000 kN"
+
+fn verdict(rods: [Rod]) -> Text {
+  _ = Rods.new(rods) catch refusal { return "{refusal}" }
+  "accepted"
+}
+
+test "a scale in kilonewtons, or a proof load in newtons, is refused" {
+  expect verdict([mistyped]) == mistyped_refusal
+  expect verdict([Rod { ..sound, proof_load: 245_000 }])
+    == "rod 7 can never show an overload: its gauge reads at most 107374.183 kN, and its proof load is 245000.000 kN"
+  expect verdict([sound]) == "accepted"
+}
+
+test "a gauge that only just reaches its proof load is refused" {
+  level = Rod { id: 7, offset: 2_147_383_647, scale: 1, proof_load: 100 }
+  expect verdict([level])
+    == "rod 7 can never show an overload: its gauge reads at most 100.000 kN, and its proof load is 100.000 kN"
+  expect verdict([Rod { ..level, offset: 2_147_383_646 }]) == "accepted"
+}
+
+test "a gauge that passes its proof load by a part of a newton is accepted" {
+  fine = Rod { id: 7, offset: 0, scale: 0.0001, proof_load: 214.748 }
+  expect verdict([fine]) == "accepted"
+  expect verdict([Rod { ..fine, proof_load: 214.749 }])
+    == "rod 7 can never show an overload: its gauge reads at most 214.749 kN, and its proof load is 214.749 kN"
+}
+
+test "a refusal names the first rod that has something wrong" {
+  expect verdict([rod, mistyped, rod]) == mistyped_refusal
+  expect verdict([rod, rod, mistyped]) == "rod 1 is listed twice"
+}
+
+test "a rod with both faults is refused as a repeat" {
+  expect verdict([sound, mistyped]) == "rod 7 is listed twice"
+  expect verdict([mistyped, sound]) == mistyped_refusal
+}
