@@ -136,6 +136,19 @@ pub fn Client.next_batch(edit self, size: BatchSize) -> Batch fails Rejection us
     }
   }
 
+  // No rod's check is switched off: a gauge at its largest count always raises the alarm.
+  claim every Hub.exchange returned answer {
+    if answer is :ok(Reply { bytes, .. }) {
+      every at in 0..bytes.size {
+        if arrival.intact_at(bytes, at) is some(sent)
+            and sent.counts == i32.max_value()
+            and (old @rods).get(sent.rod) is not none {
+          fails Rejection { problems, .. } and batch.names_overload(problems, sent, old @rods)
+        }
+      }
+    }
+  }
+
   reply = ask(:ask_frames(@next_sequence, u16(size)), size * frame_size)
   arrived = arrival.unpack(reply)
 

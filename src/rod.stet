@@ -23,6 +23,11 @@ pub spec fn Rod.exact_micronewtons(self, counts: i32) -> Int {
   (Int(counts) - Int(@offset)) * @scale.units
 }
 
+// Whether the gauge's largest count is above the proof load, with no rounding.
+spec fn Rod.can_be_overloaded(self) -> Bool {
+  @exact_micronewtons(2_147_483_647) > @proof_load.units * 1_000_000
+}
+
 // Converts counts to tension, which is negative below the offset. It's rounded up to a whole
 // newton, so that rounding can't make an overload look safe.
 pub fn Rod.tension(self, counts: i32) -> Kilonewtons {
@@ -44,6 +49,7 @@ pub proof fn a_larger_count_is_never_less_tension(rod: Rod, smaller: i32, larger
 
 // A set of rods in which no two have the same id.
 pub type Rods { by_id: Map<u16, Rod> }
+  claim every _, rod in @by_id { rod.can_be_overloaded() }
 
 pub data DuplicateRod { id: u16 }
 
