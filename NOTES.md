@@ -6,7 +6,6 @@
 - **Does each rod have its own sequence?** Here the hub numbers all of its frames in one sequence, whichever rod they're from.
 - **Should `resume_at` pass frames that only look damaged?** Stray bytes can push an intact frame out of a reply, and are then counted as that frame. If 40 of them follow frame 0 in a batch of three, frames 1 and 2 are called damaged and `resume_at` is 3, even if both are overloads. A retry gets them, unless the stray bytes come every time. The other choices are to stop `resume_at` at the last intact frame, where a frame that's damaged for good could hold a program up, or to let a `Hub` read past the size that was asked for.
 - **Should an overload end the wait for its batch?** Here it's reported when the batch ends. At ten samples a second, that's up to 5 seconds late in a batch of 50, and 109 minutes late in the largest.
-- **Should a rod be refused if its gauge can't reach its proof load?** Here it's accepted, and can never be overloaded. With no offset and a scale of 0.0001, the largest count reads 214.749 kN, which passes on a 375 kN rod.
 - **Does a hub keep its numbering when it restarts?** Here it's taken to. If it starts again from 0, and passes a client's place before that client next asks, the client carries on with no rejection, and never sees the new frames before that place. Noticing would take a field that a frame doesn't have.
 
 ## Rules that must always hold
@@ -17,10 +16,11 @@
 5. Decoding an encoded frame gives back the same rod, sequence and counts.
 6. A damaged frame is never shown as a reading.
 7. A larger count never converts to a smaller tension.
+8. Every rod that a client watches can be overloaded: some count from its gauge rejects a batch.
+9. A list in which every rod can be overloaded, and no id is repeated, is accepted.
 
 ## Other rules
 - A scale is above 0 and at most 2,000,000,000 newtons a count, with up to six decimal places. A proof load is above 0.
-- A list of rods that repeats an id is refused.
 - A frame from a rod with no calibration rejects its batch, since its proof load isn't known.
 - A count below a rod's offset gives a negative tension, which is accepted.
 - Connecting to a hub gives up after 10 seconds, whatever the `patience`.

@@ -44,6 +44,16 @@ For a hub on another machine, use `grants.peer` (and drop `tls.Off`), or `grants
 
 A batch has 1 to 65,535 readings. Each has its `rod`, `sequence`, `counts`, `proof_load` and `tension` in kilonewtons, and `newtons()`. Tension is `(counts - offset) × scale`, rounded up to a whole newton. A reading exactly at the proof load is accepted.
 
+### When a list of rods is refused
+`Rods.new` fails at the first rod in the list that has something wrong. A rod with both faults is refused as a repeat.
+
+| Failure | Meaning |
+|-|-|
+| `DuplicateRod { id }` | An earlier rod has the same id. |
+| `UnwatchableRod { id, highest_tension, proof_load }` | Even the largest count, 2,147,483,647, isn't above the rod's proof load, so it could never show an overload. |
+
+**This catches only some slips, and doesn't show that a calibration is right.** For a 245 kN rod with a scale of 0.05, it catches a scale typed in kilonewtons, or a proof load typed in newtons. With a scale of 2.5, both slips get through, and the rod then looks healthy at far above its proof load. So check each rod's figures against its certificate.
+
 ### When a batch is rejected
 Always show the rejection, since **that's where overloads are reported**. It comes only when the batch ends, so a smaller batch warns sooner. It prints as a sentence, `overloads()` gives those readings, and `problems` lists all that was wrong:
 
@@ -81,7 +91,7 @@ test "the dashboard says why a batch was rejected" with tensiometer {
 | `Hub.drop_frame(sequence, times: 1)` | Leaves that frame out, that many times. |
 | `Hub.corrupt_checksum(sequence, times: 1)` | Sends that frame with a bad checksum, that many times. |
 
-It times out at once when it runs out of samples, and panics if the rod's gauge has no such count. To start at another number, write `with Hub = tensiometer.FakeHub.new(first: 500)`.
+It takes samples for any rod, even one that `Rods.new` would refuse. It times out at once when it runs out of samples, and panics if the rod's gauge has no such count. To start at another number, write `with Hub = tensiometer.FakeHub.new(first: 500)`.
 
 ## The protocol
 It runs over TCP. Numbers are big-endian, and each record ends with the CRC-32 of its earlier bytes.
@@ -108,14 +118,15 @@ These hold for whatever bytes a `Hub` returns.
 - A frame is encoded as the table above says, and is decoded only if its size, marker and checksum are right.
 - Decoding an encoded frame gives back the same rod, sequence and counts, and the same goes for the other records. A record with any one byte changed is refused.
 - A larger count never converts to a smaller tension, and a tension is the exact one rounded up to a whole newton.
-- `Rods.new` keeps each rod as it was given, and fails exactly when an id is repeated.
+- `Rods.new` keeps each rod as it was given, and fails exactly when an id is repeated or a rod's largest count isn't above its proof load. The failure is for the first such rod, and has that rod's figures. It's a `DuplicateRod` exactly when that rod is a repeat.
+- Every rod that a client watches can be overloaded: an intact frame with its largest count rejects the batch, and is named as an overload.
 
 In these, "intact" means that 20 bytes have the marker and a good checksum, unless they straddle two frames of a reply that's nothing but good frames. A checksum catches accidents, and not forgery, and about one random change in four billion gets past it. The proofs rely on Stet's standard library, including its CRC-32.
 
 ## What's only tested
 - In a reply that a lost or stray byte has shifted: that the intact frames are listed once and in order, and how many damaged frames the other bytes count as. Its `resume_at` depends on both.
 - The byte layout of the records other than frames. A frame with any two bits flipped is tested on one sample.
-- A rejection's wording, including that it prints every problem, and `newtons()`.
+- The wording of a refused list of rods and of a rejection, including that it prints every problem, and `newtons()`.
 - Which `LinkError` is given when a call to the `Hub` gets no answer, or when `live_sequence()` fails.
 - That `TcpHub` hands over the bytes that it read, and its time limits and reconnecting, on a simulated network with faults. The demo and the largest batch are also run over a real socket. No test uses TLS.
 - The fake hub and the demo.

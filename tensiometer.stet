@@ -21,6 +21,7 @@ pub type ProofLoad = rod.ProofLoad
 pub type Rod = rod.Rod
 pub type Rods = rod.Rods
 pub type DuplicateRod = rod.DuplicateRod
+pub type UnwatchableRod = rod.UnwatchableRod
 
 pub type Reading = batch.Reading
 pub type Batch = batch.Batch

@@ -138,6 +138,17 @@ test "only a new client gets past an overload" {
   expect sequences(client.next_batch(2)) == [2, 3]
 }
 
+test "a program can tell why its rods were refused, and gets the figures" {
+  expect Rods.new([fore, fore]) fails DuplicateRod { id: 1 }
+
+  mistyped = Rod { id: 7, offset: 0, scale: 0.00005, proof_load: 245 }
+  expect Rods.new([fore, mistyped]) fails UnwatchableRod {
+    id: 7,
+    highest_tension: 107.375,
+    proof_load: 245,
+  }
+}
+
 test "a rod that only its largest count overloads still rejects a batch" {
   narrow = Rod { id: 7, offset: 2_147_383_646, scale: 1, proof_load: 100 }
   Hub.sample(narrow.id, 2_147_483_647)
@@ -193,10 +204,17 @@ test "clients in different tasks each get their own run from one fake hub" {
 }
 
 test "the fake sends raw counts as they were given" (counts: i32) {
-  slack = Rod { id: 9, offset: i32.max_value(), scale: 1, proof_load: 1 }
-  Hub.sample(slack.id, counts)
+  // Only the largest count overloads this rod, so that one's reading is in a rejection.
+  slack = Rod { id: 9, offset: i32.max_value() - 1001, scale: 1, proof_load: 1 }
   var client = Client.new(Rods.new([slack]), 0)
-  expect client.next_batch(1).readings[0].counts == counts
+  Hub.sample(slack.id, counts)
+  readings = if counts == i32.max_value() {
+    client.rejection(1).overloads()
+  } else {
+    client.next_batch(1).readings
+  }
+
+  expect readings.map(reading => reading.counts) == [counts]
 }
 
 test "the fake measures the nearest count that isn't above the tension, even a negative one" {

@@ -47,7 +47,7 @@ pub proof fn a_larger_count_is_never_less_tension(rod: Rod, smaller: i32, larger
   claim rod.tension(smaller) <= rod.tension(larger)
 }
 
-// A set of rods in which no two have the same id.
+// A set of rods in which no two have the same id, and each can be overloaded.
 pub type Rods { by_id: Map<u16, Rod> }
   claim every _, rod in @by_id { rod.can_be_overloaded() }
 
@@ -57,13 +57,47 @@ pub DuplicateRod is Shown {
   fn text(self) -> Text { "rod {@id} is listed twice" }
 }
 
-// Fails if an id is repeated, since either calibration could be the wrong one.
-pub fn Rods.new(rods: [Rod]) -> Rods fails DuplicateRod {
-  claim succeeds == every i in 0..rods.size {
-    every j in 0..i { rods[i].id != rods[j].id }
+// A rod that can never show an overload. `highest_tension` is what its largest count reads.
+pub data UnwatchableRod { id: u16, highest_tension: Kilonewtons, proof_load: ProofLoad }
+
+pub UnwatchableRod is Shown {
+  fn text(self) -> Text {
+    "rod {@id} can never show an overload: its gauge reads at most {@highest_tension} kN, "
+      + "and its proof load is {@proof_load} kN"
+  }
+}
+
+spec fn is_repeat(rods: [Rod], at: Int) -> Bool {
+  0 <= at < rods.size and any i in 0..at { rods[i].id == rods[at].id }
+}
+
+// Whether nothing is wrong with any rod that comes before position `at`.
+spec fn are_sound_before(rods: [Rod], at: Int) -> Bool {
+  at <= rods.size and every i in 0..at { rods[i].can_be_overloaded() and not is_repeat(rods, i) }
+}
+
+// Fails at the first rod that repeats an id, since either calibration could be the wrong one, or
+// that no count could overload, since it would always look healthy.
+pub fn Rods.new(rods: [Rod]) -> Rods fails DuplicateRod | UnwatchableRod {
+  claim succeeds == are_sound_before(rods, rods.size)
+  claim if fails DuplicateRod { id } { rods.count(rod => rod.id == id) >= 2 }
+  claim if fails DuplicateRod { id } {
+    any at, rod in rods {
+      are_sound_before(rods, at) and is_repeat(rods, at) and rod.id == id
+    }
   }
 
-  claim if fails DuplicateRod { id } { rods.count(rod => rod.id == id) >= 2 }
+  claim if fails UnwatchableRod { id, highest_tension, proof_load } {
+    any at, rod in rods {
+      are_sound_before(rods, at)
+        and not is_repeat(rods, at)
+        and not rod.can_be_overloaded()
+        and rod.id == id
+        and rod.tension(2_147_483_647) == highest_tension
+        and rod.proof_load == proof_load
+    }
+  }
+
   claim if succeeds {
     every rod in rods { result.get(rod.id) == rod }
   }
@@ -76,11 +110,18 @@ pub fn Rods.new(rods: [Rod]) -> Rods fails DuplicateRod {
 
   var by_id = Map<u16, Rod>()
   for at, rod in rods {
+    invariant are_sound_before(rods, at)
     invariant every id: u16 {
       by_id.has(id) == any i in 0..at { rods[i].id == id }
     }
 
     if by_id.has(rod.id) { fail DuplicateRod { id: rod.id } }
+
+    highest_tension = rod.tension(i32.max_value())
+    if highest_tension <= rod.proof_load {
+      fail UnwatchableRod { id: rod.id, highest_tension, proof_load: rod.proof_load }
+    }
+
     by_id[rod.id] = rod
   }
 
