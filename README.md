@@ -128,7 +128,8 @@ In these, "intact" means that 20 bytes have the marker and a good checksum, unle
 - The byte layout of the records other than frames. A frame with any two bits flipped is tested on one sample.
 - The wording of a refused list of rods and of a rejection, including that it prints every problem, and `newtons()`.
 - Which `LinkError` is given when a call to the `Hub` gets no answer, or when `live_sequence()` fails.
-- That `TcpHub` hands over the bytes that it read, and its time limits and reconnecting, on a simulated network with faults. The demo and the largest batch are also run over a real socket. No test uses TLS.
+- That `TcpHub` hands over the bytes that it read, and its time limits and reconnecting, on a simulated network with faults. The demo and the largest batch are also run over a real socket.
+- That a `TcpHub` reads a hub through `grants.peer`, and asks nothing of one whose certificate isn't trusted. The TLS there is simulated, so no test uses a real certificate.
 - The fake hub and the demo.
 
 That a provider of `Hub` returns a whole reply, or says why not, is checked on every call.

@@ -5,6 +5,7 @@ import grants
 import tasks
 import tensiometer { Client, Frame, Hub, Message, Rejection, Rod, Rods, TcpHub }
 import test_peers { Step, with_peers }
+import tls
 
 with fake_net
 
@@ -215,4 +216,49 @@ test "whatever the network does, accepted frames come once and in order" {
     )
   )
   expect outcome.result == [0, 1, 2, 3, 4, 5]
+}
+
+const hub_host = "hub.example"
+
+data TlsRun { outcomes: List<Text>, next_sequence: u64, requests: Int }
+
+// Asks for `pairs` pairs of frames over TLS, from a hub on another machine.
+fn run_over_tls(pairs: Size) -> TlsRun {
+  rods = Rods.new([rod])
+  var requests = 0
+  outcome = with_peers(
+    10m,
+    [test_peers.Server { port: hub_port }],
+    [],
+    (_, received) => {
+      some(:ask_frames(first, count)) = Message.decode(received) else return []
+      received.clear()
+      requests += 1
+      [send(0, frames(first, count))]
+    },
+    () => with Hub = TcpHub.new(grants.peer(hub_host, hub_port)) {
+      var client = Client.new(rods, 0)
+      outcomes = List.filled_by(pairs, _ => next_pair(edit client))
+      (outcomes, client.next_sequence)
+    },
+  )
+  (outcomes, next_sequence) = outcome.result else panic("the client never finished")
+  TlsRun { outcomes, next_sequence, requests }
+}
+
+test "a hub on another machine is read over TLS" {
+  expect run_over_tls(2) == TlsRun { outcomes: ["[0, 1]", "[2, 3]"], next_sequence: 4, requests: 2 }
+  expect Tls.connect.calls.map(call => call.args.name) == [hub_host]
+}
+
+test "a hub whose certificate isn't trusted is unreachable, and isn't asked for anything" {
+  problem = each(tls.CertificateError.all)
+
+  // The network finds a certificate's problem by the name of the peer at that port.
+  fake_net.Network.add_peer(hub_port, hub_host)
+  fake_net.Network.set_certificate_problem(hub_host, problem)
+
+  why = grants.ConnectError.tls_failed(:untrusted(problem))
+  unreachable = "batch rejected: frame 0 didn't arrive, as the hub can't be reached: {why}"
+  expect run_over_tls(1) == TlsRun { outcomes: [unreachable], next_sequence: 0, requests: 0 }
 }
