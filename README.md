@@ -105,6 +105,8 @@ It runs over TCP. Numbers are big-endian, and each record ends with the CRC-32 o
 
 Asked for frames, a hub streams that many from the first one on, and waits for any that it has yet to sample. If it doesn't have the first one, it starts with the next that it has, or else with its oldest. It numbers all of its rods' samples in one sequence, in which 0 follows the largest u64.
 
+**A hub has to keep its numbering when it restarts,** since nothing in a frame shows a restart. If it starts again from 0, and has reached a client's place by the time that client asks or retries, the client carries on as if nothing had happened. It never sees the new frames before that place, or the old ones that it had yet to read, so any overloads among them are missed.
+
 ## What's proved
 These hold for whatever bytes a `Hub` returns.
 - An accepted batch has as many readings as were asked for, with no gaps, and begins where the client's last accepted batch ended. A rejection leaves the client as it was.
