@@ -1,7 +1,7 @@
 # Notes
 
 ## Open questions
-None.
+- Should the demo follow a hub whose numbering has gone back? A watch never goes back, but the demo has to show every overload that it did before it had one. So after three such rounds in a row it starts a new watch at the hub's frame, and still shows the old one's overloaded rods as overloaded.
 
 ## Rules that must always hold
 1. An accepted batch has no gaps, and begins right after the last accepted batch.
@@ -13,17 +13,29 @@ None.
 7. A larger count never converts to a smaller tension.
 8. Every rod that a client watches can be overloaded: some count from its gauge rejects a batch.
 9. A list in which every rod can be overloaded, and no id is repeated, is accepted.
+10. Every frame from a watch's start to its place is settled exactly once, and none is passed over without a word.
+11. Every overload that arrives at a watch is reported, and its rod never again shows another level.
+12. One rod's overload never costs a watch a sound reading.
+13. A watch loses a frame only after three replies had it damaged, garbled or left out. An outage never loses one.
 
 ## Other rules
 - A scale is above 0 and at most 2,000,000,000 newtons a count, with up to six decimal places. A proof load is above 0.
 - A frame from a rod with no calibration rejects its batch, since its proof load isn't known.
 - A count below a rod's offset gives a negative tension, which is accepted.
 - Connecting to a hub gives up after 10 seconds, whatever the `patience`.
-- A request that fails isn't sent again unless the program asks. So a hub that closes an idle connection costs one rejection.
+- A client's request that fails isn't sent again unless the program asks. So a hub that closes an idle connection costs one rejection, or stops one round of a watch.
 - A damaged frame is taken to have used one sequence number, for its report and for `resume_at`.
 - Sequence numbers wrap, so a rejection says "missing" or "went back" by the shorter way around.
 - A client reads only as many bytes as it asked for. A frame that stray bytes push past the end of those hasn't arrived, so an overload in it is named only when a retry brings it whole. It's reported as cut off, or as damaged if it and the stray bytes just before it fill 20 bytes.
 - `resume_at` passes frames that look damaged, since the reply can't show whether they really were. If 40 stray bytes follow frame 0 in a batch of three, frames 1 and 2 are called damaged and `resume_at` is 3, even if both are overloads. A retry gets them, unless the stray bytes come every time.
 - A reply whose frames have shifted is rejected as garbled, unless the link gave a reason of its own. Each whole 20 bytes between its intact frames, or at either end, counts as one damaged frame. So a frame that has lost a byte is reported as missing, and 20 stray bytes before a frame as a damaged frame and a sequence that went back.
 - A cut-off names the frame after the last one that arrived, even if that's past the end of the batch. A reply that has lost a byte is cut off too, once the `patience` has run out.
-- The demo gives up on a batch after three tries. A try doesn't count if no frame came, or if the hub had yet to sample the rest.
+- A watch counts a reply against a frame only if its request began at that frame, or earlier in the same stretch. The count carries over to the next round, unless the hub answered with earlier frames.
+- If three replies disagree on how long a stretch is, a watch waits for up to five, and then loses only the frames that three of them lacked.
+- Before it gives up on a frame that it hasn't seen intact, a watch asks for four frames, even past the end of its round, since stray bytes can push a lone frame out of its reply. It does the same when a frame times out partway, since that may be a lost byte.
+- A reply that ends before its first 20 bytes is an outage. So is a call to the `Hub` that breaks, which stops the round as garbled.
+- A reply whose intact frames are all earlier than the place stops the round, even if it has damaged ones too.
+- An overload from before a watch's place is reported by every round in which it arrives. It counts toward its rod's peak, and isn't its latest reading.
+- An overload takes effect in frame order within the round that reports it, so its rod's earlier readings in that round still change its level.
+- The warning share is compared with a reading's tension, which is rounded up to a whole newton.
+- A stretch that spans two rounds is given in two parts.
