@@ -129,3 +129,5 @@ pub fn Rods.new(rods: [Rod]) -> Rods fails DuplicateRod | UnwatchableRod {
 }
 
 pub fn Rods.get(self, id: u16) -> Rod? { @by_id.get(id) }
+
+internal fn Rods.ids(self) -> List<u16> { @by_id.keys() }
