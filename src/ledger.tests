@@ -1,0 +1,63 @@
+import ./rod { Kilonewtons }
+
+fn reading(sequence: u64, tension: Int = 50) -> Reading {
+  Reading { rod: 1, sequence, counts: i32(tension), tension: Kilonewtons(tension), proof_load: 100 }
+}
+
+fn overload(sequence: u64, tension: Int = 120) -> Problem { :overload(reading(sequence, tension)) }
+
+fn Page.outcomes(self) -> List<Outcome> { @settled.map(each => each.outcome) }
+
+fn Page.alarm_positions(self) -> List<i128> { @alarms.map(alarm => alarm.position) }
+
+test "frames that arrive early are settled in their turn, even across the wrap" {
+  start = u64.max_value()
+  var ledger = Ledger.new(start)
+  ledger.note([:unknown_rod(9, 1), overload(0), :damaged(2)])
+  expect ledger.room(10) == 1 and not ledger.settle_waiting()
+
+  ledger.accept([reading(start)])
+  expect ledger.settle_waiting() and ledger.settle_waiting() and not ledger.settle_waiting()
+  expect ledger.place == 2 and ledger.position == 3 and ledger.room(10) == 10
+  expect ledger.turn_page().outcomes() == [
+    :accepted(reading(start)),
+    :overload(reading(0, 120)),
+    :uncalibrated(Uncalibrated { rod: 9, sequence: 1 }),
+  ]
+}
+
+test "an overload raises one alarm, however often it arrives before its turn" {
+  var ledger = Ledger.new(0)
+  ledger.note([overload(3), overload(3)])
+  expect ledger.turn_page().alarm_positions() == [3]
+  ledger.note([:unknown_rod(9, 3), overload(3)])
+  expect ledger.turn_page().alarms.is_empty()
+}
+
+test "another overload with the same number raises its own alarm" {
+  var ledger = Ledger.new(0)
+  ledger.note([overload(3), overload(3, tension: 130)])
+  expect ledger.turn_page().alarm_positions() == [3, 3]
+}
+
+test "a frame from before the place raises an alarm, and is never settled" {
+  var ledger = Ledger.new(500)
+  ledger.note([overload(2), overload(2), :unknown_rod(9, 3)])
+  expect ledger.turn_page().alarm_positions() == [-498]
+  expect ledger.room(10) == 10 and not ledger.settle_waiting()
+}
+
+test "a loss stops at a frame that has arrived" {
+  var ledger = Ledger.new(0)
+  ledger.note([overload(5)])
+  ledger.lose(1_000_000)
+  expect ledger.turn_page().outcomes() == [:lost(Stretch { first: 0, last: 4 })]
+  expect ledger.place == 5
+}
+
+test "what was settled without a reading can be printed" {
+  expect "{Stretch { first: 2, last: 2 }}" == "frame 2 is lost"
+  expect "{Stretch { first: 2, last: 5 }}" == "frames 2 to 5 are lost"
+  expect "{Uncalibrated { rod: 9, sequence: 4 }}"
+    == "frame 4 is from rod 9, which has no calibration"
+}
