@@ -1,0 +1,113 @@
+// Decides what a watch does when a rejected batch leaves the frame at its place unsettled.
+
+must only panic explicitly
+
+import ./arrival { Arrival }
+import ./batch { Problem }
+import ./frame { Frame, frame_size }
+import ./ledger { StretchSize }
+import ./link { LinkError }
+
+// Why a round ended early. Each case begins with the watch's place.
+pub type Stop = cut_off(sequence: u64, cause: LinkError) | went_back(expected: u64, found: u64)
+
+pub Stop is Shown {
+  fn text(self) -> Text {
+    match self {
+      :cut_off(sequence, cause) => "{Problem.cut_off(sequence, cause)}"
+      :went_back(expected, found) => "{Problem.out_of_sequence(expected, found)}"
+    }
+  }
+}
+
+pub type Step = ask_again | give_up(StretchSize) | stop(Stop)
+
+const least_misses = 3
+
+// A hub's oldest frame may move on between replies, so they needn't ever agree on a stretch.
+const most_misses = 5
+
+// A reply is only as long as was asked for, so stray bytes can push a lone frame out of it, and a
+// lost byte makes one look late. Asking for some more frames shows what really came.
+const look_ahead_size = 4
+
+type LookAhead = not_yet | due | needless
+
+// How the tries for one frame have gone. Each miss is a reply that lacked that many frames, from
+// this one on.
+pub type Tries { misses: List<StretchSize> = [], look_ahead: LookAhead = :not_yet }
+
+pub fn Tries.new() -> Tries { Tries {} }
+
+// The misses carry over, or outages between them could keep a watch at a bad frame for ever.
+pub fn Tries.begin_round(edit self) {
+  @look_ahead = if @misses.size >= least_misses - 1 { :due } else { :not_yet }
+}
+
+// The fewest frames to ask for next.
+pub fn Tries.least_size(self) -> Size {
+  if @look_ahead == :due { look_ahead_size } else { 1 }
+}
+
+// Takes in the reply to a request for `asked` frames from `place`, which had `received` bytes.
+pub fn Tries.after(edit self, arrived: Arrival, place: u64, asked: Size, received: Size) -> Step {
+  cut_off = Stop.cut_off(place, arrived.cut_off else LinkError.garbled)
+  match find(arrived.frames, place) {
+    :intact => {
+      @look_ahead = :needless
+      if asked > 1 { :ask_again } else { :stop(cut_off) }
+    }
+    :missed(size) => @miss(size)
+    :only_earlier(found) => {
+      // A damaged frame that was counted against this one may have been an earlier one too.
+      @misses.clear()
+      :stop(:went_back(place, found))
+    }
+    :nothing => {
+      may_have_lost_a_byte = asked == 1 and received > 0 and arrived.cut_off == :timed_out
+      if not may_have_lost_a_byte or @look_ahead != :not_yet { return :stop(cut_off) }
+      @look_ahead = :due
+      :ask_again
+    }
+  }
+}
+
+fn Tries.miss(edit self, size: StretchSize) -> Step {
+  @misses.push(size)
+  if @misses.size >= least_misses - 1 and @look_ahead == :not_yet { @look_ahead = :due }
+  if @misses.size < least_misses { return :ask_again }
+
+  sizes = @misses.sorted()
+  agreed = sizes[sizes.size - least_misses]
+  if agreed < sizes[sizes.size - 1] and sizes.size < most_misses { return :ask_again }
+  :give_up(agreed)
+}
+
+type Finding = intact | missed(StretchSize) | only_earlier(u64) | nothing
+
+// What a reply shows of the frame at `place`.
+fn find(frames: [Frame?], place: u64) -> Finding {
+  damaged = frames.find_where(slot => slot is not none)
+    else return if frames.is_empty() { :nothing } else { :missed(1) }
+
+  // The numbers wrap, so this is an earlier frame only if there's no other.
+  nearest = frames.filter_map(slot => slot.map(frame => frame.sequence -% place)).min()
+    else panic("one frame is intact")
+  if nearest == 0 { return :intact }
+  if Int.wrap(nearest) < 0 { return :only_earlier(place +% nearest) }
+
+  // The damaged frames that lead the reply weren't left out, and get tries of their own.
+  :missed(if nearest > u64(damaged) { nearest - u64(damaged) } else { 1 })
+}
+
+// The most frames to ask for after a rejection: those that came in order, so as not to wait again
+// for the rest. It's at most half, or a link that spoils each reply's end would cost a try a frame.
+pub fn size_after(frames: [Frame?], place: u64, asked: Size) -> Size {
+  var size = 0
+  for slot in frames.first_items(asked / 2) {
+    if slot?.sequence != place +% u64(size) { break }
+    size += 1
+  }
+
+  max(size, 1)
+}

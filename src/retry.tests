@@ -1,0 +1,83 @@
+const place: u64 = 10
+
+// Frames with these numbers, where none is a damaged frame.
+fn frames(sequences: [u64?]) -> List<Frame?> {
+  sequences.map(slot => slot.map(sequence => Frame { rod: 1, sequence, counts: 0 }))
+}
+
+fn Tries.after_frames(edit self, sequences: [u64?]) -> Step {
+  arrived = Arrival { frames: frames(sequences), cut_off: none }
+  @after(arrived, place, sequences.size, sequences.size * frame_size)
+}
+
+fn Tries.after_outage(edit self, cause: LinkError, received: Size = 0) -> Step {
+  @after(Arrival { frames: [], cut_off: cause }, place, @least_size(), received)
+}
+
+// What's decided by the last of these replies, when each one before it led to another try.
+fn decision(replies: [List<u64?>]) -> Step {
+  var tries = Tries.new()
+  for reply in replies[..replies.size - 1] { expect tries.after_frames(reply) == :ask_again }
+  tries.after_frames(replies[replies.size - 1])
+}
+
+test "a frame is given up at its third miss" {
+  expect decision([[none, 11], [11], [none, none, none, 13]]) == :give_up(1)
+}
+
+test "a stretch is as long as three replies show, without the damaged frames that end it" {
+  expect decision([[500], [500], [500]]) == :give_up(490)
+  expect decision([[none], [none], [none, 501], [none, 501], [none, 501]]) == :give_up(490)
+  expect decision([[20], [21], [22], [23], [24]]) == :give_up(12)
+  expect decision([[30, 12], [9, 12], [12]]) == :give_up(2)
+}
+
+test "a reply that has the frame isn't a miss, wherever it has it" {
+  expect decision([[none], [none], [10, none], [none, 10], [11, 10], [9, 10]]) == :ask_again
+}
+
+test "the last try looks ahead, unless the frame has been seen" {
+  var tries = Tries.new()
+  _ = tries.after_frames([none])
+  expect tries.least_size() == 1
+  _ = tries.after_frames([none])
+  expect tries.least_size() == 4
+  _ = tries.after_frames([10, none])
+  expect tries.least_size() == 1
+}
+
+test "an outage stops the round, and neither adds a miss nor forgets one" {
+  cause = each(LinkError.timed_out, :closed, :garbled, :unreachable("refused"))
+  var tries = Tries.new()
+  for _ in 0..2 {
+    expect tries.after_frames([none]) == :ask_again
+    for _ in 0..5 {
+      expect tries.after_outage(cause) == :stop(:cut_off(place, cause))
+      tries.begin_round()
+    }
+  }
+
+  expect tries.least_size() == 4 and tries.after_frames([none]) == :give_up(1)
+}
+
+test "a lone frame that times out partway gets one look ahead" {
+  var tries = Tries.new()
+  expect tries.after_outage(:timed_out, received: 19) == :ask_again and tries.least_size() == 4
+  expect tries.after_frames([10, none]) == :ask_again
+  expect tries.after_outage(:timed_out, received: 19) == :stop(:cut_off(place, :timed_out))
+}
+
+test "earlier frames stop the round, and clear the misses" {
+  var tries = Tries.new()
+  for _ in 0..3 {
+    for _ in 0..2 { expect tries.after_frames([none]) == :ask_again }
+    expect tries.after_frames([none, 1, 2]) == :stop(:went_back(place, 1))
+    tries.begin_round()
+  }
+}
+
+test "the next request is for what came in order, and at most half as much" {
+  expect size_after(frames([10, 11, none, 13]), place, 100) == 2
+  expect size_after(frames([10, 11, 12, 13]), place, 5) == 2
+  expect size_after(frames([11, 12]), place, 100) == 1
+}
