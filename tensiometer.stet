@@ -9,10 +9,14 @@ import net
 import tasks
 import ./src/arrival
 import ./src/batch
+import ./src/board
 import ./src/frame
+import ./src/ledger
 import ./src/link
 import ./src/message
+import ./src/retry
 import ./src/rod
+import ./src/round
 
 pub type Kilonewtons = rod.Kilonewtons
 pub type NewtonsPerCount = rod.NewtonsPerCount
@@ -28,6 +32,17 @@ pub type Batch = batch.Batch
 pub type Problem = batch.Problem
 pub type Rejection = batch.Rejection
 pub type LinkError = link.LinkError
+
+pub type WarningShare = board.WarningShare
+pub type CalmCount = board.CalmCount
+pub type SilenceLimit = board.SilenceLimit
+pub type Level = board.Level
+pub type LevelChange = board.LevelChange
+pub type RodStatus = board.RodStatus
+pub type Round = round.Round
+pub type Uncalibrated = ledger.Uncalibrated
+pub type Stretch = ledger.Stretch
+pub type Stop = retry.Stop
 
 // A program needs these only to play a hub, or to reach one some other way than TCP.
 pub type Frame = frame.Frame
@@ -164,6 +179,86 @@ pub fn Client.next_batch(edit self, size: BatchSize) -> Batch fails Rejection us
 
   @next_sequence = @next_sequence +% u64(size)
   accepted
+}
+
+// Keeps watch on a hub's rods. Unlike a client, it gets past overloads and frames that are lost.
+pub type Watch { rods: Rods, ledger: ledger.Ledger, tries: retry.Tries, board: board.Board }
+
+// Makes a watch whose first frame is `start`. A rod is in warning from `warning_share` percent of
+// its proof load, until it gives `calm_count` readings in a row below that. It's silent once
+// `silence_limit` frames have been settled without a reading from it.
+pub fn Watch.new(
+  take rods: Rods,
+  start: u64,
+  warning_share: WarningShare,
+  calm_count: CalmCount,
+  silence_limit: SilenceLimit,
+) -> Watch {
+  Watch {
+    board: board.Board.new(rods, warning_share, calm_count, silence_limit),
+    rods,
+    ledger: ledger.Ledger.new(start),
+    tries: retry.Tries.new(),
+  }
+}
+
+// The first frame that isn't settled.
+pub fn Watch.place(self) -> u64 { @ledger.place }
+
+// Lists the rods by id, without asking the hub.
+pub fn Watch.board(self) -> List<RodStatus> { @board.list(@ledger.position) }
+
+// Settles the next `size` frames, or as many as it can.
+pub fn Watch.next_round(edit self, size: BatchSize) -> Round uses Hub, tasks {
+  stopped = @settle(size)
+  round.close(@ledger.turn_page(), edit @board, stopped)
+}
+
+fn Watch.settle(edit self, size: BatchSize) -> Stop? {
+  end = @ledger.position + size
+  @tries.begin_round()
+
+  // Requests shrink after a rejection and grow back, so that each fault doesn't cost a whole round.
+  var window: Int = size
+  while @ledger.position < end {
+    if tasks.is_canceled() { return :cut_off(@place(), :canceled) }
+    if @ledger.settle_waiting() {
+      @tries = retry.Tries.new()
+      continue
+    }
+
+    place = @place()
+    room = Int(@ledger.room(u64(end - @ledger.position)))
+    asked = max(min(window, room), @tries.least_size())
+    reply = ask(:ask_frames(place, u16(asked)), asked * frame_size)
+    arrived = arrival.unpack(reply)
+
+    accepted = batch.judge(arrived.frames, arrived.cut_off, place, @rods) catch rejection {
+      if rejection.is_worth_retrying() { Hub.hang_up() }
+      @ledger.note(rejection.problems)
+      if tasks.is_canceled() or arrived.cut_off == :canceled { return :cut_off(place, :canceled) }
+
+      window = retry.size_after(arrived.frames, place, asked)
+      if @ledger.room(1) == 0 { continue }
+
+      match @tries.after(arrived, place, asked, reply.bytes.size) {
+        :ask_again => {}
+        :give_up(stretch) => {
+          @ledger.lose(stretch)
+          @tries = retry.Tries.new()
+        }
+        :stop(why) => return why
+      }
+
+      continue
+    }
+
+    @ledger.accept(accepted.readings.first_items(room))
+    @tries = retry.Tries.new()
+    window = 2 * asked
+  }
+
+  none
 }
 
 // Asks the hub for the sequence number of its next sample. A client that starts there reads live.

@@ -31,9 +31,9 @@ type RodState {
   level: Level = :unseen,
   latest: Reading? = none,
   peak: Kilonewtons? = none,
-  heard_at: FrameCount = 0,  // how many frames had been settled, with `latest`
-  calm_readings: Size = 0,   // in a row, during a warning
-  losses_seen: Size = 0,     // the board's `losses`, when `calm_readings` was counted
+  heard_at: i128 = 0,       // how many frames had been settled, with `latest`
+  calm_readings: Size = 0,  // in a row, during a warning
+  losses_seen: Size = 0,    // the board's `losses`, when `calm_readings` was counted
 }
 
 pub type Board {
@@ -60,12 +60,12 @@ fn Board.state(self, rod: u16) -> RodState { @states.get(rod) else RodState {} }
 pub fn Board.list(self, settled: FrameCount) -> List<RodStatus> {
   @ids.map(rod => {
     RodState { level, latest, peak, heard_at, .. } = @state(rod)
-    RodStatus { rod, level, latest, peak, is_silent: settled - heard_at >= @silence_limit }
+    RodStatus { rod, level, latest, peak, is_silent: settled - @silence_limit >= heard_at }
   })
 }
 
-// Takes in a reading that has just been settled. `settled` counts its frame too.
-pub fn Board.record(edit self, reading: Reading, settled: FrameCount) -> LevelChange? {
+// Takes in a reading that has just been settled, after `position` other frames.
+pub fn Board.record(edit self, reading: Reading, position: FrameCount) -> LevelChange? {
   before = @state(reading.rod)
   is_high = i128(reading.tension.units) * 100 >= i128(reading.proof_load.units) * @warning_share
   calm_so_far = if before.losses_seen == @losses { before.calm_readings } else { 0 }
@@ -84,7 +84,7 @@ pub fn Board.record(edit self, reading: Reading, settled: FrameCount) -> LevelCh
     level,
     latest: reading,
     peak: before.peak_with(reading),
-    heard_at: settled,
+    heard_at: position + 1,
     calm_readings,
     losses_seen: @losses,
   }

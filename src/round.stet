@@ -1,0 +1,65 @@
+// What a round of a watch gives its caller.
+
+must only panic explicitly
+
+import ./batch { Reading }
+import ./board { Board, LevelChange }
+import ./ledger { Page, Stretch, Uncalibrated }
+import ./retry { Stop }
+
+// Each list is in frame order. `stopped` is none if the round settled all that it was asked to.
+pub data Round {
+  readings: List<Reading> = [],
+  overloads: List<Reading> = [],
+  uncalibrated: List<Uncalibrated> = [],
+  lost: List<Stretch> = [],
+  changes: List<LevelChange> = [],
+  stopped: Stop? = none,
+}
+
+// Brings the board up to date with a round. An overload often arrives before the frames ahead of it
+// are accepted, so this waits for the round's end, and then takes everything in frame order.
+pub fn close(page: Page, edit board: Board, take stopped: Stop?) -> Round {
+  var round = Round { stopped }, raised = 0
+  alarms = page.alarms.keys().sorted_by(alarm => alarm.position)
+
+  for each in page.settled {
+    while raised < alarms.size and alarms[raised].position <= each.position {
+      round.report(alarms[raised].overload, edit board)
+      raised += 1
+    }
+
+    match each.outcome {
+      :accepted(reading) => {
+        round.readings.push(reading)
+        round.add_change(board.record(reading, each.position))
+      }
+      :overload(reading) => round.add_change(board.record(reading, each.position))
+      :uncalibrated(frame) => round.uncalibrated.push(frame)
+      :lost(stretch) => {
+        round.add_loss(stretch)
+        board.restart_calm_counts()
+      }
+    }
+  }
+
+  for alarm in alarms[raised..] { round.report(alarm.overload, edit board) }
+  round
+}
+
+fn Round.report(edit self, overload: Reading, edit board: Board) {
+  @overloads.push(overload)
+  @add_change(board.raise(overload))
+}
+
+fn Round.add_change(edit self, change: LevelChange?) {
+  if change is some(made) { @changes.push(made) }
+}
+
+fn Round.add_loss(edit self, stretch: Stretch) {
+  if edit @lost.last() is some(before) and before.last +% 1 == stretch.first {
+    before.last = stretch.last
+  } else {
+    @lost.push(stretch)
+  }
+}
