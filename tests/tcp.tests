@@ -1,9 +1,9 @@
-// Tests a client with a TcpHub, over a simulated network.
+// Tests a client and a watch with a TcpHub, over a simulated network.
 
 import fake_net
 import grants
 import tasks
-import tensiometer { Client, Frame, Hub, Message, Rejection, Rod, Rods, TcpHub }
+import tensiometer { Client, Frame, Hub, Message, Rejection, Rod, Rods, TcpHub, Watch }
 import test_peers { Step, with_peers }
 import tls
 
@@ -216,6 +216,67 @@ test "whatever the network does, accepted frames come once and in order" {
     )
   )
   expect outcome.result == [0, 1, 2, 3, 4, 5]
+}
+
+fn new_watch() -> Watch {
+  Watch.new(Rods.new([rod]), 0, warning_share: 80, calm_count: 2, silence_limit: 4)
+}
+
+// Frame 2 is an overload, and the others are sound.
+fn frames_with_overload(first: u64, count: Int) -> List<u8> {
+  List.filled_by(count, i => first + u64(i)).flat_map(sequence => {
+    Frame { rod: 1, sequence, counts: if sequence == 2 { 100_001 } else { 90_000 } }.encode()
+  })
+}
+
+test "whatever the network does, a watch loses nothing, and reports an overload once" {
+  outcome = simulate(
+    () => with_peers(
+      1h,
+      [test_peers.Server { port: hub_port }],
+      [],
+      (_, received) => {
+        some(:ask_frames(first, count)) = Message.decode(received) else return []
+        received.clear()
+        frames_with_overload(first, count).chunks(13).map(piece => send(10, piece))
+      },
+      () => with Hub = tcp_hub() {
+        var watch = new_watch(), accepted = List<u64>(), overloads = List<u64>()
+        while watch.place() < 6 {
+          round = watch.next_round(6 - Int(watch.place()))
+          expect round.lost.is_empty()
+          accepted.extend(round.readings.map(reading => reading.sequence))
+          overloads.extend(round.overloads.map(reading => reading.sequence))
+        }
+
+        (accepted, overloads)
+      },
+    )
+  )
+  expect outcome.result == ([0, 1, 3, 4, 5], [2])
+}
+
+test "a caller's deadline ends a round, which still reports the overload that it read" {
+  outcome = with_peers(
+    10m,
+    [test_peers.Server { port: hub_port }],
+    [],
+    (event, _) => if event.kind == :opened { [send(0, frames_with_overload(0, 3))] } else { [] },
+    () => with Hub = tcp_hub() {
+      var watch = new_watch()
+      tasks.limit_waits(1s, () => watch.next_round(4))
+    },
+  )
+  round = outcome.result else panic("the round never ended")
+  expect round.overloads.map(reading => reading.sequence) == [2]
+  expect round.stopped == :cut_off(0, :canceled)
+}
+
+test "a round stops at a hub that isn't listening" {
+  var watch = new_watch()
+  with Hub = tcp_hub() {
+    expect watch.next_round(4).stopped is some(:cut_off(0, :unreachable(_)))
+  }
 }
 
 const hub_host = "hub.example"

@@ -1,0 +1,199 @@
+// Tests a watch on links and hubs that misbehave for good, and in a task that's canceled.
+
+import tasks
+import tensiometer { FakeHub, Frame, Hub, Message, Reading, Reply, Rod, Rods, Round, Stretch }
+import tensiometer { Watch, frame_size }
+
+with tensiometer
+
+const rod = Rod { id: 1, offset: 0, scale: 1, proof_load: 100 }
+const every_time = 1_000_000
+
+fn watch_from(start: u64) -> Watch {
+  Watch.new(Rods.new([rod]), start, warning_share: 80, calm_count: 2, silence_limit: 4)
+}
+
+fn measure(count: Int) {
+  for _ in 0..count { Hub.measure(rod, 50) }
+}
+
+fn sequences(readings: [Reading]) -> List<u64> { readings.map(reading => reading.sequence) }
+
+fn sound(sequence: u64) -> List<u8> { Frame { rod: 1, sequence, counts: 50_000 }.encode() }
+
+fn overload(sequence: u64) -> List<u8> { Frame { rod: 1, sequence, counts: 120_000 }.encode() }
+
+type Flaw = stray_bytes(Size) | short_frame(u64) | last_frame_damaged
+
+// A link to the fake hub that spoils every reply in the same way.
+type FlawedLink { flaw: Flaw }
+
+FlawedLink is Hub {
+  fn exchange(self, request: [u8], reply_size: Size) -> Hub.exchange {
+    :ok(reply) = Hub.exchange(request, reply_size) else panic("the fake answers")
+    var bytes = copy reply.bytes
+    match @flaw {
+      :stray_bytes(size) => bytes = List.filled(size, u8('x')) + bytes
+      :short_frame(sequence) => if bytes.find_bytes(sound(sequence)) is some(at) {
+        _ = bytes.remove(at + 3)
+      }
+      :last_frame_damaged => if bytes.size > frame_size { bytes[bytes.size - 1] ^= 1 }
+    }
+
+    bytes.truncate(reply_size)
+    :ok(Reply { bytes, cut_off: if bytes.size < reply_size { :timed_out } else { none } })
+  }
+
+  fn hang_up(self) {}
+}
+
+test "stray bytes before every reply don't hide an overload in a round's last frame" {
+  size = each(1..=4)
+  measure(size - 1)
+  Hub.report_overload(rod)
+  measure(3)
+  var watch = watch_from(0)
+  round = with Hub = FlawedLink { flaw: :stray_bytes(each(1, 20, 40, 60)) } {
+    watch.next_round(size)
+  }
+
+  expect sequences(round.overloads) == [u64(size - 1)] and watch.place() == u64(size)
+  expect round.lost == if size == 1 { [] } else { [Stretch { first: 0, last: u64(size - 2) }] }
+}
+
+test "a frame that always loses a byte is lost, and isn't taken for an outage" {
+  size = each(2..=4)
+  measure(8)
+  var watch = watch_from(0)
+  round = with Hub = FlawedLink { flaw: :short_frame(1) } { watch.next_round(size) }
+  expect round.lost == [Stretch { first: 1, last: 1 }] and round.readings.size == size - 1
+  expect round.stopped is none
+}
+
+// A test's limit on its work stops these two if each fault costs the whole round again.
+test "a link that spoils the end of each long reply is still quick" {
+  measure(20_000)
+  var watch = watch_from(0)
+  round = with Hub = FlawedLink { flaw: :last_frame_damaged } { watch.next_round(20_000) }
+  expect round.readings.size == 20_000
+}
+
+test "a long round with many lost frames is still quick" {
+  measure(20_000)
+  for i in 0..20_000 by 4 { Hub.corrupt_checksum(u64(i), every_time) }
+  var watch = watch_from(0)
+  round = watch.next_round(20_000)
+  expect round.readings.size == 15_000 and round.lost.size == 5000
+}
+
+test "a long stretch is finished before a damaged frame" with Hub = FakeHub.new(first: 1_000_000) {
+  measure(4)
+  Hub.corrupt_checksum(1_000_000, every_time)
+  var watch = watch_from(0)
+  expect watch.next_round(each(1, 4)).lost == [Stretch { first: 0, last: 999_999 }]
+  round = watch.next_round(2)
+  expect round.lost == [Stretch { first: 1_000_000, last: 1_000_000 }]
+  expect sequences(round.readings) == [1_000_001]
+}
+
+test "the longest stretches don't wrap a rod's silence" {
+  longest = u64(Int.max_value())
+  var watch = watch_from(0)
+  for _ in 0..5 {
+    first = watch.place()
+    with Hub = FakeHub.new(first +% longest) {
+      measure(1)
+      expect watch.next_round(1).lost == [Stretch { first, last: first +% longest -% 1 }]
+      expect watch.board()[0].is_silent
+      expect watch.next_round(1).readings.size == 1 and not watch.board()[0].is_silent
+    }
+  }
+}
+
+test "an earlier frame that's damaged doesn't lose the frame at the place" {
+  measure(4)
+  Hub.corrupt_checksum(0, every_time)
+  var watch = watch_from(500)
+  for _ in 0..5 {
+    expect watch.next_round(1) == Round { stopped: :went_back(500, 1) }
+  }
+}
+
+test "an overload among earlier frames is reported, and isn't the latest reading" {
+  Hub.report_overload(rod)
+  var watch = watch_from(500)
+  round = watch.next_round(4)
+  expect sequences(round.overloads) == [0] and round.stopped == :went_back(500, 0)
+  status = watch.board()[0]
+  expect status.level == :overloaded and status.peak == 100.001 and status.latest is none
+}
+
+test "overloads that arrive in any order are reported in frame order, across the wrap" {
+  last = u64.max_value()
+  bytes = concat([overload(2), overload(last - 1), overload(0), overload(2)])
+  Hub.exchange.answer_next(:ok(Reply { bytes }))
+  Hub.exchange.answer_next(:timed_out)
+  var watch = watch_from(last)
+  round = watch.next_round(4)
+  expect sequences(round.overloads) == [last - 1, 0, 2] and watch.place() == last
+  expect round.changes.map(change => change.sequence) == [last - 1]
+}
+
+test "a call that breaks stops the round, and loses nothing" {
+  var watch = watch_from(0)
+  for _ in 0..5 {
+    Hub.exchange.answer_next(:malformed)
+    expect watch.next_round(1) == Round { stopped: :cut_off(0, :garbled) }
+  }
+}
+
+// A link to the fake hub that takes a second for each reply.
+type SlowLink {}
+
+SlowLink is Hub {
+  fn exchange(self, request: [u8], reply_size: Size) -> Hub.exchange {
+    _ = tasks.sleep(1s)
+    Hub.exchange(request, reply_size)
+  }
+
+  fn hang_up(self) {}
+}
+
+test "a round that's canceled keeps what it has settled, and the next goes on from there" {
+  measure(2)
+  Hub.report_overload(rod)
+  measure(1)
+  var watch = watch_from(0)
+  round = with Hub = SlowLink {} { tasks.limit_waits(2500ms, () => watch.next_round(4)) }
+  expect sequences(round.readings) == [0, 1] and sequences(round.overloads) == [2]
+  expect round.stopped == :cut_off(3, :canceled)
+
+  rest = watch.next_round(1)
+  expect sequences(rest.readings) == [3] and rest.overloads.is_empty()
+}
+
+test "a round in a canceled task asks for nothing" {
+  measure(1)
+  var watch = watch_from(0)
+  round = tasks.limit_waits(1s, () => {
+    _ = tasks.sleep(2s)
+    watch.next_round(1)
+  })
+
+  expect round == Round { stopped: :cut_off(0, :canceled) } and Hub.exchange never called
+}
+
+test "watches in different tasks each get their own rounds from one fake hub" {
+  measure(2)
+  Hub.report_overload(rod)
+  measure(3)
+  Hub.corrupt_checksum(3, times: 2)
+  starts: List<u64> = [0, 1, 2]
+  rounds = simulate(only: [], () => tasks.map(starts, start => {
+    var watch = watch_from(start)
+    watch.next_round(4)
+  }))
+
+  expect rounds.map(round => sequences(round.readings)) == [[0, 1, 3], [1, 3, 4], [3, 4, 5]]
+  expect rounds.all(round => sequences(round.overloads) == [2])
+}
