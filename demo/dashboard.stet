@@ -1,66 +1,76 @@
-// A small lashing dashboard. It prints a line for each batch, with each rod's share of its proof
-// load.
+// A small lashing dashboard. It prints what happened in each round of a watch, and then a line with
+// each rod's level and its share of its proof load.
 
 import cli
 import grants
 import settings
 import tasks
-import tensiometer { Client, Hub, Reading, Rejection, Rods, TcpHub }
+import tensiometer { Hub, Level, Problem, Reading, RodStatus, Rods, Round, TcpHub, Watch }
 import tls
 import ./ship
 
-const batch_size = 4
+const round_size = 4
 const max_tries = 3
 
 // Watches the lashing rods on a gauge hub.
 data Options is cli.Cli {
   hub: settings.Peer,  // the hub's address on this machine, as HOST:PORT
   from: u64?,          // the first frame to read, if not the live one
-  batches: Size = 40,  // how many batches to ask for
+  batches: Size = 40,  // how many rounds of four frames to ask for
 }
 
-fn describe(reading: Reading) -> Text {
+fn new_watch(start: u64) -> Watch {
+  Watch.new(Rods.new(ship.rods), start, warning_share: 80, calm_count: 8, silence_limit: 12)
+}
+
+fn describe_reading(reading: Reading) -> Text {
   percent = reading.newtons() * 100 / reading.proof_load.units
-  "rod {reading.rod} {"{reading.tension}".pad_start(7)} kN {"{percent}".pad_start(3)}%"
+  "{"{reading.tension}".pad_start(7)} kN {"{percent}".pad_start(3)}%"
 }
 
-// Whether the batch that begins at `first` is only waiting for the hub. `sampled` is the hub's
-// position when it was last asked.
-fn is_outage(rejection: Rejection, first: u64, edit sampled: u64) -> Bool {
-  if rejection.resume_at == first { return true }
-  if not rejection.problems.any(problem => problem is :cut_off(_, _)) { return false }
-
-  // The hub may have paused, or the link may be unable to carry a whole batch. It's the link if the
-  // hub had the next frame before this try began, or if the link garbles the hub's position too.
-  hub_had_more = Int.wrap(sampled -% rejection.resume_at) > 0
-  sampled = tensiometer.live_sequence() catch cause { return cause != :garbled }
-  not hub_had_more
+fn describe_rod(status: RodStatus, overloaded: Set<u16>) -> Text {
+  level = if overloaded.has(status.rod) { Level.overloaded } else { status.level }
+  latest = status.latest.map(describe_reading) else "no reading"
+  "rod {status.rod} {latest} {level.name}{if status.is_silent { ", silent" } else { "" }}"
 }
 
-fn watch(start: u64, batches: Size) {
-  rods = Rods.new(ship.rods)
-  var client = Client.new(rods, start), tries = 0, sampled = start
-  for _ in 0..batches {
-    batch = client.next_batch(batch_size) catch rejection {
-      // Show every rejection, since it may hold an overload.
-      Console.print("{rejection}")
+// `overloaded` has the rods that any watch has shown as overloaded, since a new one doesn't know.
+fn show_events(round: Round, edit overloaded: Set<u16>) {
+  for reading in round.overloads { Console.print("{Problem.overload(reading)}") }
+  for frame in round.uncalibrated { Console.print("{frame}") }
+  for stretch in round.lost { Console.print("{stretch}") }
+  for change in round.changes {
+    if not overloaded.has(change.rod) { Console.print("{change}") }
+    if change.level == :overloaded { overloaded.add(change.rod) }
+  }
+}
 
-      // An outage doesn't count as a try, so it never makes this give up on a batch.
-      if not is_outage(rejection, client.next_sequence, edit sampled) { tries += 1 }
-      if rejection.is_worth_retrying() and tries < max_tries {
-        if tasks.sleep(200ms) is not :woke { return }
-      } else {
-        Console.print("starting a new run at frame {rejection.resume_at}")
-        client = Client.new(rods, rejection.resume_at)
-        tries = 0
-      }
-
-      continue
+fn keep_watch(start: u64, rounds: Size) {
+  var watch = new_watch(start), overloaded = Set<u16>(), times_behind = 0
+  for _ in 0..rounds {
+    first = watch.place()
+    round = watch.next_round(round_size)
+    show_events(round, edit overloaded)
+    if watch.place() != first {
+      times_behind = 0
+      rods = watch.board().map(status => describe_rod(status, overloaded))
+      Console.print("{"{first}".pad_start(5)} | {rods.join(" | ")}")
     }
 
-    tries = 0
-    first = "{batch.readings[0].sequence}".pad_start(5)
-    Console.print("{first} | {batch.readings.map(describe).join(" | ")}")
+    stop = round.stopped else continue
+    Console.print("{stop}")
+
+    // A watch never goes back, so it would miss a restarted hub's overloads until that caught up.
+    if stop is :went_back(_, found) {
+      times_behind += 1
+      if times_behind == max_tries {
+        Console.print("starting a new watch at frame {found}")
+        watch = new_watch(found)
+        times_behind = 0
+      }
+    }
+
+    if tasks.sleep(200ms) is not :woke { return }
   }
 }
 
@@ -72,7 +82,7 @@ fn main() -> u8 {
   }
 
   with Tls = tls.Off {}, Hub = TcpHub.new(peer) {
-    watch(options.from else tensiometer.live_sequence(), options.batches)
+    keep_watch(options.from else tensiometer.live_sequence(), options.batches)
   }
 
   0
