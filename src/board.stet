@@ -31,9 +31,9 @@ type RodState {
   level: Level = :unseen,
   latest: Reading? = none,
   peak: Kilonewtons? = none,
-  heard_at: i128 = 0,       // how many frames had been settled, with `latest`
-  calm_readings: Size = 0,  // in a row, during a warning
-  losses_seen: Size = 0,    // the board's `losses`, when `calm_readings` was counted
+  heard_at: i128 = 0,      // how many frames had been settled, with `latest`
+  calm_readings: Int = 0,  // in a row, during a warning
+  losses_seen: Size = 0,   // the board's `losses`, when `calm_readings` was counted
 }
 
 pub type Board {
@@ -44,6 +44,44 @@ pub type Board {
   states: Map<u16, RodState> = Map(),
   losses: Size = 0,
 }
+  claim every _, state in @states { state.losses_seen <= @losses }
+
+  // No rod looks safe while its latest reading is high.
+  claim every _, state in @states {
+    if state.latest is some(reading) and is_at_share(reading, @warning_share) {
+      state.level is :warning | :overloaded
+    }
+  }
+
+spec fn is_at_share(reading: Reading, share: Int) -> Bool {
+  100 * reading.tension.units >= share * reading.proof_load.units
+}
+
+pub spec fn Board.level(self, rod: u16) -> Level { @state(rod).level }
+
+// The readings below the share that a rod in warning has given in a row, since the last loss.
+spec fn Board.calm_run(self, rod: u16) -> Int {
+  if @state(rod).losses_seen == @losses { @state(rod).calm_readings } else { 0 }
+}
+
+// Whether only `rod` differs from how it was on the board `before`.
+spec fn Board.differs_only_in(self, rod: u16, before: Board) -> Bool {
+  identical(self, Board { ..before, states: @states })
+    and every other: u16 { other == rod or @state(other) == before.state(other) }
+}
+
+// Whether `change` and the peak are right, for a board that has just taken in `reading`.
+spec fn Board.has_noted(self, reading: Reading, change: LevelChange?, before: Board) -> Bool {
+  Reading { rod, sequence, tension, .. } = reading
+  made = LevelChange { rod, level: @level(rod), sequence }
+  is_new_peak = before.state(rod).peak is not some(peak) or peak < tension
+  (if @level(rod) == before.level(rod) { change is none } else { change == made })
+    and (if is_new_peak {
+      @state(rod).peak == tension
+    } else {
+      @state(rod).peak == before.state(rod).peak
+    })
+}
 
 pub fn Board.new(
   rods: Rods,
@@ -51,6 +89,11 @@ pub fn Board.new(
   calm_count: CalmCount,
   silence_limit: SilenceLimit,
 ) -> Board {
+  claim result.ids.is_sorted()
+  claim every rod: u16 {
+    result.ids.has(rod) == (rods.get(rod) is not none) and result.level(rod) == :unseen
+  }
+
   Board { warning_share, calm_count, silence_limit, ids: rods.ids().sorted() }
 }
 
@@ -58,6 +101,13 @@ fn Board.state(self, rod: u16) -> RodState { @states.get(rod) else RodState {} }
 
 // Lists the rods by id, as they stand when `settled` frames have been settled.
 pub fn Board.list(self, settled: FrameCount) -> List<RodStatus> {
+  claim result.map(status => status.rod) == @ids
+  claim every status in result {
+    state = @state(status.rod)
+    (status.level, status.latest, status.peak) == (state.level, state.latest, state.peak)
+      and status.is_silent == (settled - state.heard_at >= @silence_limit)
+  }
+
   @ids.map(rod => {
     RodState { level, latest, peak, heard_at, .. } = @state(rod)
     RodStatus { rod, level, latest, peak, is_silent: settled - @silence_limit >= heard_at }
@@ -66,16 +116,37 @@ pub fn Board.list(self, settled: FrameCount) -> List<RodStatus> {
 
 // Takes in a reading that has just been settled, after `position` other frames.
 pub fn Board.record(edit self, reading: Reading, position: FrameCount) -> LevelChange? {
+  spec rod = reading.rod
+  spec was = (old self).level(rod)
+  spec is_calm = not is_at_share(reading, old @warning_share)
+  spec run = (old self).calm_run(rod) + 1
+
+  claim @level(rod)
+    == if was == :overloaded or reading.tension > reading.proof_load {
+      Level.overloaded
+    } else if not is_calm or (was == :warning and run < @calm_count) {
+      Level.warning
+    } else {
+      Level.normal
+    }
+
+  claim if @level(rod) == :warning {
+    @calm_run(rod) == if is_calm { run } else { 0 }
+  }
+
+  claim @state(rod).latest == reading and @state(rod).heard_at == position + 1
+  claim @has_noted(reading, result, old self) and @differs_only_in(rod, old self)
+
   before = @state(reading.rod)
   is_high = i128(reading.tension.units) * 100 >= i128(reading.proof_load.units) * @warning_share
   calm_so_far = if before.losses_seen == @losses { before.calm_readings } else { 0 }
 
-  var level = Level.normal, calm_readings: Size = 0
+  var level = Level.normal, calm_readings = 0
   if before.level == :overloaded or reading.tension > reading.proof_load {
     level = :overloaded
   } else if is_high {
     level = :warning
-  } else if before.level == :warning and calm_so_far + 1 < @calm_count {
+  } else if before.level == :warning and calm_so_far < @calm_count - 1 {
     level = :warning
     calm_readings = calm_so_far + 1
   }
@@ -94,6 +165,12 @@ pub fn Board.record(edit self, reading: Reading, position: FrameCount) -> LevelC
 
 // Takes in an overload that's being reported, whether or not its frame has been settled.
 pub fn Board.raise(edit self, overload: Reading) -> LevelChange? {
+  spec rod = overload.rod
+  claim @level(rod) == :overloaded
+  claim @state(rod).latest == (old self).state(rod).latest
+    and @state(rod).heard_at == (old self).state(rod).heard_at
+  claim @has_noted(overload, result, old self) and @differs_only_in(rod, old self)
+
   before = @state(overload.rod)
   @states[overload.rod] = RodState {
     ..before,
@@ -105,7 +182,12 @@ pub fn Board.raise(edit self, overload: Reading) -> LevelChange? {
 }
 
 // This takes no longer with 65,536 rods than with one, since each rod catches up when it's read.
-pub fn Board.restart_calm_counts(edit self) { @losses += 1 }
+pub fn Board.restart_calm_counts(edit self) {
+  claim every rod: u16 { @calm_run(rod) == 0 }
+  claim identical(self, Board { ..old self, losses: @losses })
+
+  @losses += 1
+}
 
 fn RodState.peak_with(self, reading: Reading) -> Kilonewtons {
   max(@peak else reading.tension, reading.tension)
