@@ -31,6 +31,18 @@ pub type Outcome =
   | uncalibrated(Uncalibrated)
   | lost(Stretch)
 
+spec fn Outcome.first(self) -> u64 {
+  match self {
+    :accepted(reading) | :overload(reading) => reading.sequence
+    :uncalibrated(frame) => frame.sequence
+    :lost(stretch) => stretch.first
+  }
+}
+
+spec fn Outcome.last(self) -> u64 {
+  if self is :lost(stretch) { stretch.last } else { @first() }
+}
+
 // A frame's position is how far it is past the watch's first, so it never wraps.
 pub data Settled { position: FrameCount, outcome: Outcome }
 
@@ -40,8 +52,29 @@ pub data Alarm { position: i128, overload: Reading }
 // What a round has settled, in order, and the overloads that it has to report, in any order.
 pub data Page { settled: List<Settled> = [], alarms: Set<Alarm> = Set() }
 
+// Whether each outcome begins right after the one before, from frame `first` up to frame `end`.
+pub spec fn Page.covers(self, first: u64, end: u64) -> Bool {
+  if @settled.is_empty() { return first == end }
+  @settled[0].outcome.first() == first
+    and @settled[@settled.size - 1].outcome.last() +% 1 == end
+    and every i in 1..@settled.size {
+      @settled[i].outcome.first() == @settled[i - 1].outcome.last() +% 1
+    }
+}
+
+pub spec fn Page.reports(self, overload: Reading) -> Bool {
+  any alarm in @alarms { alarm.overload == overload }
+}
+
 // A frame that no batch will be accepted with, and so is settled without asking for it again.
 type Refused = overload(Reading) | uncalibrated(Uncalibrated)
+
+spec fn Refused.sequence(self) -> u64 {
+  match self {
+    :overload(reading) => reading.sequence
+    :uncalibrated(frame) => frame.sequence
+  }
+}
 
 pub type Ledger {
   pub readonly place: u64,
@@ -49,14 +82,53 @@ pub type Ledger {
   waiting: SortedMap<i128, Refused> = SortedMap.new(),
   page: Page = Page {},
 }
+  claim @waiting.is_valid()
+  claim every entry in @waiting.entries() {
+    @position <= entry.key <= @position + Int.max_value()
+      and entry.value.sequence() == @place +% u64(entry.key - @position)
+  }
 
-pub fn Ledger.new(start: u64) -> Ledger { Ledger { place: start } }
+  claim @page.covers(@page_start(), @place)
+
+// The place at which the page was begun.
+pub spec fn Ledger.page_start(self) -> u64 {
+  if @page.settled.is_empty() { @place } else { @page.settled[0].outcome.first() }
+}
+
+// Whether an overload is waiting for its turn to be settled.
+pub spec fn Ledger.holds(self, overload: Reading) -> Bool {
+  any entry in @waiting.entries() { entry.value == :overload(overload) }
+}
+
+// Whether this is `before`, later in the same page. No alarm has been dropped, and no overload has
+// begun to wait without one.
+pub spec fn Ledger.continues(self, before: Ledger) -> Bool {
+  @page_start() == before.page_start()
+    and (every alarm in before.page.alarms { @page.alarms.has(alarm) })
+    and every overload: Reading {
+      if @holds(overload) { before.holds(overload) or @reports(overload) }
+    }
+}
+
+pub spec fn Ledger.reports(self, overload: Reading) -> Bool { @page.reports(overload) }
+
+pub fn Ledger.new(start: u64) -> Ledger {
+  claim result.place == start and result.page_start() == start
+  claim every overload: Reading { not result.holds(overload) }
+
+  Ledger { place: start }
+}
 
 // Sequence numbers wrap, so this goes by the shorter way around.
 fn Ledger.position_of(self, sequence: u64) -> i128 { @position + Int.wrap(sequence -% @place) }
 
 // Takes note of the overloads and uncalibrated frames in a rejected batch.
 pub fn Ledger.note(edit self, problems: [Problem]) {
+  claim @continues(old self) and @place == old @place and @position == old @position
+  claim every problem in problems {
+    if problem is :overload(reading) { @reports(reading) or (old self).holds(reading) }
+  }
+
   for problem in problems {
     match problem {
       :overload(reading) => @note_overload(reading)
@@ -74,6 +146,12 @@ pub fn Ledger.note(edit self, problems: [Problem]) {
 // An overload that's waiting has been reported already. One from before the place always counts as
 // new, since a hub whose numbering went back may have used its number again.
 fn Ledger.note_overload(edit self, overload: Reading) {
+  claim @continues(old self) and @place == old @place and @position == old @position
+
+  // An overload is reported unless it's waiting, and one that's waiting isn't reported again.
+  claim @reports(overload) or (old self).holds(overload)
+  claim if (old self).holds(overload) { identical(@page, old @page) }
+
   position = @position_of(overload.sequence)
   if position >= @position and @waiting.put(position, :overload(overload)) == :overload(overload) {
     return
@@ -84,12 +162,19 @@ fn Ledger.note_overload(edit self, overload: Reading) {
 
 // How many frames come before the next one that's waiting, up to `most`.
 pub fn Ledger.room(self, most: u64) -> u64 {
+  claim result <= most
+  claim every entry in @waiting.entries() { entry.key >= @position + result }
+  claim result == most or any entry in @waiting.entries() { entry.key == @position + result }
+
   next = @waiting.first() else return most
   u64(min(next.key - @position, most))
 }
 
 // Settles the frame at the place, if it's waiting.
 pub fn Ledger.settle_waiting(edit self) -> Bool {
+  claim @continues(old self) and result == ((old self).room(1) == 0)
+  claim @position == old @position + if result { 1 } else { 0 }
+
   refused = @waiting.remove(@position) else return false
   match refused {
     :overload(reading) => @settle(:overload(reading), 1)
@@ -100,11 +185,22 @@ pub fn Ledger.settle_waiting(edit self) -> Bool {
 }
 
 pub fn Ledger.accept(edit self, readings: [Reading]) {
-  for reading in readings { @settle(:accepted(reading), 1) }
+  proved require @room(u64(readings.size)) == u64(readings.size)
+  proved require every i, reading in readings { reading.sequence == @place +% u64(i) }
+  claim @continues(old self) and @position == old @position + readings.size
+
+  for at, reading in readings {
+    invariant @continues(old self) and identical(@waiting, old @waiting)
+    invariant @position == old @position + at and @place == old @place +% u64(at)
+
+    @settle(:accepted(reading), 1)
+  }
 }
 
 // Loses `size` frames, but stops at one that's waiting, since that did arrive.
 pub fn Ledger.lose(edit self, size: StretchSize) {
+  claim @continues(old self) and @position == old @position + (old self).room(size)
+
   lost = @room(size)
   if lost > 0 {
     @settle(:lost(Stretch { first: @place, last: @place +% lost -% 1 }), lost)
@@ -112,10 +208,24 @@ pub fn Ledger.lose(edit self, size: StretchSize) {
 }
 
 fn Ledger.settle(edit self, outcome: Outcome, size: u64) {
+  proved require outcome.first() == @place and outcome.last() +% 1 == @place +% size
+  proved require every entry in @waiting.entries() { entry.key >= @position + size }
+  claim @continues(old self) and identical(@waiting, old @waiting)
+  claim @position == old @position + size and @place == old @place +% size
+
   @page.settled.push(Settled { position: @position, outcome })
   @place = @place +% size
   @position = FrameCount.of(@position + size) else panic("no watch settles 2^120 frames")
 }
 
 // Hands over all that has happened since the last call.
-pub fn Ledger.turn_page(edit self) -> Page { replace(edit @page, Page {}) }
+pub fn Ledger.turn_page(edit self) -> Page {
+  claim result.covers((old self).page_start(), @place) and @page_start() == @place
+  claim @place == old @place and @position == old @position
+  claim every overload: Reading {
+    result.reports(overload) == (old self).reports(overload)
+      and @holds(overload) == (old self).holds(overload)
+  }
+
+  replace(edit @page, Page {})
+}
