@@ -37,6 +37,22 @@ type LookAhead = not_yet | due | needless
 // this one on.
 pub type Tries { misses: List<StretchSize> = [], look_ahead: LookAhead = :not_yet }
 
+// An upper limit on the tries that are left, apart from those that ask for fewer frames.
+pub spec fn Tries.left(self) -> Int {
+  max(most_misses - @misses.size, 0) + match @look_ahead {
+    :not_yet => 2
+    :due => 1
+    :needless => 0
+  }
+}
+
+// Whether a reply had something in it, but none of the `size` frames from `place` on, intact.
+spec fn lacks(frames: [Frame?], place: u64, size: u64) -> Bool {
+  not frames.is_empty() and every slot in frames {
+    if slot is some(frame) { frame.sequence -% place >= size }
+  }
+}
+
 pub fn Tries.new() -> Tries { Tries {} }
 
 // The misses carry over, or outages between them could keep a watch at a bad frame for ever.
@@ -51,6 +67,23 @@ pub fn Tries.least_size(self) -> Size {
 
 // Takes in the reply to a request for `asked` frames from `place`, which had `received` bytes.
 pub fn Tries.after(edit self, arrived: Arrival, place: u64, asked: Size, received: Size) -> Step {
+  // A frame is given up only after three replies that lacked it.
+  claim if result is :give_up(size) { @misses.count(missed => missed >= size) >= 3 }
+  claim @misses.is_empty()
+    or @misses == old @misses
+    or (@misses.last() is some(missed)
+      and @misses == old @misses + [missed]
+      and lacks(arrived.frames, place, missed))
+
+  // An outage is never held against a frame.
+  claim if arrived.frames.is_empty() { result is not :give_up(_) and @misses == old @misses }
+
+  // It doesn't ask for ever.
+  claim if result is :ask_again {
+    @left() < (old self).left()
+      or (@left() == (old self).left() and asked > (old self).least_size())
+  }
+
   cut_off = Stop.cut_off(place, arrived.cut_off else LinkError.garbled)
   match find(arrived.frames, place) {
     :intact => {
@@ -73,6 +106,10 @@ pub fn Tries.after(edit self, arrived: Arrival, place: u64, asked: Size, receive
 }
 
 fn Tries.miss(edit self, size: StretchSize) -> Step {
+  claim @misses == old @misses + [size]
+  claim if result is :give_up(lost) { @misses.count(missed => missed >= lost) >= 3 }
+  claim if result is :ask_again { @left() < (old self).left() }
+
   @misses.push(size)
   if @misses.size >= least_misses - 1 and @look_ahead == :not_yet { @look_ahead = :due }
   if @misses.size < least_misses { return :ask_again }
@@ -87,6 +124,9 @@ type Finding = intact | missed(StretchSize) | only_earlier(u64) | nothing
 
 // What a reply shows of the frame at `place`.
 fn find(frames: [Frame?], place: u64) -> Finding {
+  claim (result is :nothing) == frames.is_empty()
+  claim if result is :missed(size) { lacks(frames, place, size) }
+
   damaged = frames.find_where(slot => slot is not none)
     else return if frames.is_empty() { :nothing } else { :missed(1) }
 
@@ -103,6 +143,8 @@ fn find(frames: [Frame?], place: u64) -> Finding {
 // The most frames to ask for after a rejection: those that came in order, so as not to wait again
 // for the rest. It's at most half, or a link that spoils each reply's end would cost a try a frame.
 pub fn size_after(frames: [Frame?], place: u64, asked: Size) -> Size {
+  claim 1 <= result <= max(asked / 2, 1)
+
   var size = 0
   for slot in frames.first_items(asked / 2) {
     if slot?.sequence != place +% u64(size) { break }

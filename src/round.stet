@@ -4,7 +4,7 @@ must only panic explicitly
 
 import ./batch { Reading }
 import ./board { Board, LevelChange }
-import ./ledger { Page, Stretch, Uncalibrated }
+import ./ledger { Outcome, Page, Stretch, Uncalibrated }
 import ./retry { Stop }
 
 // Each list is in frame order. `stopped` is none if the round settled all that it was asked to.
@@ -17,13 +17,34 @@ pub data Round {
   stopped: Stop? = none,
 }
 
+spec fn accepted_in(outcome: Outcome) -> Reading? {
+  if outcome is :accepted(reading) { reading } else { none }
+}
+
+// Whether the rod of each of `overloads` is overloaded, as is each one that was `before`.
+pub spec fn has_raised(board: Board, before: Board, overloads: [Reading]) -> Bool {
+  (every overload in overloads { board.level(overload.rod) == :overloaded }) and every rod: u16 {
+    if before.level(rod) == :overloaded { board.level(rod) == :overloaded }
+  }
+}
+
 // Brings the board up to date with a round. An overload often arrives before the frames ahead of it
 // are accepted, so this waits for the round's end, and then takes everything in frame order.
 pub fn close(page: Page, edit board: Board, take stopped: Stop?) -> Round {
+  claim result.stopped == old stopped
+  claim result.readings == page.settled.filter_map(each => accepted_in(each.outcome))
+  claim every overload: Reading { result.overloads.has(overload) == page.reports(overload) }
+  claim has_raised(board, old board, result.overloads)
+
   var round = Round { stopped }, raised = 0
   alarms = page.alarms.keys().sorted_by(alarm => alarm.position)
 
-  for each in page.settled {
+  for at, each in page.settled {
+    invariant round.stopped == old stopped and has_raised(board, old board, round.overloads)
+    invariant round.readings == page.settled[..at].filter_map(done => accepted_in(done.outcome))
+    invariant 0 <= raised <= alarms.size
+    invariant round.overloads == alarms[..raised].map(alarm => alarm.overload)
+
     while raised < alarms.size and alarms[raised].position <= each.position {
       round.report(alarms[raised].overload, edit board)
       raised += 1
