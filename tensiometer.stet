@@ -183,6 +183,18 @@ pub fn Client.next_batch(edit self, size: BatchSize) -> Batch fails Rejection us
 
 // Keeps watch on a hub's rods. Unlike a client, it gets past overloads and frames that are lost.
 pub type Watch { rods: Rods, ledger: ledger.Ledger, tries: retry.Tries, board: board.Board }
+  claim every pub method {
+    if (old self).is_between_rounds() { @is_between_rounds() }
+  }
+
+spec fn Watch.is_between_rounds(self) -> Bool { @ledger.page_start() == @ledger.place }
+
+// Whether this is `before`, later in the same round.
+spec fn Watch.continues(self, before: Watch) -> Bool {
+  @ledger.continues(before.ledger)
+    and identical(@rods, before.rods)
+    and identical(@board, before.board)
+}
 
 // Makes a watch whose first frame is `start`. A rod is in warning from `warning_share` percent of
 // its proof load, until it gives `calm_count` readings in a row below that. It's silent once
@@ -194,6 +206,9 @@ pub fn Watch.new(
   calm_count: CalmCount,
   silence_limit: SilenceLimit,
 ) -> Watch {
+  claim result.place() == start and result.is_between_rounds()
+  claim every reading: Reading { not result.ledger.holds(reading) }
+
   Watch {
     board: board.Board.new(rods, warning_share, calm_count, silence_limit),
     rods,
@@ -208,57 +223,130 @@ pub fn Watch.place(self) -> u64 { @ledger.place }
 // Lists the rods by id, without asking the hub.
 pub fn Watch.board(self) -> List<RodStatus> { @board.list(@ledger.position) }
 
+// Whether each overload that's intact in the hub's answer is reported in `now`'s page, or was
+// already waiting in `before`, and so was reported then.
+spec fn hides_nothing(answer: Hub.exchange, now: ledger.Ledger, before: Watch) -> Bool {
+  :ok(Reply { bytes, .. }) = answer else return true
+  every at in 0..bytes.size {
+    if arrival.intact_at(bytes, at) is some(sent)
+        and batch.overload_in(sent, before.rods) is some(reading) {
+      now.reports(reading) or before.ledger.holds(reading)
+    }
+  }
+}
+
 // Settles the next `size` frames, or as many as it can.
 pub fn Watch.next_round(edit self, size: BatchSize) -> Round uses Hub, tasks {
+  claim (result.stopped is none) == (@ledger.position >= old @ledger.position + size)
+  claim every reading in result.readings { reading.tension <= reading.proof_load }
+
+  // The round is made from outcomes that run end to end, from the old place to the new one.
+  claim every round.close(page, _, _) returned _ {
+    if (old self).is_between_rounds() { page.covers((old self).place(), @place()) }
+  }
+
+  // No overload is hidden. One that's waiting was reported by the round in which it began to wait.
+  claim every Hub.exchange returned answer {
+    if answer is :ok(Reply { bytes, .. }) {
+      every at in 0..bytes.size {
+        if arrival.intact_at(bytes, at) is some(sent)
+            and batch.overload_in(sent, old @rods) is some(reading) {
+          result.overloads.has(reading) or (old @ledger).holds(reading)
+        }
+      }
+    }
+  }
+
+  claim every reading: Reading {
+    if @ledger.holds(reading) {
+      result.overloads.has(reading) or (old @ledger).holds(reading)
+    }
+  }
+
+  claim round.has_raised(@board, old @board, result.overloads)
+
   stopped = @settle(size)
   round.close(@ledger.turn_page(), edit @board, stopped)
 }
 
 fn Watch.settle(edit self, size: BatchSize) -> Stop? {
+  claim (result is none) == (@ledger.position >= old @ledger.position + size)
+  claim @continues(old self)
+  claim every Hub.exchange returned answer { hides_nothing(answer, @ledger, old self) }
+
   end = @ledger.position + size
   @tries.begin_round()
 
   // Requests shrink after a rejection and grow back, so that each fault doesn't cost a whole round.
-  var window: Int = size
+  var window: Size = size
   while @ledger.position < end {
+    invariant @continues(old self) and @ledger.position >= old @ledger.position and window >= 1
+    invariant every Hub.exchange returned answer { hides_nothing(answer, @ledger, old self) }
+    decreases (end - @ledger.position, @ledger.room(1), @tries.left(), window)
+
     if tasks.is_canceled() { return :cut_off(@place(), :canceled) }
     if @ledger.settle_waiting() {
       @tries = retry.Tries.new()
-      continue
+    } else {
+      room = @ledger.room(u64(end - @ledger.position))
+      window = @try_batch(min(window, Int(room))) catch stop { return stop }
+    }
+  }
+
+  none
+}
+
+// Asks the hub once for the `size` frames at the place. Returns the most to ask for next time.
+fn Watch.try_batch(edit self, size: BatchSize) -> Size fails Stop {
+  proved require @ledger.room(u64(size)) == u64(size)
+  claim @continues(old self) and @ledger.position >= old @ledger.position
+  claim every Hub.exchange returned answer { hides_nothing(answer, @ledger, old self) }
+  claim if fails { @ledger.position == old @ledger.position } else { result >= 1 }
+
+  // Every try gets somewhere, so a round ends.
+  claim if succeeds {
+    @ledger.position > old @ledger.position
+      or @ledger.room(1) == 0
+      or @tries.left() < (old @tries).left()
+      or (@tries.left() == (old @tries).left() and result < size)
+  }
+
+  place = @place()
+  asked = max(size, @tries.least_size())
+  reply = ask(:ask_frames(place, u16(asked)), asked * frame_size)
+  arrived = arrival.unpack(reply)
+
+  accepted = batch.judge(arrived.frames, arrived.cut_off, place, @rods) catch rejection {
+    // The connection may be partway through a frame, or have more of this reply still to come.
+    if rejection.is_worth_retrying() { Hub.hang_up() }
+    prove every slot in arrived.frames {
+      if slot is some(sent) and batch.overload_in(sent, @rods) is some(reading) {
+        rejection.problems.has(:overload(reading))
+      }
     }
 
-    place = @place()
-    room = Int(@ledger.room(u64(end - @ledger.position)))
-    asked = max(min(window, room), @tries.least_size())
-    reply = ask(:ask_frames(place, u16(asked)), asked * frame_size)
-    arrived = arrival.unpack(reply)
+    @ledger.note(rejection.problems)
+    prove hides_nothing(:ok(reply), @ledger, old self)
+    if tasks.is_canceled() or arrived.cut_off == :canceled { fail :cut_off(place, :canceled) }
 
-    accepted = batch.judge(arrived.frames, arrived.cut_off, place, @rods) catch rejection {
-      if rejection.is_worth_retrying() { Hub.hang_up() }
-      @ledger.note(rejection.problems)
-      if tasks.is_canceled() or arrived.cut_off == :canceled { return :cut_off(place, :canceled) }
-
-      window = retry.size_after(arrived.frames, place, asked)
-      if @ledger.room(1) == 0 { continue }
-
+    // If the frame at the place is an overload or uncalibrated, it needs no more tries.
+    if @ledger.room(1) > 0 {
       match @tries.after(arrived, place, asked, reply.bytes.size) {
         :ask_again => {}
         :give_up(stretch) => {
           @ledger.lose(stretch)
           @tries = retry.Tries.new()
         }
-        :stop(why) => return why
+        :stop(why) => fail why
       }
-
-      continue
     }
 
-    @ledger.accept(accepted.readings.first_items(room))
-    @tries = retry.Tries.new()
-    window = 2 * asked
+    return retry.size_after(arrived.frames, place, asked)
   }
 
-  none
+  @ledger.accept(accepted.readings[..size])
+  @tries = retry.Tries.new()
+  2 * size
 }
 
 // Asks the hub for the sequence number of its next sample. A client that starts there reads live.

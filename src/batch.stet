@@ -102,6 +102,14 @@ pub spec fn is_overload(frame: Frame, rods: Rods) -> Bool {
     and rod.exact_micronewtons(frame.counts) > rod.proof_load.units * 1_000_000
 }
 
+// The reading that `frame` gives, if it's an overload.
+pub spec fn overload_in(frame: Frame, rods: Rods) -> Reading? {
+  Frame { rod: id, sequence, counts } = frame
+  rod = try rods.get(id)
+  if not is_overload(frame, rods) { return none }
+  Reading { rod: id, sequence, counts, tension: rod.tension(counts), proof_load: rod.proof_load }
+}
+
 spec fn is_acceptable(slot: Frame?, due: u64, rods: Rods) -> Bool {
   slot is some(frame)
     and frame.sequence == due

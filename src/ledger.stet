@@ -62,6 +62,12 @@ pub spec fn Page.covers(self, first: u64, end: u64) -> Bool {
     }
 }
 
+pub spec fn Page.accepts_no_overload(self) -> Bool {
+  every each in @settled {
+    if each.outcome is :accepted(reading) { reading.tension <= reading.proof_load }
+  }
+}
+
 pub spec fn Page.reports(self, overload: Reading) -> Bool {
   any alarm in @alarms { alarm.overload == overload }
 }
@@ -88,7 +94,7 @@ pub type Ledger {
       and entry.value.sequence() == @place +% u64(entry.key - @position)
   }
 
-  claim @page.covers(@page_start(), @place)
+  claim @page.covers(@page_start(), @place) and @page.accepts_no_overload()
 
 // The place at which the page was begun.
 pub spec fn Ledger.page_start(self) -> u64 {
@@ -187,6 +193,7 @@ pub fn Ledger.settle_waiting(edit self) -> Bool {
 pub fn Ledger.accept(edit self, readings: [Reading]) {
   proved require @room(u64(readings.size)) == u64(readings.size)
   proved require every i, reading in readings { reading.sequence == @place +% u64(i) }
+  proved require every reading in readings { reading.tension <= reading.proof_load }
   claim @continues(old self) and @position == old @position + readings.size
 
   for at, reading in readings {
@@ -200,6 +207,7 @@ pub fn Ledger.accept(edit self, readings: [Reading]) {
 // Loses `size` frames, but stops at one that's waiting, since that did arrive.
 pub fn Ledger.lose(edit self, size: StretchSize) {
   claim @continues(old self) and @position == old @position + (old self).room(size)
+  claim identical(@page.alarms, old @page.alarms)
 
   lost = @room(size)
   if lost > 0 {
@@ -210,6 +218,7 @@ pub fn Ledger.lose(edit self, size: StretchSize) {
 fn Ledger.settle(edit self, outcome: Outcome, size: u64) {
   proved require outcome.first() == @place and outcome.last() +% 1 == @place +% size
   proved require every entry in @waiting.entries() { entry.key >= @position + size }
+  proved require if outcome is :accepted(reading) { reading.tension <= reading.proof_load }
   claim @continues(old self) and identical(@waiting, old @waiting)
   claim @position == old @position + size and @place == old @place +% size
 
@@ -221,7 +230,7 @@ fn Ledger.settle(edit self, outcome: Outcome, size: u64) {
 // Hands over all that has happened since the last call.
 pub fn Ledger.turn_page(edit self) -> Page {
   claim result.covers((old self).page_start(), @place) and @page_start() == @place
-  claim @place == old @place and @position == old @position
+  claim result.accepts_no_overload() and @place == old @place and @position == old @position
   claim every overload: Reading {
     result.reports(overload) == (old self).reports(overload)
       and @holds(overload) == (old self).holds(overload)
