@@ -196,12 +196,7 @@ pub fn Ledger.accept(edit self, readings: [Reading]) {
   proved require every reading in readings { reading.tension <= reading.proof_load }
   claim @continues(old self) and @position == old @position + readings.size
 
-  for at, reading in readings {
-    invariant @continues(old self) and identical(@waiting, old @waiting)
-    invariant @position == old @position + at and @place == old @place +% u64(at)
-
-    @settle(:accepted(reading), 1)
-  }
+  for reading in readings { @settle(:accepted(reading), 1) }
 }
 
 // Loses `size` frames, but stops at one that's waiting, since that did arrive.

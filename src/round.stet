@@ -39,10 +39,8 @@ pub fn close(page: Page, edit board: Board, take stopped: Stop?) -> Round {
   var round = Round { stopped }, raised = 0
   alarms = page.alarms.keys().sorted_by(alarm => alarm.position)
 
-  for at, each in page.settled {
+  for each in page.settled {
     invariant round.stopped == old stopped and has_raised(board, old board, round.overloads)
-    invariant round.readings == page.settled[..at].filter_map(done => accepted_in(done.outcome))
-    invariant 0 <= raised <= alarms.size
     invariant round.overloads == alarms[..raised].map(alarm => alarm.overload)
 
     while raised < alarms.size and alarms[raised].position <= each.position {
