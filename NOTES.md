@@ -32,6 +32,7 @@
 - A cut-off names the frame after the last one that arrived, even if that's past the end of the batch. A reply that has lost a byte is cut off too, once the `patience` has run out.
 - A watch counts a reply against a frame only if its request began at that frame, or earlier in the same stretch. The count carries over to the next round, unless the hub answered with earlier frames.
 - If three replies disagree on how long a stretch is, a watch waits for up to five, and then loses only the frames that three of them lacked.
+- A reply can't show where in a stretch its damaged frames were, so they're taken to be its last. A round that goes past its last frame leaves that many for the next.
 - Before it gives up on a frame that it hasn't seen intact, a watch asks for four frames, even past the end of its round, since stray bytes can push a lone frame out of its reply. It does the same when a frame times out partway, since that may be a lost byte.
 - A reply that ends before its first 20 bytes is an outage. So is a call to the `Hub` that breaks, which stops the round as garbled.
 - A reply whose intact frames are all earlier than the place stops the round, even if it has damaged ones too.

@@ -1,8 +1,8 @@
 # tensiometer
-A Stet package that reads the tension in container lashing rods from a gauge hub. It decodes the hub's frames, converts their counts with each rod's calibration, and hands back whole batches. A batch with a gap, a damaged frame or a reading above a rod's proof load is rejected, with every reason.
+A Stet package that reads the tension in container lashing rods from a gauge hub. It decodes the hub's frames, converts their counts with each rod's calibration, and hands back whole batches. A batch with a gap, a damaged frame or a reading above a rod's proof load is rejected, with every reason. A watch builds on that: it retries for you, gets past overloads and lost frames, and warns before a rod is overloaded.
 
 ## Try the demo
-demo/ has a small dashboard and a simulated hub, on a ship that rolls into an overload within ten seconds.
+demo/ has a small dashboard and a simulated hub, on a ship that rolls into a warning and then an overload within ten seconds. The dashboard uses a watch, and shows each rod's level and silence, and any lost frames.
 
     stet build demo/simulator.stet -o tmp/simulator
     stet build demo/dashboard.stet -o tmp/dashboard
@@ -15,8 +15,9 @@ Add the package with `stet add DIR ship/tensiometer`, and put `may use network, 
 
 ```stet
 import grants
+import tasks
 import tls
-import ship/tensiometer { Client, Hub, Rod, Rods, TcpHub }
+import ship/tensiometer { Client, Hub, Problem, Rod, Rods, TcpHub, Watch }
 
 // The scale is in newtons a count, and the proof load is in kilonewtons.
 const lashings: List<Rod> = [
@@ -26,23 +27,64 @@ const lashings: List<Rod> = [
   Rod { id: 4, offset: 0, scale: 1.262, proof_load: 245 },
 ]
 
-fn next_report(edit client: Client) -> Text {
-  batch = client.next_batch(2) catch rejection { return "{rejection}" }
-  batch.readings.map(reading => "rod {reading.rod}: {reading.tension} kN").join(", ")
+fn keep_watch(start: u64) {
+  rods = Rods.new(lashings)
+  var watch = Watch.new(rods, start, warning_share: 80, calm_count: 8, silence_limit: 12)
+  loop {
+    round = watch.next_round(4)
+    for reading in round.overloads { Console.print("{Problem.overload(reading)}") }
+    for frame in round.uncalibrated { Console.print("{frame}") }
+    for stretch in round.lost { Console.print("{stretch}") }
+    for change in round.changes { Console.print("{change}") }
+    for status in watch.board() {
+      if status.is_silent { Console.print("rod {status.rod} is silent") }
+    }
+
+    if round.stopped is some(why) {
+      Console.print("{why}")
+      if tasks.sleep(1s) is not :woke { return }
+    }
+  }
 }
 
 fn main() {
   peer = grants.local_peer("127.0.0.1", 7411) else panic("that's a local address")
-  with Tls = tls.Off {}, Hub = TcpHub.new(peer) {
-    var client = Client.new(Rods.new(lashings), start: tensiometer.live_sequence())
-    Console.print(next_report(edit client))
-  }
+  with Tls = tls.Off {}, Hub = TcpHub.new(peer) { keep_watch(tensiometer.live_sequence()) }
 }
 ```
 
 For a hub on another machine, use `grants.peer` (and drop `tls.Off`), or `grants.peer_plaintext` if it has no TLS. A `TcpHub` waits 10 seconds for each frame, unless you pass another `patience`. Give each task its own.
 
-A batch has 1 to 65,535 readings. Each has its `rod`, `sequence`, `counts`, `proof_load` and `tension` in kilonewtons, and `newtons()`. Tension is `(counts - offset) × scale`, rounded up to a whole newton. A reading exactly at the proof load is accepted.
+A reading has its `rod`, `sequence`, `counts`, `proof_load` and `tension` in kilonewtons, and `newtons()`. Tension is `(counts - offset) × scale`, rounded up to a whole newton. A reading exactly at the proof load is accepted.
+
+### Rounds
+A watch's `place()` is its first unsettled frame. `next_round(size)` settles the next 1 to 65,535 frames, and gives a `Round`, whose lists are each in frame order:
+
+| Field | What it has |
+|-|-|
+| `readings` | The readings that came in accepted batches. The watch asks again for the sound frames of a rejected one. |
+| `overloads` | Each overload that first arrived in this round, even if its frame is out of place or not yet settled. It's given again only if the hub's numbering goes back. |
+| `uncalibrated` | The `rod` and `sequence` of each frame from a rod that isn't listed. |
+| `lost` | Each stretch, from `first` to `last`, that at least three replies had damaged, garbled or left out. **Any of those frames could have been an overload.** A round goes past its last frame to finish a stretch that the hub left out. |
+| `changes` | Each change of level: its `rod`, the new `level`, and the `sequence` of the frame that caused it. |
+| `stopped` | Why the round ended early, or none. It keeps what it has settled, so always show its lists. |
+
+| `stopped` | Meaning |
+|-|-|
+| `:cut_off(place, cause)` | The hub was unreachable, slow or hung up, or your task was canceled. That loses nothing, so wait and run another round. |
+| `:went_back(place, found)` | The hub answered only with earlier frames. A watch never goes back, so **it settles nothing until the hub catches up**. To follow the hub, start a new watch at `found`, as the demo does. That one won't know which rods were overloaded. |
+
+A round reports only when it ends, so a smaller one warns sooner. A watch that has fallen behind a hub's oldest frame catches up only if that frame lasts for a few requests.
+
+### The board
+`board()` lists the rods by id, without asking the hub. Each has its `rod`, `level`, `latest` settled reading and `peak` tension, which count overloads and are none at first. `is_silent` is true while at least `silence_limit` frames have been settled since its latest reading, or since the start.
+
+| Level | When |
+|-|-|
+| `:unseen` | Until the rod's first reading. |
+| `:normal` | When no other level applies. |
+| `:warning` | From a reading at or above `warning_share` percent (1 to 100) of the proof load, until `calm_count` readings in a row are below that. A lost frame restarts every rod's count. |
+| `:overloaded` | Once an overload is reported, for the life of the watch. |
 
 ### When a list of rods is refused
 `Rods.new` fails at the first rod in the list that has something wrong. A rod with both faults is refused as a repeat.
@@ -53,6 +95,16 @@ A batch has 1 to 65,535 readings. Each has its `rod`, `sequence`, `counts`, `pro
 | `UnwatchableRod { id, highest_tension, proof_load }` | Even the largest count, 2,147,483,647, isn't above the rod's proof load, so it could never show an overload. |
 
 **This catches only some slips, and doesn't show that a calibration is right.** For a 245 kN rod with a scale of 0.05, it catches a scale typed in kilonewtons, or a proof load typed in newtons. With a scale of 2.5, both slips get through, and the rod then looks healthy at far above its proof load. So check each rod's figures against its certificate.
+
+### Read batches yourself
+A `Client` reads batches of 1 to 65,535 readings, and leaves the retries to you. Make one with `Client.new(rods, start)`.
+
+```stet
+fn next_report(edit client: Client) -> Text {
+  batch = client.next_batch(2) catch rejection { return "{rejection}" }
+  batch.readings.map(reading => "rod {reading.rod}: {reading.tension} kN").join(", ")
+}
+```
 
 ### When a batch is rejected
 Always show the rejection, since **that's where overloads are reported**. It comes only when the batch ends, so a smaller batch warns sooner. It prints as a sentence, `overloads()` gives those readings, and `problems` lists all that was wrong:
@@ -67,10 +119,10 @@ Always show the rejection, since **that's where overloads are reported**. It com
 
 The client stays where it was, so the next call asks for the same frames, and reconnects if it has to. `is_worth_retrying()` says whether that could help. It's true even when your task was canceled, so wait between tries, and stop if that wait is canceled.
 
-**A client never gets past an overload,** or a frame that's lost for good. To go on, start a new run with `Client.new(rods, rejection.resume_at)`. Retry first if that's advised, since the new run skips the frames that were damaged or missing, and any of those could be an overload. `watch` in demo/dashboard.stet is a loop that does both.
+**A client never gets past an overload,** or a frame that's lost for good. To go on, start a new run with `Client.new(rods, rejection.resume_at)`. Retry first if that's advised, since the new run skips the frames that were damaged or missing, and any of those could be an overload. A watch does both for you.
 
 ### Test with the fake hub
-A test that says `with tensiometer` gets a fake hub, whose samples are numbered from 0. This one tests the program above:
+A test that says `with tensiometer` gets a fake hub, whose samples are numbered from 0. This one tests `next_report`:
 
 ```stet
 test "the dashboard says why a batch was rejected" with tensiometer {
@@ -105,7 +157,7 @@ It runs over TCP. Numbers are big-endian, and each record ends with the CRC-32 o
 
 Asked for frames, a hub streams that many from the first one on, and waits for any that it has yet to sample. If it doesn't have the first one, it starts with the next that it has, or else with its oldest. It numbers all of its rods' samples in one sequence, in which 0 follows the largest u64.
 
-**A hub has to keep its numbering when it restarts,** since nothing in a frame shows a restart. If it starts again from 0, and has reached a client's place by the time that client asks or retries, the client carries on as if nothing had happened. It never sees the new frames before that place, or the old ones that it had yet to read, so any overloads among them are missed.
+**A hub has to keep its numbering when it restarts,** since nothing in a frame shows a restart. If it starts again from 0, and has reached a client's place by the time that client asks or retries, the client carries on as if nothing had happened, and so does a watch. It never sees the new frames before that place, or the old ones that it had yet to read, so any overloads among them are missed.
 
 ## What's proved
 These hold for whatever bytes a `Hub` returns.
@@ -123,9 +175,17 @@ These hold for whatever bytes a `Hub` returns.
 - `Rods.new` keeps each rod as it was given, and fails exactly when an id is repeated or a rod's largest count isn't above its proof load. The failure is for the first such rod, and has that rod's figures. It's a `DuplicateRod` exactly when that rod is a repeat.
 - Every rod that a client watches can be overloaded: an intact frame with its largest count rejects the batch, and is named as an overload.
 
+For a watch:
+- A round never goes on asking for ever, and says that it stopped exactly when it settled fewer frames than were asked for.
+- The frames that a round settles run end to end, from the old place to the new one. Its `readings` are the accepted ones among them, in order, and none is above its proof load. Listing the lost and uncalibrated ones is only tested.
+- Every overload that's intact in a reply is reported by that round, unless an earlier round reported it. Its rod is then overloaded, and stays so after every later round. That it's reported only once is only tested.
+- The rule for giving up needs three replies that had at least 20 bytes and lacked the frames, and never counts a shorter one. That a watch applies it afresh to each frame is only tested.
+- Each reading that the board takes in sets its rod's level, latest reading and peak as described above, gives a change exactly when the level changes, and touches no other rod. A rod whose latest reading is at or above the warning share is in warning or overloaded. The board lists each rod by id, and calls one silent by the rule above. That a round feeds it every reading and loss, in order, is only tested.
+
 In these, "intact" means that 20 bytes have the marker and a good checksum, unless they straddle two frames of a reply that's nothing but good frames. A checksum catches accidents, and not forgery, and about one random change in four billion gets past it. The proofs rely on Stet's standard library, including its CRC-32.
 
 ## What's only tested
+- The rest of a watch, against a plain model on generated voyages and faulty links: that an overload or an outage costs no sound reading, that a frame that never comes is lost, the order of a round's lists, and the reasons for a stop. Cancellation and the longest stretches have tests of their own, and the largest round is run over a real socket.
 - In a reply that a lost or stray byte has shifted: that the intact frames are listed once and in order, and how many damaged frames the other bytes count as. Its `resume_at` depends on both.
 - The byte layout of the records other than frames. A frame with any two bits flipped is tested on one sample.
 - The wording of a refused list of rods and of a rejection, including that it prints every problem, and `newtons()`.
