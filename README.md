@@ -180,6 +180,7 @@ For a watch:
 - The frames that a round settles run end to end, from the old place to the new one. Its `readings` are the accepted ones among them, in order, and none is above its proof load. Listing the lost and uncalibrated ones is only tested.
 - Every overload that's intact in a reply is reported by that round, unless an earlier round reported it. Its rod is then overloaded, and stays so after every later round. That it's reported only once is only tested.
 - The rule for giving up needs three replies that had at least 20 bytes and lacked the frames, and never counts a shorter one. That a watch applies it afresh to each frame is only tested.
+- A watch's board has the warning share, calm count and silence limit that the watch was given, and no round changes them.
 - Each reading that the board takes in sets its rod's level, latest reading and peak as described above, gives a change exactly when the level changes, and touches no other rod. A rod whose latest reading is at or above the warning share is in warning or overloaded. The board lists each rod by id, and calls one silent by the rule above. That a round feeds it every reading and loss, in order, is only tested.
 
 In these, "intact" means that 20 bytes have the marker and a good checksum, unless they straddle two frames of a reply that's nothing but good frames. A checksum catches accidents, and not forgery, and about one random change in four billion gets past it. The proofs rely on Stet's standard library, including its CRC-32.

@@ -207,6 +207,7 @@ pub fn Watch.new(
   silence_limit: SilenceLimit,
 ) -> Watch {
   claim result.place() == start and result.is_between_rounds()
+  claim result.board.settings() == (warning_share, calm_count, silence_limit)
   claim every reading: Reading { not result.ledger.holds(reading) }
 
   Watch {
@@ -264,6 +265,7 @@ pub fn Watch.next_round(edit self, size: BatchSize) -> Round uses Hub, tasks {
   }
 
   claim round.has_raised(@board, old @board, result.overloads)
+  claim @board.settings() == (old @board).settings()
 
   stopped = @settle(size)
   round.close(@ledger.turn_page(), edit @board, stopped)

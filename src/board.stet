@@ -57,6 +57,10 @@ spec fn is_at_share(reading: Reading, share: Int) -> Bool {
   100 * reading.tension.units >= share * reading.proof_load.units
 }
 
+pub spec fn Board.settings(self) -> (Int, Int, Int) {
+  (@warning_share, @calm_count, @silence_limit)
+}
+
 pub spec fn Board.level(self, rod: u16) -> Level { @state(rod).level }
 
 // The readings below the share that a rod in warning has given in a row, since the last loss.
@@ -89,6 +93,7 @@ pub fn Board.new(
   calm_count: CalmCount,
   silence_limit: SilenceLimit,
 ) -> Board {
+  claim result.settings() == (warning_share, calm_count, silence_limit)
   claim result.ids.is_sorted()
   claim every rod: u16 {
     result.ids.has(rod) == (rods.get(rod) is not none) and result.level(rod) == :unseen

@@ -35,12 +35,14 @@ pub fn close(page: Page, edit board: Board, take stopped: Stop?) -> Round {
   claim result.readings == page.settled.filter_map(each => accepted_in(each.outcome))
   claim every overload: Reading { result.overloads.has(overload) == page.reports(overload) }
   claim has_raised(board, old board, result.overloads)
+  claim board.settings() == (old board).settings()
 
   var round = Round { stopped }, raised = 0
   alarms = page.alarms.keys().sorted_by(alarm => alarm.position)
 
   for each in page.settled {
     invariant round.stopped == old stopped and has_raised(board, old board, round.overloads)
+    invariant board.settings() == (old board).settings()
     invariant round.overloads == alarms[..raised].map(alarm => alarm.overload)
 
     while raised < alarms.size and alarms[raised].position <= each.position {

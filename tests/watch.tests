@@ -55,6 +55,30 @@ test "a warning doesn't flicker, in one round or in six" {
   expect stepped_changes == changes(round) and stepped.board() == watch.board()
 }
 
+test "a warning begins at the share that the watch was given" {
+  share = each(50, 100)
+  measure([(one, Kilonewtons(share) - 0.001), (one, Kilonewtons(share))])
+  var watch = Watch.new(Rods.new([one, two]), 0, share, calm_count: 2, silence_limit: 4)
+  expect changes(watch.next_round(2)) == [(1, :normal, 0), (1, :warning, 1)]
+}
+
+test "a warning ends at the calm count that the watch was given" {
+  calm_count = each(1, 3, 9)
+  measure([(one, 90)] + List.filled(9, (one, Kilonewtons(50))))
+  var watch = Watch.new(Rods.new([one, two]), 0, warning_share: 80, calm_count, silence_limit: 4)
+  expect changes(watch.next_round(10)) == [(1, :warning, 0), (1, :normal, u64(calm_count))]
+}
+
+test "a rod is silent from the limit that the watch was given" {
+  silence_limit = each(1, 3, 9)
+  var watch = Watch.new(Rods.new([one, two]), 0, warning_share: 80, calm_count: 2, silence_limit)
+  for settled in 1..=10 {
+    Hub.measure(one, 50)
+    _ = watch.next_round(1)
+    expect watch.board()[1].is_silent == (settled >= silence_limit)
+  }
+}
+
 test "an overload costs no sound reading, and its rod stays overloaded" {
   measure([(one, 50), (two, 200.001), (one, 100), (two, 10), (two, 10)])
   var watch = watch_from(0)

@@ -2,7 +2,7 @@
 // plain model of the board.
 
 import tensiometer { FakeHub, Frame, Hub, Level, LevelChange, LinkError, Reply, Rod, RodStatus }
-import tensiometer { Kilonewtons, Reading, Rods, Round, Watch }
+import tensiometer { Kilonewtons, Reading, Rods, Round, WarningShare, Watch }
 
 // Rod 3 isn't listed. A count is a kilonewton, and a percent of the proof load.
 type RodId = u16 where 1 <= it <= 3
@@ -68,7 +68,7 @@ FaultyLink is Hub {
 
 fn FaultyLink.take_arrived(edit self) -> List<Frame> { replace(edit @arrived, []) }
 
-data Settings { calm_count: Few, silence_limit: Few }
+data Settings { warning_share: WarningShare, calm_count: Few, silence_limit: Few }
 
 data ModelRod {
   level: Level = :unseen,
@@ -114,9 +114,9 @@ fn Model.settle_reading(edit self, at: Int, edit changes: List<LevelChange>) {
   edit state = @rods[reading.rod - 1]
   state.latest = reading
   state.quiet = 0
-  state.calm = if reading.counts >= 80 { 0 } else { state.calm + 1 }
-  is_warning =
-    reading.counts >= 80 or (state.level == :warning and state.calm < @settings.calm_count)
+  is_high = reading.counts >= @settings.warning_share
+  state.calm = if is_high { 0 } else { state.calm + 1 }
+  is_warning = is_high or (state.level == :warning and state.calm < @settings.calm_count)
   @set_level(at, if is_warning { :warning } else { :normal }, edit changes)
 }
 
@@ -194,7 +194,8 @@ fn lost_on_voyage(
   // A dropped frame shows only once there's a later one.
   all = (copy samples) + [Sample { rod: 1, load: :calm, fault: :intact }]
   rods = Rods.new([1, 2].map(id => Rod { id: u16(id), offset: 0, scale: 1000, proof_load: 100 }))
-  var watch = Watch.new(rods, first, 80, settings.calm_count, settings.silence_limit)
+  Settings { warning_share, calm_count, silence_limit } = settings
+  var watch = Watch.new(rods, first, warning_share, calm_count, silence_limit)
   var model = Model { first, samples: all, settings }
   var link = FaultyLink { mishaps: copy mishaps }
   with Hub = hub_with(first, all) {
