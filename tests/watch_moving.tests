@@ -92,3 +92,17 @@ test "a watch that has fallen behind reports every overload that the hub still h
   expect sequences(all.overloads) == List.filled_by(40, i => 4600 + 10 * i)
   expect watch.place() == 5900
 }
+
+test "an overloaded or unlisted rod doesn't make a watch fall behind" {
+  fourth = each(Sample.overload, :unlisted)
+  sample_at = in_turn(_, [:calm, :calm, :calm, fourth])
+  var watch = new_watch(), hub = MovingHub { sample_at, oldest: 0, next: 0, step: 25 }
+  all = run_rounds(edit watch, edit hub, 20, 100)
+  expect all.readings.size == 1500 and all.lost.is_empty() and watch.place() == 2000
+
+  fourths = List.filled_by(500, i => 4 * i + 3)
+  expect sequences(all.overloads) == if fourth == :overload { fourths } else { [] }
+  expect all.uncalibrated.map(frame => Int(frame.sequence))
+    == if fourth == :unlisted { fourths } else { [] }
+  expect watch.board()[0].level == :normal and not watch.board()[0].is_silent
+}
