@@ -140,7 +140,7 @@ fn Model.follow(edit self, round: Round, place: u64, arrived: [Frame]) -> Round 
     if not (@settled <= at < end) { continue }
     for edit state in @rods { state.quiet += 1 }
     if @lost.has(at) {
-      expect not @reported.has(at) and not (@arrived.has(at) and @samples[at].rod == 3)
+      expect not @arrived.has(at)
       for edit state in @rods { state.calm = 0 }
       continue
     }

@@ -14,6 +14,12 @@ table Sample | rod: u16 | counts: i32 {
   unlisted   | 9        | 250_000
 }
 
+type Few = Int where 0 <= it <= 30
+
+// What happens at one request. An outage carries at most `frames` of the reply, and lasts for
+// `tenths` of the hub's memory.
+type Turn = usual | fewer_samples(Few) | outage(frames: Few, tenths: Few)
+
 // Has the frames from `oldest` up to `next`, and takes `step` more samples after each reply.
 type MovingHub {
   sample_at: fn(Int) -> Sample,
@@ -21,6 +27,9 @@ type MovingHub {
   next: Int,
   step: Int,
   memory: Int = 1000,
+  turns: List<Turn> = [],
+  arrived: Set<Int> = Set(),
+  oldest_after_outage: Int = 0,
 }
 
 fn MovingHub.take_samples(edit self, count: Int) {
@@ -32,13 +41,26 @@ MovingHub is Hub {
   fn exchange(edit self, request: [u8], _reply_size: Size) -> Hub.exchange {
     some(:ask_frames(asked, count)) = Message.decode(request) else panic("a watch asks for frames")
     first = if @oldest <= Int(asked) <= @next { Int(asked) } else { @oldest }
-    frames = List.filled_by(count, i => {
+    turn = @turns.pop() else Turn.usual
+    sent = if turn is :outage(most, _) { min(most, Int(count) - 1) } else { Int(count) }
+    frames = List.filled_by(sent, i => {
       sample = @sample_at(first + i)
       Frame { rod: sample.rod, sequence: u64(first + i), counts: sample.counts }
     })
 
-    @take_samples(max(first + count - @next, 0) + @step)
-    :ok(Reply { bytes: frames.map(frame => frame.encode()).join([]) })
+    @arrived.extend(frames.map(frame => Int(frame.sequence)))
+    @take_samples(max(first + sent - @next, 0))
+    match turn {
+      :usual => @take_samples(@step)
+      :fewer_samples(samples) => @take_samples(min(samples, @step))
+      :outage(_, tenths) => {
+        @take_samples(@memory * tenths / 10)
+        @oldest_after_outage = @oldest
+      }
+    }
+
+    bytes = frames.map(frame => frame.encode()).join([])
+    :ok(Reply { bytes, cut_off: if sent < count { :closed } else { none } })
   }
 
   fn hang_up(self) {}
@@ -105,4 +127,57 @@ test "an overloaded or unlisted rod doesn't make a watch fall behind" {
   expect all.uncalibrated.map(frame => Int(frame.sequence))
     == if fourth == :unlisted { fourths } else { [] }
   expect watch.board()[0].level == :normal and not watch.board()[0].is_silent
+}
+
+type RoundSize = Int where 1 <= it <= 60
+type Samples = List<Sample> where 1 <= it.size <= 6
+type Turns = List<Turn> where it.size <= 20
+
+// The hub keeps ten rounds' worth of frames, and `gone` are gone when the watch starts.
+data Voyage { size: RoundSize, gone: u8, turns: Turns }
+
+// Runs a watch until well after the last outage, and checks that each frame was settled by what
+// arrived. Returns the lost stretches, each with the oldest frame that the watch could have had.
+fn losses(voyage: Voyage, samples: Samples, step: Int) -> List<(Stretch, Int)> {
+  Voyage { size, gone, turns } = voyage
+  memory = 10 * size
+  sample_at = in_turn(_, samples)
+  var hub = MovingHub { sample_at, oldest: gone, next: gone + memory, step, memory, turns }
+  var watch = new_watch(), lost = List<(Stretch, Int)>()
+  for _ in 0..2 * turns.size + 15 {
+    first = Int(watch.place())
+    round = with Hub = edit hub { watch.next_round(size) }
+    expect round.stopped is none | some(:cut_off(_, :closed))
+
+    var accepted = List<Int>()
+    for at in first..Int(watch.place()) {
+      is_lost = round.lost.any(stretch => stretch.first <= u64(at) <= stretch.last)
+      expect is_lost != hub.arrived.has(at)
+      if not is_lost and in_turn(at, samples).rod == 1 { accepted.push(at) }
+    }
+
+    expect sequences(round.readings) == accepted
+    for stretch in round.lost {
+      lost.push((stretch, max(Int(gone), hub.oldest_after_outage)))
+    }
+  }
+
+  lost
+}
+
+test "within the limit, only frames that were gone at the start or after an outage are lost" (
+  voyage: Voyage,
+  samples: Samples,
+) {
+  for (stretch, oldest) in losses(voyage, samples, step: voyage.size / 4) {
+    expect Int(stretch.last) < oldest
+  }
+}
+
+test "what the rods read makes no difference to what's lost, however fast the hub is" (
+  voyage: Voyage,
+  samples: Samples,
+  step: u8,
+) {
+  expect losses(voyage, samples, step) == losses(voyage, [:calm], step)
 }
