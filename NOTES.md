@@ -1,7 +1,7 @@
 # Notes
 
 ## Open questions
-- Should the demo follow a hub whose numbering has gone back? A watch never goes back, but the demo has to show every overload that it did before it had one. So after three such rounds in a row it starts a new watch at the hub's frame, and still shows the old one's overloaded rods as overloaded.
+None.
 
 ## Rules that must always hold
 1. An accepted batch has no gaps, and begins right after the last accepted batch.
@@ -9,7 +9,7 @@
 3. An overload is never hidden: a rejection names every one that arrived intact, whatever else went wrong, even after a lost or stray byte. A frame has arrived if all of it is in the reply that the client read.
 4. A batch with nothing wrong is accepted whole.
 5. Decoding an encoded frame gives back the same rod, sequence and counts.
-6. A damaged frame is never shown as a reading.
+6. A damaged frame is never shown as a reading, and a watch never accepts an overload.
 7. A larger count never converts to a smaller tension.
 8. Every rod that a client watches can be overloaded: some count from its gauge rejects a batch.
 9. A list in which every rod can be overloaded, and no id is repeated, is accepted.
@@ -17,6 +17,7 @@
 11. Every overload that arrives at a watch is reported, and its rod never again shows another level.
 12. One rod's overload never costs a watch a sound reading.
 13. A watch loses a frame only after three replies had it damaged, garbled or left out. An outage never loses one.
+14. A frame that arrives intact before it's settled is never lost. If it's from a listed rod and within its proof load, it's accepted in its turn.
 
 ## Other rules
 - A scale is above 0 and at most 2,000,000,000 newtons a count, with up to six decimal places. A proof load is above 0.
@@ -33,10 +34,13 @@
 - A watch counts a reply against a frame only if its request began at that frame, or earlier in the same stretch. The count carries over to the next round, unless the hub answered with earlier frames.
 - If three replies disagree on how long a stretch is, a watch waits for up to five, and then loses only the frames that three of them lacked.
 - A reply can't show where in a stretch its damaged frames were, so they're taken to be its last. A round that goes past its last frame leaves that many for the next.
-- Before it gives up on a frame that it hasn't seen intact, a watch asks for four frames, even past the end of its round, since stray bytes can push a lone frame out of its reply. It does the same when a frame times out partway, since that may be a lost byte.
+- Before it gives up on a frame, a watch asks for four frames, even past the end of its round, since stray bytes can push a lone frame out of its reply. It does the same when a frame times out partway, since that may be a lost byte.
 - A reply that ends before its first 20 bytes is an outage. So is a call to the `Hub` that breaks, which stops the round as garbled.
 - A reply whose intact frames are all earlier than the place stops the round, even if it has damaged ones too.
+- If intact frames share a number before it's settled, the first sound one is accepted. An overload among them is reported too, and then counts toward its rod's peak, but isn't its latest reading.
+- A canceled round reports the overloads in the reply that it was reading, and leaves that reply's frames for the next round to settle.
 - An overload from before a watch's place is reported by every round in which it arrives. It counts toward its rod's peak, and isn't its latest reading.
 - An overload takes effect in frame order within the round that reports it, so its rod's earlier readings in that round still change its level.
 - The warning share is compared with a reading's tension, which is rounded up to a whole newton.
 - A stretch that spans two rounds is given in two parts.
+- When a hub's numbering has gone back for three rounds in a row, the demo starts a new watch at the hub's frame, and still shows the old one's overloaded rods as overloaded.

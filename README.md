@@ -62,10 +62,10 @@ A watch's `place()` is its first unsettled frame. `next_round(size)` settles the
 
 | Field | What it has |
 |-|-|
-| `readings` | The readings that came in accepted batches. The watch asks again for the sound frames of a rejected one. |
+| `readings` | Each frame that arrived intact, from a listed rod and within its proof load. It may have come in any reply, even one that was cut off, or in an earlier round. |
 | `overloads` | Each overload that first arrived in this round, even if its frame is out of place or not yet settled. It's given again only if the hub's numbering goes back. |
 | `uncalibrated` | The `rod` and `sequence` of each frame from a rod that isn't listed. |
-| `lost` | Each stretch, from `first` to `last`, that at least three replies had damaged, garbled or left out. **Any of those frames could have been an overload.** A round goes past its last frame to finish a stretch that the hub left out. |
+| `lost` | Each stretch, from `first` to `last`, that never arrived intact, and that at least three replies had damaged, garbled or left out. **Any of those frames could have been an overload.** A round goes past its last frame to finish a stretch that the hub left out. |
 | `changes` | Each change of level: its `rod`, the new `level`, and the `sequence` of the frame that caused it. |
 | `stopped` | Why the round ended early, or none. It keeps what it has settled, so always show its lists. |
 

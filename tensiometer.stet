@@ -279,12 +279,12 @@ fn Watch.settle(edit self, size: BatchSize) -> Stop? {
   end = @ledger.position + size
   @tries.begin_round()
 
-  // Requests shrink after a rejection and grow back, so that each fault doesn't cost a whole round.
+  // Requests shrink after a fault and grow back, so that each one doesn't cost a whole round.
   var window: Size = size
   while @ledger.position < end {
     invariant @continues(old self) and @ledger.position >= old @ledger.position and window >= 1
     invariant every Hub.exchange returned answer { hides_nothing(answer, @ledger, old self) }
-    decreases (end - @ledger.position, @ledger.room(1), @tries.left(), window)
+    decreases (end - @ledger.position, @ledger.room(1), @tries.left())
 
     if tasks.is_canceled() { return :cut_off(@place(), :canceled) }
     if @ledger.settle_waiting() {
@@ -310,7 +310,6 @@ fn Watch.try_batch(edit self, size: BatchSize) -> Size fails Stop {
     @ledger.position > old @ledger.position
       or @ledger.room(1) == 0
       or @tries.left() < (old @tries).left()
-      or (@tries.left() == (old @tries).left() and result < size)
   }
 
   place = @place()
@@ -327,26 +326,25 @@ fn Watch.try_batch(edit self, size: BatchSize) -> Size fails Stop {
       }
     }
 
+    @ledger.keep(batch.sound_readings(arrived.frames, @rods))
     @ledger.note(rejection.problems)
     prove hides_nothing(:ok(reply), @ledger, old self)
     if tasks.is_canceled() or arrived.cut_off == :canceled { fail :cut_off(place, :canceled) }
 
-    // If the frame at the place is an overload or uncalibrated, it needs no more tries.
-    if @ledger.room(1) > 0 {
-      match @tries.after(arrived, place, asked, reply.bytes.size) {
-        :ask_again => {}
-        :give_up(stretch) => {
-          @ledger.lose(stretch)
-          @tries = retry.Tries.new()
-        }
-        :stop(why) => fail why
+    match @tries.after(arrived, place, asked, reply.bytes.size) {
+      :settle | :ask_again => {}
+      :give_up(stretch) => {
+        @ledger.lose(stretch)
+        @tries = retry.Tries.new()
       }
+      :stop(why) => fail why
     }
 
-    return retry.size_after(arrived.frames, place, asked)
+    return if rejection.is_worth_retrying() { max(asked / 2, 1) } else { 2 * size }
   }
 
   @ledger.accept(accepted.readings[..size])
+  @ledger.keep(accepted.readings[size..])
   @tries = retry.Tries.new()
   2 * size
 }

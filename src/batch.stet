@@ -252,6 +252,17 @@ pub fn judge(frames: [Frame?], cut_off: LinkError?, first: u64, rods: Rods) -> B
   Batch { readings }
 }
 
+// The readings among `frames` that are sound in themselves, whatever is wrong with their batch.
+pub fn sound_readings(frames: [Frame?], rods: Rods) -> List<Reading> {
+  claim every reading in result { reading.tension <= reading.proof_load }
+
+  frames.filter_map(slot => {
+    frame = try slot
+    reading = reading_of(frame, try rods.get(frame.rod))
+    if reading.tension <= reading.proof_load { reading } else { none }
+  })
+}
+
 fn reading_of(frame: Frame, rod: Rod) -> Reading {
   Reading {
     rod: frame.rod,

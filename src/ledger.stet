@@ -72,26 +72,43 @@ pub spec fn Page.reports(self, overload: Reading) -> Bool {
   any alarm in @alarms { alarm.overload == overload }
 }
 
-// A frame that no batch will be accepted with, and so is settled without asking for it again.
-type Refused = overload(Reading) | uncalibrated(Uncalibrated)
+// A frame that has arrived intact, and so is settled without asking for it again. If frames share a
+// number, a sound one comes first, and then an overload. `twin` is an overload that gave way.
+type Waiting =
+  | sound(reading: Reading, twin: Reading?)
+  | overload(Reading)
+  | uncalibrated(Uncalibrated)
 
-spec fn Refused.sequence(self) -> u64 {
+spec fn Waiting.sequence(self) -> u64 {
   match self {
-    :overload(reading) => reading.sequence
+    :sound(reading, _) | :overload(reading) => reading.sequence
     :uncalibrated(frame) => frame.sequence
+  }
+}
+
+// The overload that has been reported for this frame's number.
+fn Waiting.reported(self) -> Reading? {
+  match self {
+    :sound(_, twin) => twin
+    :overload(reading) => reading
+    :uncalibrated(_) => none
   }
 }
 
 pub type Ledger {
   pub readonly place: u64,
   pub readonly position: FrameCount = 0,
-  waiting: SortedMap<i128, Refused> = SortedMap.new(),
+  waiting: SortedMap<i128, Waiting> = SortedMap.new(),
   page: Page = Page {},
 }
   claim @waiting.is_valid()
   claim every entry in @waiting.entries() {
     @position <= entry.key <= @position + Int.max_value()
       and entry.value.sequence() == @place +% u64(entry.key - @position)
+  }
+
+  claim every entry in @waiting.entries() {
+    if entry.value is :sound(reading, _) { reading.tension <= reading.proof_load }
   }
 
   claim @page.covers(@page_start(), @place) and @page.accepts_no_overload()
@@ -103,7 +120,7 @@ pub spec fn Ledger.page_start(self) -> u64 {
 
 // Whether an overload is waiting for its turn to be settled.
 pub spec fn Ledger.holds(self, overload: Reading) -> Bool {
-  any entry in @waiting.entries() { entry.value == :overload(overload) }
+  any entry in @waiting.entries() { entry.value.reported() == overload }
 }
 
 // Whether this is `before`, later in the same page. No alarm has been dropped, and no overload has
@@ -127,6 +144,20 @@ pub fn Ledger.new(start: u64) -> Ledger {
 
 // Sequence numbers wrap, so this goes by the shorter way around.
 fn Ledger.position_of(self, sequence: u64) -> i128 { @position + Int.wrap(sequence -% @place) }
+
+// Keeps sound readings until their turn, apart from those whose frames are already settled.
+pub fn Ledger.keep(edit self, readings: [Reading]) {
+  proved require every reading in readings { reading.tension <= reading.proof_load }
+  claim @continues(old self) and @place == old @place and @position == old @position
+
+  for reading in readings {
+    position = @position_of(reading.sequence)
+    before = @waiting.get(position)
+    if position >= @position and before is not some(:sound(_, _)) {
+      _ = @waiting.put(position, :sound(reading, before?.reported()))
+    }
+  }
+}
 
 // Takes note of the overloads and uncalibrated frames in a rejected batch.
 pub fn Ledger.note(edit self, problems: [Problem]) {
@@ -159,8 +190,13 @@ fn Ledger.note_overload(edit self, overload: Reading) {
   claim if (old self).holds(overload) { identical(@page, old @page) }
 
   position = @position_of(overload.sequence)
-  if position >= @position and @waiting.put(position, :overload(overload)) == :overload(overload) {
-    return
+  if position >= @position {
+    before = @waiting.get(position)
+    if before?.reported() == overload { return }
+    _ = @waiting.put(position, match before {
+      some(:sound(reading, _)) => :sound(reading, twin: overload)
+      else => :overload(overload)
+    })
   }
 
   @page.alarms.add(Alarm { position, overload })
@@ -181,8 +217,9 @@ pub fn Ledger.settle_waiting(edit self) -> Bool {
   claim @continues(old self) and result == ((old self).room(1) == 0)
   claim @position == old @position + if result { 1 } else { 0 }
 
-  refused = @waiting.remove(@position) else return false
-  match refused {
+  next = @waiting.remove(@position) else return false
+  match next {
+    :sound(reading, _) => @settle(:accepted(reading), 1)
     :overload(reading) => @settle(:overload(reading), 1)
     :uncalibrated(frame) => @settle(:uncalibrated(frame), 1)
   }

@@ -40,16 +40,32 @@ test "another overload with the same number raises its own alarm" {
   expect ledger.turn_page().alarm_positions() == [3, 3]
 }
 
+test "an overload that shares a sound frame's number raises one alarm, and costs no reading" {
+  is_sound_first = each(true, false)
+  var ledger = Ledger.new(0)
+  if is_sound_first { ledger.keep([reading(0)]) }
+  ledger.note([overload(0)])
+  if not is_sound_first { ledger.keep([reading(0)]) }
+  expect ledger.turn_page().alarm_positions() == [0]
+
+  ledger.keep([reading(0, tension: 60)])
+  ledger.note([overload(0), :unknown_rod(9, 0)])
+  expect ledger.settle_waiting() and not ledger.settle_waiting()
+  page = ledger.turn_page()
+  expect page.outcomes() == [:accepted(reading(0))] and page.alarms.is_empty()
+}
+
 test "a frame from before the place raises an alarm, and is never settled" {
   var ledger = Ledger.new(500)
   ledger.note([overload(2), overload(2), :unknown_rod(9, 3)])
+  ledger.keep([reading(499)])
   expect ledger.turn_page().alarm_positions() == [-498]
   expect ledger.room(10) == 10 and not ledger.settle_waiting()
 }
 
 test "a loss stops at a frame that has arrived" {
   var ledger = Ledger.new(0)
-  ledger.note([overload(5)])
+  if each(true, false) { ledger.note([overload(5)]) } else { ledger.keep([reading(5)]) }
   ledger.lose(1_000_000)
   expect ledger.turn_page().outcomes() == [:lost(Stretch { first: 0, last: 4 })]
   expect ledger.place == 5

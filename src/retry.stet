@@ -1,4 +1,4 @@
-// Decides what a watch does when a rejected batch leaves the frame at its place unsettled.
+// Decides what a watch does about the frame at its place, after a rejected batch.
 
 must only panic explicitly
 
@@ -20,7 +20,7 @@ pub Stop is Shown {
   }
 }
 
-pub type Step = ask_again | give_up(StretchSize) | stop(Stop)
+pub type Step = settle | ask_again | give_up(StretchSize) | stop(Stop)
 
 const least_misses = 3
 
@@ -31,19 +31,13 @@ const most_misses = 5
 // lost byte makes one look late. Asking for some more frames shows what really came.
 const look_ahead_size = 4
 
-type LookAhead = not_yet | due | needless
-
 // How the tries for one frame have gone. Each miss is a reply that lacked that many frames, from
 // this one on.
-pub type Tries { misses: List<StretchSize> = [], look_ahead: LookAhead = :not_yet }
+pub type Tries { misses: List<StretchSize> = [], looks_ahead: Bool = false }
 
-// An upper limit on the tries that are left, apart from those that ask for fewer frames.
+// An upper limit on the tries that are left.
 pub spec fn Tries.left(self) -> Int {
-  max(most_misses - @misses.size, 0) + match @look_ahead {
-    :not_yet => 2
-    :due => 1
-    :needless => 0
-  }
+  max(most_misses - @misses.size, 0) + if @looks_ahead { 0 } else { 1 }
 }
 
 // Whether a reply had something in it, but none of the `size` frames from `place` on, intact.
@@ -56,13 +50,11 @@ spec fn lacks(frames: [Frame?], place: u64, size: u64) -> Bool {
 pub fn Tries.new() -> Tries { Tries {} }
 
 // The misses carry over, or outages between them could keep a watch at a bad frame for ever.
-pub fn Tries.begin_round(edit self) {
-  @look_ahead = if @misses.size >= least_misses - 1 { :due } else { :not_yet }
-}
+pub fn Tries.begin_round(edit self) { @looks_ahead = @misses.size >= least_misses - 1 }
 
 // The fewest frames to ask for next.
 pub fn Tries.least_size(self) -> Size {
-  if @look_ahead == :due { look_ahead_size } else { 1 }
+  if @looks_ahead { look_ahead_size } else { 1 }
 }
 
 // Takes in the reply to a request for `asked` frames from `place`, which had `received` bytes.
@@ -79,17 +71,11 @@ pub fn Tries.after(edit self, arrived: Arrival, place: u64, asked: Size, receive
   claim if arrived.frames.is_empty() { result is not :give_up(_) and @misses == old @misses }
 
   // It doesn't ask for ever.
-  claim if result is :ask_again {
-    @left() < (old self).left()
-      or (@left() == (old self).left() and asked > (old self).least_size())
-  }
+  claim if result is :ask_again { @left() < (old self).left() }
 
   cut_off = Stop.cut_off(place, arrived.cut_off else LinkError.garbled)
   match find(arrived.frames, place) {
-    :intact => {
-      @look_ahead = :needless
-      if asked > 1 { :ask_again } else { :stop(cut_off) }
-    }
+    :intact => :settle
     :missed(size) => @miss(size)
     :only_earlier(found) => {
       // A damaged frame that was counted against this one may have been an earlier one too.
@@ -98,8 +84,8 @@ pub fn Tries.after(edit self, arrived: Arrival, place: u64, asked: Size, receive
     }
     :nothing => {
       may_have_lost_a_byte = asked == 1 and received > 0 and arrived.cut_off == :timed_out
-      if not may_have_lost_a_byte or @look_ahead != :not_yet { return :stop(cut_off) }
-      @look_ahead = :due
+      if not may_have_lost_a_byte or @looks_ahead { return :stop(cut_off) }
+      @looks_ahead = true
       :ask_again
     }
   }
@@ -111,7 +97,7 @@ fn Tries.miss(edit self, size: StretchSize) -> Step {
   claim if result is :ask_again { @left() < (old self).left() }
 
   @misses.push(size)
-  if @misses.size >= least_misses - 1 and @look_ahead == :not_yet { @look_ahead = :due }
+  if @misses.size >= least_misses - 1 { @looks_ahead = true }
   if @misses.size < least_misses { return :ask_again }
 
   sizes = @misses.sorted()
@@ -138,18 +124,4 @@ fn find(frames: [Frame?], place: u64) -> Finding {
 
   // The damaged frames that lead the reply weren't left out, and get tries of their own.
   :missed(if nearest > u64(damaged) { nearest - u64(damaged) } else { 1 })
-}
-
-// The most frames to ask for after a rejection: those that came in order, so as not to wait again
-// for the rest. It's at most half, or a link that spoils each reply's end would cost a try a frame.
-pub fn size_after(frames: [Frame?], place: u64, asked: Size) -> Size {
-  claim 1 <= result <= max(asked / 2, 1)
-
-  var size = 0
-  for slot in frames.first_items(asked / 2) {
-    if slot?.sequence != place +% u64(size) { break }
-    size += 1
-  }
-
-  max(size, 1)
 }

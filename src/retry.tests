@@ -33,17 +33,16 @@ test "a stretch is as long as three replies show, without the damaged frames tha
 }
 
 test "a reply that has the frame isn't a miss, wherever it has it" {
-  expect decision([[none], [none], [10, none], [none, 10], [11, 10], [9, 10]]) == :ask_again
+  reply: List<u64?> = each([10, none], [none, 10], [11, 10], [9, 10])
+  expect decision([[none], [none], reply]) == :settle
 }
 
-test "the last try looks ahead, unless the frame has been seen" {
+test "the last try looks ahead" {
   var tries = Tries.new()
   _ = tries.after_frames([none])
   expect tries.least_size() == 1
   _ = tries.after_frames([none])
   expect tries.least_size() == 4
-  _ = tries.after_frames([10, none])
-  expect tries.least_size() == 1
 }
 
 test "an outage stops the round, and neither adds a miss nor forgets one" {
@@ -63,7 +62,6 @@ test "an outage stops the round, and neither adds a miss nor forgets one" {
 test "a lone frame that times out partway gets one look ahead" {
   var tries = Tries.new()
   expect tries.after_outage(:timed_out, received: 19) == :ask_again and tries.least_size() == 4
-  expect tries.after_frames([10, none]) == :ask_again
   expect tries.after_outage(:timed_out, received: 19) == :stop(:cut_off(place, :timed_out))
 }
 
@@ -74,10 +72,4 @@ test "earlier frames stop the round, and clear the misses" {
     expect tries.after_frames([none, 1, 2]) == :stop(:went_back(place, 1))
     tries.begin_round()
   }
-}
-
-test "the next request is for what came in order, and at most half as much" {
-  expect size_after(frames([10, 11, none, 13]), place, 100) == 2
-  expect size_after(frames([10, 11, 12, 13]), place, 5) == 2
-  expect size_after(frames([11, 12]), place, 100) == 1
 }

@@ -58,7 +58,43 @@ test "stray bytes before every reply don't hide an overload in a round's last fr
   }
 
   expect sequences(round.overloads) == [u64(size - 1)] and watch.place() == u64(size)
-  expect round.lost == if size == 1 { [] } else { [Stretch { first: 0, last: u64(size - 2) }] }
+  expect round.lost.is_empty() and round.readings.size == size - 1
+}
+
+test "a stray byte before every reply loses nothing" {
+  measure(8)
+  var watch = watch_from(0)
+  round = with Hub = FlawedLink { flaw: :stray_bytes(1) } { watch.next_round(4) }
+  expect sequences(round.readings) == [0, 1, 2, 3] and round.lost.is_empty()
+}
+
+test "frames from an earlier round are accepted, though the hub no longer has them" {
+  measure(4)
+  Hub.corrupt_checksum(1)
+  Hub.exchange.answer_next(Hub.exchange(Message.ask_frames(0, 4).encode(), 4 * frame_size))
+  Hub.exchange.answer_next(:ok(Reply { bytes: [], cut_off: :unreachable("refused") }))
+  var watch = watch_from(0)
+  before = watch.next_round(4)
+  expect sequences(before.readings) == [0] and before.lost.is_empty()
+  expect before.stopped == :cut_off(1, :unreachable("refused")) and watch.place() == 1
+
+  after = with Hub = FakeHub.new(first: 4) {
+    measure(4)
+    watch.next_round(3)
+  }
+
+  expect after.lost == [Stretch { first: 1, last: 1 }] and sequences(after.readings) == [2, 3]
+  expect after.stopped is none and watch.place() == 4
+}
+
+test "an overload is reported whether it comes before or after a sound frame with its number" {
+  pair = each([sound(1), overload(1)], [overload(1), sound(1)])
+  Hub.exchange.answer_next(:ok(Reply { bytes: concat([sound(0), pair[0], pair[1]]) }))
+  measure(3)
+  var watch = watch_from(0)
+  round = watch.next_round(3)
+  expect sequences(round.overloads) == [1] and watch.board()[0].level == :overloaded
+  expect sequences(round.readings) == [0, 1, 2] and round.readings.all(each => each.tension == 50)
 }
 
 test "a frame that always loses a byte is lost, and isn't taken for an outage" {
@@ -163,6 +199,7 @@ test "a round that's canceled keeps what it has settled, and the next goes on fr
   measure(2)
   Hub.report_overload(rod)
   measure(1)
+  Hub.corrupt_checksum(3, times: 2)
   var watch = watch_from(0)
   round = with Hub = SlowLink {} { tasks.limit_waits(2500ms, () => watch.next_round(4)) }
   expect sequences(round.readings) == [0, 1] and sequences(round.overloads) == [2]
