@@ -15,9 +15,10 @@ None.
 9. A list in which every rod can be overloaded, and no id is repeated, is accepted.
 10. Every frame from a watch's start to its place is settled exactly once, and none is passed over without a word.
 11. Every overload that arrives at a watch is reported, and its rod never again shows another level.
-12. One rod's overload never costs a watch a sound reading.
+12. One rod's overload never costs a watch a sound reading, not even by making it fall behind.
 13. A watch loses a frame only after three replies had it damaged, garbled or left out. An outage never loses one.
 14. A frame that arrives intact before it's settled is never lost. If it's from a listed rod and within its proof load, it's accepted in its turn.
+15. On a sound link, and within the limit in README.md, a watch loses only the frames that were gone when it first asked, or when an outage ended.
 
 ## Other rules
 - A scale is above 0 and at most 2,000,000,000 newtons a count, with up to six decimal places. A proof load is above 0.
@@ -34,6 +35,7 @@ None.
 - A watch counts a reply against a frame only if its request began at that frame, or earlier in the same stretch. The count carries over to the next round, unless the hub answered with earlier frames.
 - If three replies disagree on how long a stretch is, a watch waits for up to five, and then loses only the frames that three of them lacked.
 - A reply can't show where in a stretch its damaged frames were, so they're taken to be its last. A round that goes past its last frame leaves that many for the next.
+- Each request is for at least a quarter of a round, so a round may wait for frames past its end, which it keeps for the next. That stops for the rest of a round once a reply is shifted, or has a damaged frame or a gap inside it, as the link then isn't sound.
 - Before it gives up on a frame, a watch asks for four frames, even past the end of its round, since stray bytes can push a lone frame out of its reply. It does the same when a frame times out partway, since that may be a lost byte.
 - A reply that ends before its first 20 bytes is an outage. So is a call to the `Hub` that breaks, which stops the round as garbled.
 - A reply whose intact frames are all earlier than the place stops the round, even if it has damaged ones too.

@@ -74,7 +74,9 @@ A watch's `place()` is its first unsettled frame. `next_round(size)` settles the
 | `:cut_off(place, cause)` | The hub was unreachable, slow or hung up, or your task was canceled. That loses nothing, so wait and run another round. |
 | `:went_back(place, found)` | The hub answered only with earlier frames. A watch never goes back, so **it settles nothing until the hub catches up**. To follow the hub, start a new watch at `found`, as the demo does. That one won't know which rods were overloaded. |
 
-A round reports only when it ends, so a smaller one warns sooner. A watch that has fallen behind a hub's oldest frame catches up only if that frame lasts for a few requests.
+A round reports only when it ends, so a smaller one warns sooner.
+
+A real hub keeps only its latest frames, and goes on sampling while it's being asked. On a sound link, a watch loses only the frames that were gone when it first asked, or when an outage ended, whatever the rods read. That holds while **the hub keeps at least ten rounds' worth of frames, and takes at most a quarter of a round's worth between requests**. So rounds of 100 suit a hub that keeps 1,000 frames, and takes up to 25 samples between requests, counting the time that your program spends between rounds. Beyond that limit, use larger rounds. Otherwise the watch still accepts what arrives, but may lose the frames in between.
 
 ### The board
 `board()` lists the rods by id, without asking the hub. Each has its `rod`, `level`, `latest` settled reading and `peak` tension, which count overloads and are none at first. `is_silent` is true while at least `silence_limit` frames have been settled since its latest reading, or since the start.

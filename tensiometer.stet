@@ -14,6 +14,7 @@ import ./src/frame
 import ./src/ledger
 import ./src/link
 import ./src/message
+import ./src/pace
 import ./src/retry
 import ./src/rod
 import ./src/round
@@ -29,6 +30,7 @@ pub type UnwatchableRod = rod.UnwatchableRod
 
 pub type Reading = batch.Reading
 pub type Batch = batch.Batch
+pub type BatchSize = pace.BatchSize
 pub type Problem = batch.Problem
 pub type Rejection = batch.Rejection
 pub type LinkError = link.LinkError
@@ -64,9 +66,6 @@ pub port Hub {
   // Drops the connection, and whatever is unread on it.
   hang_up()
 }
-
-// A request has 16 bits for its count of frames.
-pub type BatchSize = Int where 1 <= it <= 65_535
 
 // Reads an unbroken run of a hub's frames. Only an accepted batch moves `next_sequence`.
 pub type Client { rods: Rods, pub readonly next_sequence: u64 }
@@ -279,10 +278,9 @@ fn Watch.settle(edit self, size: BatchSize) -> Stop? {
   end = @ledger.position + size
   @tries.begin_round()
 
-  // Requests shrink after a fault and grow back, so that each one doesn't cost a whole round.
-  var window: Size = size
+  var requests = pace.Pace.new(size)
   while @ledger.position < end {
-    invariant @continues(old self) and @ledger.position >= old @ledger.position and window >= 1
+    invariant @continues(old self) and @ledger.position >= old @ledger.position
     invariant every Hub.exchange returned answer { hides_nothing(answer, @ledger, old self) }
     decreases (end - @ledger.position, @ledger.room(1), @tries.left())
 
@@ -290,20 +288,20 @@ fn Watch.settle(edit self, size: BatchSize) -> Stop? {
     if @ledger.settle_waiting() {
       @tries = retry.Tries.new()
     } else {
-      room = @ledger.room(u64(end - @ledger.position))
-      window = @try_batch(min(window, Int(room))) catch stop { return stop }
+      needed = Int(@ledger.room(u64(end - @ledger.position)))
+      @try_batch(needed, edit requests) catch stop { return stop }
     }
   }
 
   none
 }
 
-// Asks the hub once for the `size` frames at the place. Returns the most to ask for next time.
-fn Watch.try_batch(edit self, size: BatchSize) -> Size fails Stop {
-  proved require @ledger.room(u64(size)) == u64(size)
+// Asks the hub once for the frames at the place, of which the round lacks the first `needed`.
+fn Watch.try_batch(edit self, needed: BatchSize, edit requests: pace.Pace) fails Stop {
+  proved require @ledger.room(u64(needed)) == u64(needed)
   claim @continues(old self) and @ledger.position >= old @ledger.position
   claim every Hub.exchange returned answer { hides_nothing(answer, @ledger, old self) }
-  claim if fails { @ledger.position == old @ledger.position } else { result >= 1 }
+  claim if fails { @ledger.position == old @ledger.position }
 
   // Every try gets somewhere, so a round ends.
   claim if succeeds {
@@ -313,13 +311,14 @@ fn Watch.try_batch(edit self, size: BatchSize) -> Size fails Stop {
   }
 
   place = @place()
-  asked = max(size, @tries.least_size())
+  asked = max(requests.size(needed), @tries.least_size())
   reply = ask(:ask_frames(place, u16(asked)), asked * frame_size)
   arrived = arrival.unpack(reply)
 
   accepted = batch.judge(arrived.frames, arrived.cut_off, place, @rods) catch rejection {
     // The connection may be partway through a frame, or have more of this reply still to come.
     if rejection.is_worth_retrying() { Hub.hang_up() }
+    requests.after(arrived, asked, is_whole: not rejection.is_worth_retrying())
     prove every slot in arrived.frames {
       if slot is some(sent) and batch.overload_in(sent, @rods) is some(reading) {
         rejection.problems.has(:overload(reading))
@@ -340,13 +339,14 @@ fn Watch.try_batch(edit self, size: BatchSize) -> Size fails Stop {
       :stop(why) => fail why
     }
 
-    return if rejection.is_worth_retrying() { max(asked / 2, 1) } else { 2 * size }
+    return
   }
 
-  @ledger.accept(accepted.readings[..size])
-  @ledger.keep(accepted.readings[size..])
+  due = min(asked, needed)
+  @ledger.accept(accepted.readings[..due])
+  @ledger.keep(accepted.readings[due..])
   @tries = retry.Tries.new()
-  2 * size
+  requests.after(arrived, asked, is_whole: true)
 }
 
 // Asks the hub for the sequence number of its next sample. A client that starts there reads live.
