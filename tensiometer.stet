@@ -286,7 +286,7 @@ fn Watch.settle(edit self, size: BatchSize) -> Stop? {
 
     if tasks.is_canceled() { return :cut_off(@place(), :canceled) }
     if @ledger.settle_waiting() {
-      @tries = retry.Tries.new()
+      @tries.move_on(1)
     } else {
       needed = Int(@ledger.room(u64(end - @ledger.position)))
       @try_batch(needed, edit requests) catch stop { return stop }
@@ -330,11 +330,12 @@ fn Watch.try_batch(edit self, needed: BatchSize, edit requests: pace.Pace) fails
     prove hides_nothing(:ok(reply), @ledger, old self)
     if tasks.is_canceled() or arrived.cut_off == :canceled { fail :cut_off(place, :canceled) }
 
-    match @tries.after(arrived, place, asked, reply.bytes.size) {
+    gap = @ledger.room(u64.max_value())
+    match @tries.after(arrived, place, asked, reply.bytes.size, gap) {
       :settle | :ask_again => {}
       :give_up(stretch) => {
         @ledger.lose(stretch)
-        @tries = retry.Tries.new()
+        @tries.move_on(min(stretch, gap))
       }
       :stop(why) => fail why
     }

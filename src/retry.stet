@@ -52,13 +52,38 @@ pub fn Tries.new() -> Tries { Tries {} }
 // The misses carry over, or outages between them could keep a watch at a bad frame for ever.
 pub fn Tries.begin_round(edit self) { @looks_ahead = @misses.size >= least_misses - 1 }
 
+// Moves on by `settled` frames. A reply that left out later frames too still counts against them.
+// Otherwise each gap would take three more replies, and on a fast hub each of those opens another.
+pub fn Tries.move_on(edit self, settled: u64) {
+  // No frame gains a miss, and the next isn't given up without a try of its own.
+  claim every size: StretchSize {
+    @misses.count(missed => missed >= size)
+      <= (old @misses).count(missed => missed >= i128(size) + settled)
+  }
+
+  claim @misses.size < 3
+
+  @misses.retain(missed => missed > settled)
+  if @misses.size >= least_misses { @misses.remove_range(0, @misses.size - least_misses + 1) }
+  for edit missed in @misses { missed -= settled }
+  @begin_round()
+}
+
 // The fewest frames to ask for next.
 pub fn Tries.least_size(self) -> Size {
   if @looks_ahead { look_ahead_size } else { 1 }
 }
 
 // Takes in the reply to a request for `asked` frames from `place`, which had `received` bytes.
-pub fn Tries.after(edit self, arrived: Arrival, place: u64, asked: Size, received: Size) -> Step {
+// `gap` is how many frames come before the next one that has arrived.
+pub fn Tries.after(
+  edit self,
+  arrived: Arrival,
+  place: u64,
+  asked: Size,
+  received: Size,
+  gap: u64,
+) -> Step {
   // A frame is given up only after three replies that lacked it.
   claim if result is :give_up(size) { @misses.count(missed => missed >= size) >= 3 }
   claim @misses.is_empty()
@@ -75,8 +100,12 @@ pub fn Tries.after(edit self, arrived: Arrival, place: u64, asked: Size, receive
 
   cut_off = Stop.cut_off(place, arrived.cut_off else LinkError.garbled)
   match find(arrived.frames, place) {
-    :intact => :settle
-    :missed(size) => @miss(size)
+    :intact => {
+      // The hub has what it seemed to lack, so it may have the rest of that stretch too.
+      @misses.clear()
+      :settle
+    }
+    :missed(size) => @miss(size, gap)
     :only_earlier(found) => {
       // A damaged frame that was counted against this one may have been an earlier one too.
       @misses.clear()
@@ -91,7 +120,7 @@ pub fn Tries.after(edit self, arrived: Arrival, place: u64, asked: Size, receive
   }
 }
 
-fn Tries.miss(edit self, size: StretchSize) -> Step {
+fn Tries.miss(edit self, size: StretchSize, gap: u64) -> Step {
   claim @misses == old @misses + [size]
   claim if result is :give_up(lost) { @misses.count(missed => missed >= lost) >= 3 }
   claim if result is :ask_again { @left() < (old self).left() }
@@ -102,7 +131,7 @@ fn Tries.miss(edit self, size: StretchSize) -> Step {
 
   sizes = @misses.sorted()
   agreed = sizes[sizes.size - least_misses]
-  if agreed < sizes[sizes.size - 1] and sizes.size < most_misses { return :ask_again }
+  if agreed < min(sizes[sizes.size - 1], gap) and sizes.size < most_misses { return :ask_again }
   :give_up(agreed)
 }
 

@@ -5,13 +5,13 @@ fn frames(sequences: [u64?]) -> List<Frame?> {
   sequences.map(slot => slot.map(sequence => Frame { rod: 1, sequence, counts: 0 }))
 }
 
-fn Tries.after_frames(edit self, sequences: [u64?]) -> Step {
+fn Tries.after_frames(edit self, sequences: [u64?], gap: u64 = u64.max_value()) -> Step {
   arrived = Arrival { frames: frames(sequences), cut_off: none }
-  @after(arrived, place, sequences.size, sequences.size * frame_size)
+  @after(arrived, place, sequences.size, sequences.size * frame_size, gap)
 }
 
 fn Tries.after_outage(edit self, cause: LinkError, received: Size = 0) -> Step {
-  @after(Arrival { frames: [], cut_off: cause }, place, @least_size(), received)
+  @after(Arrival { frames: [], cut_off: cause }, place, @least_size(), received, u64.max_value())
 }
 
 // What's decided by the last of these replies, when each one before it led to another try.
@@ -30,6 +30,25 @@ test "a stretch is as long as three replies show, without the damaged frames tha
   expect decision([[none], [none], [none, 501], [none, 501], [none, 501]]) == :give_up(490)
   expect decision([[20], [21], [22], [23], [24]]) == :give_up(12)
   expect decision([[30, 12], [9, 12], [12]]) == :give_up(2)
+}
+
+test "three replies are enough if they agree up to a frame that has arrived" {
+  var tries = Tries.new()
+  for first in 20..22 {
+    expect tries.after_frames([u64(first)], gap: 10) == :ask_again
+  }
+
+  expect tries.after_frames([22], gap: 10) == :give_up(10)
+}
+
+test "a miss counts against each frame that it left out, until a reply has the frame that's due" {
+  var tries = Tries.new()
+  for first in [110, 210, 310] { _ = tries.after_frames([u64(first)], gap: 100) }
+  tries.move_on(1)
+  expect tries.misses == [199, 299]
+  tries.move_on(199)
+  expect tries.misses == [100]
+  expect tries.after_frames([10]) == :settle and tries.misses.is_empty()
 }
 
 test "a reply that has the frame isn't a miss, wherever it has it" {

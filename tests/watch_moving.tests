@@ -29,6 +29,7 @@ type MovingHub {
   memory: Int = 1000,
   turns: List<Turn> = [],
   arrived: Set<Int> = Set(),
+  late_starts: List<(Int, Int)> = [],  // the first frame asked for, and the first that came
   oldest_after_outage: Int = 0,
 }
 
@@ -49,6 +50,7 @@ MovingHub is Hub {
     })
 
     @arrived.extend(frames.map(frame => Int(frame.sequence)))
+    if sent > 0 and first > Int(asked) { @late_starts.push((Int(asked), first)) }
     @take_samples(max(first + sent - @next, 0))
     match turn {
       :usual => @take_samples(@step)
@@ -90,6 +92,10 @@ fn run_rounds(edit watch: Watch, edit hub: MovingHub, rounds: Size, size: Int) -
 
 fn sequences(readings: [Reading]) -> List<Int> { readings.map(reading => Int(reading.sequence)) }
 
+fn is_lost(sequence: Int, round: Round) -> Bool {
+  round.lost.any(stretch => stretch.first <= u64(sequence) <= stretch.last)
+}
+
 test "a watch that has fallen behind loses only the frames that were gone" {
   var watch = new_watch()
   var hub = MovingHub { sample_at: in_turn(_, [:high]), oldest: 4000, next: 5000, step: 1 }
@@ -129,6 +135,22 @@ test "an overloaded or unlisted rod doesn't make a watch fall behind" {
   expect watch.board()[0].level == :normal and not watch.board()[0].is_silent
 }
 
+test "beyond the limit, a watch accepts what arrives, and its readings don't get ever older" {
+  var watch = new_watch()
+  var hub = MovingHub { sample_at: in_turn(_, [:calm]), oldest: 4000, next: 5000, step: 100 }
+  for _ in 0..20 {
+    first = Int(watch.place())
+    round = run_rounds(edit watch, edit hub, 1, 4)
+    accepted = sequences(round.readings)
+    for at in first..Int(watch.place()) {
+      expect accepted.has(at) == hub.arrived.has(at) and is_lost(at, round) != hub.arrived.has(at)
+    }
+
+    // The place is never behind the last three replies.
+    expect Int(watch.place()) >= hub.oldest - 3 * hub.step
+  }
+}
+
 type RoundSize = Int where 1 <= it <= 60
 type Samples = List<Sample> where 1 <= it.size <= 6
 type Turns = List<Turn> where it.size <= 20
@@ -151,13 +173,16 @@ fn losses(voyage: Voyage, samples: Samples, step: Int) -> List<(Stretch, Int)> {
 
     var accepted = List<Int>()
     for at in first..Int(watch.place()) {
-      is_lost = round.lost.any(stretch => stretch.first <= u64(at) <= stretch.last)
-      expect is_lost != hub.arrived.has(at)
-      if not is_lost and in_turn(at, samples).rod == 1 { accepted.push(at) }
+      expect is_lost(at, round) != hub.arrived.has(at)
+      if hub.arrived.has(at) and in_turn(at, samples).rod == 1 { accepted.push(at) }
     }
 
     expect sequences(round.readings) == accepted
     for stretch in round.lost {
+      for at in [Int(stretch.first), Int(stretch.last)] {
+        expect hub.late_starts.count(((asked, came)) => asked <= at < came) >= 3
+      }
+
       lost.push((stretch, max(Int(gone), hub.oldest_after_outage)))
     }
   }
