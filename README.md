@@ -181,7 +181,8 @@ For a watch:
 - A round never goes on asking for ever, and says that it stopped exactly when it settled fewer frames than were asked for.
 - The frames that a round settles run end to end, from the old place to the new one. Its `readings` are the accepted ones among them, in order, and none is above its proof load. Listing the lost and uncalibrated ones is only tested.
 - Every overload that's intact in a reply is reported by that round, unless an earlier round reported it. Its rod is then overloaded, and stays so after every later round. That it's reported only once is only tested.
-- The rule for giving up needs three replies that had at least 20 bytes and lacked the frames, and never counts a shorter one. That a watch applies it afresh to each frame is only tested.
+- A frame that's intact in a reply, and wasn't settled when that was asked for, is never settled as lost. If it's from a listed rod and within its proof load, a reading with its number is in that round's `readings`, or else waits, and no later round drops it. That each reading is what an intact frame said is proved where it's taken from a reply, and from there on is only tested.
+- The rule for giving up needs three replies that had at least 20 bytes and lacked the frames, and never counts a shorter one. That a watch counts only the replies that lacked each frame, as its place moves on, is only tested.
 - A watch's board has the warning share, calm count and silence limit that the watch was given, and no round changes them.
 - Each reading that the board takes in sets its rod's level, latest reading and peak as described above, gives a change exactly when the level changes, and touches no other rod. A rod whose latest reading is at or above the warning share is in warning or overloaded. The board lists each rod by id, and calls one silent by the rule above. That a round feeds it every reading and loss, in order, is only tested.
 

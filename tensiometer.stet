@@ -235,6 +235,17 @@ spec fn hides_nothing(answer: Hub.exchange, now: ledger.Ledger, before: Watch) -
   }
 }
 
+// Whether each intact frame in the hub's answer, from `place` on, is waiting in `now` or has been
+// settled there. None is lost, and a sound one is accepted.
+spec fn loses_nothing(answer: Hub.exchange, place: u64, now: ledger.Ledger, rods: Rods) -> Bool {
+  :ok(Reply { bytes, .. }) = answer else return true
+  every at in 0..bytes.size {
+    if arrival.intact_at(bytes, at) is some(sent) and ledger.is_unsettled(sent.sequence, place) {
+      now.keeps(sent.sequence, batch.is_sound(sent, rods))
+    }
+  }
+}
+
 // Settles the next `size` frames, or as many as it can.
 pub fn Watch.next_round(edit self, size: BatchSize) -> Round uses Hub, tasks {
   claim (result.stopped is none) == (@ledger.position >= old @ledger.position + size)
@@ -263,6 +274,26 @@ pub fn Watch.next_round(edit self, size: BatchSize) -> Round uses Hub, tasks {
     }
   }
 
+  // No sound reading is lost. It's accepted by this round, or else waits for a later one.
+  claim every Hub.exchange(request, _) returned answer {
+    if Message.decode(request) is some(:ask_frames(first, _))
+        and answer is :ok(Reply { bytes, .. }) {
+      every at in 0..bytes.size {
+        if arrival.intact_at(bytes, at) is some(sent)
+            and ledger.is_unsettled(sent.sequence, first)
+            and batch.is_sound(sent, old @rods) {
+          result.accepts(sent.sequence) or @ledger.awaits(sent.sequence, is_sound: true)
+        }
+      }
+    }
+  }
+
+  claim every sequence: u64 {
+    if (old @ledger).awaits(sequence, is_sound: true) {
+      result.accepts(sequence) or @ledger.awaits(sequence, is_sound: true)
+    }
+  }
+
   claim round.has_raised(@board, old @board, result.overloads)
   claim @board.settings() == (old @board).settings()
 
@@ -274,6 +305,10 @@ fn Watch.settle(edit self, size: BatchSize) -> Stop? {
   claim (result is none) == (@ledger.position >= old @ledger.position + size)
   claim @continues(old self)
   claim every Hub.exchange returned answer { hides_nothing(answer, @ledger, old self) }
+  claim every Hub.exchange(request, _) returned answer {
+    Message.decode(request) is some(:ask_frames(first, _))
+      and loses_nothing(answer, first, @ledger, @rods)
+  }
 
   end = @ledger.position + size
   @tries.begin_round()
@@ -282,6 +317,11 @@ fn Watch.settle(edit self, size: BatchSize) -> Stop? {
   while @ledger.position < end {
     invariant @continues(old self) and @ledger.position >= old @ledger.position
     invariant every Hub.exchange returned answer { hides_nothing(answer, @ledger, old self) }
+    invariant every Hub.exchange(request, _) returned answer {
+      Message.decode(request) is some(:ask_frames(first, _))
+        and loses_nothing(answer, first, @ledger, @rods)
+    }
+
     decreases (end - @ledger.position, @ledger.room(1), @tries.left())
 
     if tasks.is_canceled() { return :cut_off(@place(), :canceled) }
@@ -301,6 +341,12 @@ fn Watch.try_batch(edit self, needed: BatchSize, edit requests: pace.Pace) fails
   proved require @ledger.room(u64(needed)) == u64(needed)
   claim @continues(old self) and @ledger.position >= old @ledger.position
   claim every Hub.exchange returned answer { hides_nothing(answer, @ledger, old self) }
+  claim every Hub.exchange(request, _) returned answer {
+    Message.decode(request) is some(:ask_frames(first, _))
+      and first == old @ledger.place
+      and loses_nothing(answer, first, @ledger, @rods)
+  }
+
   claim if fails { @ledger.position == old @ledger.position }
 
   // Every try gets somewhere, so a round ends.
@@ -319,15 +365,9 @@ fn Watch.try_batch(edit self, needed: BatchSize, edit requests: pace.Pace) fails
     // The connection may be partway through a frame, or have more of this reply still to come.
     if rejection.is_worth_retrying() { Hub.hang_up() }
     requests.after(arrived, asked, is_whole: not rejection.is_worth_retrying())
-    prove every slot in arrived.frames {
-      if slot is some(sent) and batch.overload_in(sent, @rods) is some(reading) {
-        rejection.problems.has(:overload(reading))
-      }
-    }
-
-    @ledger.keep(batch.sound_readings(arrived.frames, @rods))
-    @ledger.note(rejection.problems)
+    @salvage(arrived.frames, rejection.problems)
     prove hides_nothing(:ok(reply), @ledger, old self)
+    prove loses_nothing(:ok(reply), place, @ledger, @rods)
     if tasks.is_canceled() or arrived.cut_off == :canceled { fail :cut_off(place, :canceled) }
 
     gap = @ledger.room(u64.max_value())
@@ -346,8 +386,47 @@ fn Watch.try_batch(edit self, needed: BatchSize, edit requests: pace.Pace) fails
   due = min(asked, needed)
   @ledger.accept(accepted.readings[..due])
   @ledger.keep(accepted.readings[due..])
+  prove every reading in accepted.readings { @ledger.keeps(reading.sequence, is_sound: true) }
+  prove every slot in arrived.frames {
+    slot is some(sent)
+      and batch.is_sound(sent, @rods)
+      and @ledger.keeps(sent.sequence, is_sound: true)
+  }
+
+  prove hides_nothing(:ok(reply), @ledger, old self)
+  prove loses_nothing(:ok(reply), place, @ledger, @rods)
   @tries = retry.Tries.new()
   requests.after(arrived, asked, is_whole: true)
+}
+
+// Takes every intact frame of a rejected batch into the ledger.
+fn Watch.salvage(edit self, frames: [Frame?], problems: [Problem]) {
+  proved require batch.names_every_overload(problems, frames, @rods)
+  proved require batch.names_every_unknown_rod(problems, frames, @rods)
+  claim @continues(old self) and identical(@tries, old @tries)
+  claim @ledger.place == old @ledger.place and @ledger.position == old @ledger.position
+  claim every slot in frames {
+    if slot is some(sent) and batch.overload_in(sent, @rods) is some(reading) {
+      @ledger.reports(reading) or (old @ledger).holds(reading)
+    }
+  }
+
+  claim every slot in frames {
+    if slot is some(sent) and ledger.is_unsettled(sent.sequence, @ledger.place) {
+      @ledger.awaits(sent.sequence, batch.is_sound(sent, @rods))
+    }
+  }
+
+  claim @ledger.room(1) == 0 or every slot in frames { slot?.sequence != @ledger.place }
+
+  prove every slot in frames {
+    if slot is some(sent) and batch.overload_in(sent, @rods) is some(reading) {
+      problems.has(:overload(reading))
+    }
+  }
+
+  @ledger.note(problems)
+  @ledger.keep(batch.sound_readings(frames, @rods))
 }
 
 // Asks the hub for the sequence number of its next sample. A client that starts there reads live.

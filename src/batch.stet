@@ -110,6 +110,10 @@ pub spec fn overload_in(frame: Frame, rods: Rods) -> Reading? {
   Reading { rod: id, sequence, counts, tension: rod.tension(counts), proof_load: rod.proof_load }
 }
 
+pub spec fn is_sound(frame: Frame, rods: Rods) -> Bool {
+  rods.get(frame.rod) is not none and not is_overload(frame, rods)
+}
+
 spec fn is_acceptable(slot: Frame?, due: u64, rods: Rods) -> Bool {
   slot is some(frame)
     and frame.sequence == due
@@ -136,6 +140,14 @@ pub spec fn are_readings_of(readings: [Reading], frames: [Frame?], rods: Rods) -
 pub spec fn names_every_overload(problems: [Problem], frames: [Frame?], rods: Rods) -> Bool {
   every slot in frames {
     if slot is some(frame) and is_overload(frame, rods) { names_overload(problems, frame, rods) }
+  }
+}
+
+pub spec fn names_every_unknown_rod(problems: [Problem], frames: [Frame?], rods: Rods) -> Bool {
+  every slot in frames {
+    if slot is some(frame) and rods.get(frame.rod) is none {
+      problems.has(:unknown_rod(frame.rod, frame.sequence))
+    }
   }
 }
 
@@ -207,6 +219,7 @@ pub fn judge(frames: [Frame?], cut_off: LinkError?, first: u64, rods: Rods) -> B
 
   claim if fails Rejection(rejection) { is_rejection_of(rejection, frames, cut_off, first, rods) }
   claim if fails Rejection { problems, .. } { raises_no_false_alarm(problems, frames, rods) }
+  claim if fails Rejection { problems, .. } { names_every_unknown_rod(problems, frames, rods) }
   claim if fails Rejection(rejection) {
     rejection.is_worth_retrying() == (cut_off is not none or not came_whole(frames, first))
   }
@@ -255,6 +268,15 @@ pub fn judge(frames: [Frame?], cut_off: LinkError?, first: u64, rods: Rods) -> B
 // The readings among `frames` that are sound in themselves, whatever is wrong with their batch.
 pub fn sound_readings(frames: [Frame?], rods: Rods) -> List<Reading> {
   claim every reading in result { reading.tension <= reading.proof_load }
+  claim every slot in frames {
+    if slot is some(frame) and is_sound(frame, rods) {
+      any reading in result { is_reading_of(reading, frame, rods) }
+    }
+  }
+
+  claim every reading in result {
+    any slot in frames { slot is some(frame) and is_reading_of(reading, frame, rods) }
+  }
 
   frames.filter_map(slot => {
     frame = try slot

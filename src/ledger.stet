@@ -72,6 +72,14 @@ pub spec fn Page.reports(self, overload: Reading) -> Bool {
   any alarm in @alarms { alarm.overload == overload }
 }
 
+// Whether a frame was settled as having arrived, and was accepted if it `is_sound`.
+pub spec fn Page.keeps(self, sequence: u64, is_sound: Bool) -> Bool {
+  any each in @settled {
+    each.outcome.first() == sequence
+      and if is_sound { each.outcome is :accepted(_) } else { each.outcome is not :lost(_) }
+  }
+}
+
 // A frame that has arrived intact, and so is settled without asking for it again. If frames share a
 // number, a sound one comes first, and then an overload. `twin` is an overload that gave way.
 type Waiting =
@@ -108,7 +116,9 @@ pub type Ledger {
   }
 
   claim every entry in @waiting.entries() {
-    if entry.value is :sound(reading, _) { reading.tension <= reading.proof_load }
+    if entry.value is :sound(reading, twin) {
+      reading.tension <= reading.proof_load and (twin is none or twin?.sequence == reading.sequence)
+    }
   }
 
   claim @page.covers(@page_start(), @place) and @page.accepts_no_overload()
@@ -123,11 +133,29 @@ pub spec fn Ledger.holds(self, overload: Reading) -> Bool {
   any entry in @waiting.entries() { entry.value.reported() == overload }
 }
 
-// Whether this is `before`, later in the same page. No alarm has been dropped, and no overload has
-// begun to wait without one.
+// Whether a frame is waiting for its turn, and will be accepted if it `is_sound`.
+pub spec fn Ledger.awaits(self, sequence: u64, is_sound: Bool) -> Bool {
+  any entry in @waiting.entries() {
+    entry.value.sequence() == sequence and (entry.value is :sound(_, _) or not is_sound)
+  }
+}
+
+pub spec fn Ledger.keeps(self, sequence: u64, is_sound: Bool) -> Bool {
+  @awaits(sequence, is_sound) or @page.keeps(sequence, is_sound)
+}
+
+// Whether frame `sequence` is at or after `place`, by the shorter way around.
+pub spec fn is_unsettled(sequence: u64, place: u64) -> Bool { sequence -% place < 1 << 63 }
+
+// Whether this is `before`, later in the same page. No alarm or frame has been dropped, and no
+// overload has begun to wait without an alarm.
 pub spec fn Ledger.continues(self, before: Ledger) -> Bool {
   @page_start() == before.page_start()
     and (every alarm in before.page.alarms { @page.alarms.has(alarm) })
+    and (every sequence: u64 {
+      (@keeps(sequence, is_sound: true) or not before.keeps(sequence, is_sound: true))
+        and (@keeps(sequence, is_sound: false) or not before.keeps(sequence, is_sound: false))
+    })
     and every overload: Reading {
       if @holds(overload) { before.holds(overload) or @reports(overload) }
     }
@@ -149,6 +177,13 @@ fn Ledger.position_of(self, sequence: u64) -> i128 { @position + Int.wrap(sequen
 pub fn Ledger.keep(edit self, readings: [Reading]) {
   proved require every reading in readings { reading.tension <= reading.proof_load }
   claim @continues(old self) and @place == old @place and @position == old @position
+  claim every reading in readings {
+    if is_unsettled(reading.sequence, @place) { @awaits(reading.sequence, is_sound: true) }
+  }
+
+  claim every sequence: u64 {
+    if (old self).awaits(sequence, is_sound: false) { @awaits(sequence, is_sound: false) }
+  }
 
   for reading in readings {
     position = @position_of(reading.sequence)
@@ -164,6 +199,12 @@ pub fn Ledger.note(edit self, problems: [Problem]) {
   claim @continues(old self) and @place == old @place and @position == old @position
   claim every problem in problems {
     if problem is :overload(reading) { @reports(reading) or (old self).holds(reading) }
+  }
+
+  claim every problem in problems {
+    if problem is :overload(Reading { sequence, .. }) | :unknown_rod(_, sequence) {
+      @awaits(sequence, is_sound: false) or not is_unsettled(sequence, @place)
+    }
   }
 
   for problem in problems {
@@ -188,6 +229,10 @@ fn Ledger.note_overload(edit self, overload: Reading) {
   // An overload is reported unless it's waiting, and one that's waiting isn't reported again.
   claim @reports(overload) or (old self).holds(overload)
   claim if (old self).holds(overload) { identical(@page, old @page) }
+  claim if is_unsettled(overload.sequence, @place) { @awaits(overload.sequence, is_sound: false) }
+  claim every sequence: u64 {
+    if (old self).awaits(sequence, is_sound: false) { @awaits(sequence, is_sound: false) }
+  }
 
   position = @position_of(overload.sequence)
   if position >= @position {
@@ -232,6 +277,8 @@ pub fn Ledger.accept(edit self, readings: [Reading]) {
   proved require every i, reading in readings { reading.sequence == @place +% u64(i) }
   proved require every reading in readings { reading.tension <= reading.proof_load }
   claim @continues(old self) and @position == old @position + readings.size
+  claim @place == old @place +% u64(readings.size)
+  claim every reading in readings { @keeps(reading.sequence, is_sound: true) }
 
   for reading in readings { @settle(:accepted(reading), 1) }
 }
@@ -267,6 +314,8 @@ pub fn Ledger.turn_page(edit self) -> Page {
     result.reports(overload) == (old self).reports(overload)
       and @holds(overload) == (old self).holds(overload)
   }
+
+  claim identical(result, old @page) and identical(@waiting, old @waiting)
 
   replace(edit @page, Page {})
 }

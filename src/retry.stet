@@ -63,9 +63,8 @@ pub fn Tries.move_on(edit self, settled: u64) {
 
   claim @misses.size < 3
 
-  @misses.retain(missed => missed > settled)
-  if @misses.size >= least_misses { @misses.remove_range(0, @misses.size - least_misses + 1) }
-  for edit missed in @misses { missed -= settled }
+  longer = @misses.filter_map(missed => StretchSize.of(i128(missed) - settled))
+  @misses = copy longer.last_items(least_misses - 1)
   @begin_round()
 }
 
@@ -96,6 +95,7 @@ pub fn Tries.after(
   claim if arrived.frames.is_empty() { result is not :give_up(_) and @misses == old @misses }
 
   // It doesn't ask for ever.
+  claim (result is :settle) == any slot in arrived.frames { slot?.sequence == place }
   claim if result is :ask_again { @left() < (old self).left() }
 
   cut_off = Stop.cut_off(place, arrived.cut_off else LinkError.garbled)
@@ -121,7 +121,7 @@ pub fn Tries.after(
 }
 
 fn Tries.miss(edit self, size: StretchSize, gap: u64) -> Step {
-  claim @misses == old @misses + [size]
+  claim @misses == old @misses + [size] and result is not :settle
   claim if result is :give_up(lost) { @misses.count(missed => missed >= lost) >= 3 }
   claim if result is :ask_again { @left() < (old self).left() }
 
@@ -140,6 +140,7 @@ type Finding = intact | missed(StretchSize) | only_earlier(u64) | nothing
 // What a reply shows of the frame at `place`.
 fn find(frames: [Frame?], place: u64) -> Finding {
   claim (result is :nothing) == frames.is_empty()
+  claim (result is :intact) == any slot in frames { slot?.sequence == place }
   claim if result is :missed(size) { lacks(frames, place, size) }
 
   damaged = frames.find_where(slot => slot is not none)

@@ -17,6 +17,10 @@ pub data Round {
   stopped: Stop? = none,
 }
 
+pub spec fn Round.accepts(self, sequence: u64) -> Bool {
+  any reading in @readings { reading.sequence == sequence }
+}
+
 spec fn accepted_in(outcome: Outcome) -> Reading? {
   if outcome is :accepted(reading) { reading } else { none }
 }
@@ -33,6 +37,10 @@ pub spec fn has_raised(board: Board, before: Board, overloads: [Reading]) -> Boo
 pub fn close(page: Page, edit board: Board, take stopped: Stop?) -> Round {
   claim result.stopped == old stopped
   claim result.readings == page.settled.filter_map(each => accepted_in(each.outcome))
+  claim every sequence: u64 {
+    if page.keeps(sequence, is_sound: true) { result.accepts(sequence) }
+  }
+
   claim every overload: Reading { result.overloads.has(overload) == page.reports(overload) }
   claim has_raised(board, old board, result.overloads)
   claim board.settings() == (old board).settings()
