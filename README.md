@@ -182,6 +182,7 @@ For a watch:
 - The frames that a round settles run end to end, from the old place to the new one. Its `readings` are the accepted ones among them, in order, and none is above its proof load. Listing the lost and uncalibrated ones is only tested.
 - Every overload that's intact in a reply is reported by that round, unless an earlier round reported it. Its rod is then overloaded, and stays so after every later round. That it's reported only once is only tested.
 - A frame that's intact in a reply, and wasn't settled when that was asked for, is never settled as lost. If it's from a listed rod and within its proof load, a reading with its number is in that round's `readings`, or else waits, and no later round drops it. That each reading is what an intact frame said is proved where it's taken from a reply, and from there on is only tested.
+- Each request in a round is for at least a quarter of the round, until a reply is garbled, or has a damaged frame or a gap inside it. That this keeps up with a hub within the limit is only tested.
 - The rule for giving up needs three replies that had at least 20 bytes and lacked the frames, and never counts a shorter one. That a watch counts only the replies that lacked each frame, as its place moves on, is only tested.
 - A watch's board has the warning share, calm count and silence limit that the watch was given, and no round changes them.
 - Each reading that the board takes in sets its rod's level, latest reading and peak as described above, gives a change exactly when the level changes, and touches no other rod. A rod whose latest reading is at or above the warning share is in warning or overloaded. The board lists each rod by id, and calls one silent by the rule above. That a round feeds it every reading and loss, in order, is only tested.
@@ -190,6 +191,7 @@ In these, "intact" means that 20 bytes have the marker and a good checksum, unle
 
 ## What's only tested
 - The rest of a watch, against a plain model on generated voyages and faulty links: that an overload or an outage costs no sound reading, that a frame that never comes is lost, the order of a round's lists, and the reasons for a stop. Cancellation and the longest stretches have tests of their own, and the largest round is run over a real socket.
+- A watch on generated hubs that keep only their latest frames, with outages: that within the limit it loses only frames that were gone, and that what the rods read never changes what's lost.
 - In a reply that a lost or stray byte has shifted: that the intact frames are listed once and in order, and how many damaged frames the other bytes count as. Its `resume_at` depends on both.
 - The byte layout of the records other than frames. A frame with any two bits flipped is tested on one sample.
 - The wording of a refused list of rods and of a rejection, including that it prints every problem, and `newtons()`.

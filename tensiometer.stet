@@ -246,6 +246,14 @@ spec fn loses_nothing(answer: Hub.exchange, place: u64, now: ledger.Ledger, rods
   }
 }
 
+spec fn is_flawed(answer: Hub.exchange) -> Bool {
+  if answer is :ok(reply) {
+    not pace.is_flawless(arrival.unpack(reply))
+  } else {
+    answer is :malformed
+  }
+}
+
 // Settles the next `size` frames, or as many as it can.
 pub fn Watch.next_round(edit self, size: BatchSize) -> Round uses Hub, tasks {
   claim (result.stopped is none) == (@ledger.position >= old @ledger.position + size)
@@ -294,6 +302,11 @@ pub fn Watch.next_round(edit self, size: BatchSize) -> Round uses Hub, tasks {
     }
   }
 
+  // On a sound link, each request is for at least a quarter of a round, whatever the rods read.
+  claim before Hub.exchange(_, reply_size) {
+    4 * reply_size >= size * frame_size or any Hub.exchange returned answer { is_flawed(answer) }
+  }
+
   claim round.has_raised(@board, old @board, result.overloads)
   claim @board.settings() == (old @board).settings()
 
@@ -310,6 +323,10 @@ fn Watch.settle(edit self, size: BatchSize) -> Stop? {
       and loses_nothing(answer, first, @ledger, @rods)
   }
 
+  claim before Hub.exchange(_, reply_size) {
+    4 * reply_size >= size * frame_size or any Hub.exchange returned answer { is_flawed(answer) }
+  }
+
   end = @ledger.position + size
   @tries.begin_round()
 
@@ -322,6 +339,7 @@ fn Watch.settle(edit self, size: BatchSize) -> Stop? {
         and loses_nothing(answer, first, @ledger, @rods)
     }
 
+    invariant 4 * requests.least >= size or any Hub.exchange returned answer { is_flawed(answer) }
     decreases (end - @ledger.position, @ledger.room(1), @tries.left())
 
     if tasks.is_canceled() { return :cut_off(@place(), :canceled) }
@@ -348,6 +366,10 @@ fn Watch.try_batch(edit self, needed: BatchSize, edit requests: pace.Pace) fails
   }
 
   claim if fails { @ledger.position == old @ledger.position }
+
+  claim before Hub.exchange(_, reply_size) { reply_size >= old requests.least * frame_size }
+  claim requests.least == old requests.least
+    or any Hub.exchange returned answer { is_flawed(answer) }
 
   // Every try gets somewhere, so a round ends.
   claim if succeeds {

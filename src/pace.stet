@@ -10,9 +10,19 @@ pub type BatchSize = Int where 1 <= it <= 65_535
 // `most` shrinks after a fault and grows back, so that each one doesn't cost a whole round again.
 // `least` lets each reply gain as many frames as a hub within README.md's limit discards. It holds
 // even for a small gap, or at the round's end, since the hub may answer from its oldest frame.
-pub type Pace { least: BatchSize, most: BatchSize }
+pub type Pace { pub readonly least: BatchSize, most: BatchSize }
+
+// Whether a reply could have come over a sound link, which can still have an outage. A sound hub
+// can begin with a later frame than was asked for.
+pub spec fn is_flawless(arrived: Arrival) -> Bool {
+  arrived.cut_off != :garbled and every i, slot in arrived.frames {
+    slot is some(frame) and arrived.frames[0]?.sequence == frame.sequence -% u64(i)
+  }
+}
 
 pub fn Pace.new(round_size: BatchSize) -> Pace {
+  claim 4 * result.least >= round_size
+
   Pace { least: round_size.ceil_div(4), most: round_size }
 }
 
@@ -21,17 +31,18 @@ pub fn Pace.size(self, needed: BatchSize) -> BatchSize { max(min(needed, @most),
 
 // Takes in the reply to a request for `asked` frames, and whether it had them all in order.
 pub fn Pace.after(edit self, arrived: Arrival, asked: BatchSize, is_whole: Bool) {
+  claim @least == if is_flawless(arrived) { old @least } else { 1 }
+
   @most = if is_whole { min(2 * asked, 65_535) } else { max(asked / 2, 1) }
 
   // A link that spoils frames can leave many small gaps, and long requests for each would be slow.
   if shows_a_flaw(arrived) { @least = 1 }
 }
 
-// A sound link can have an outage, and a sound hub can begin with a later frame than was asked for.
 fn shows_a_flaw(arrived: Arrival) -> Bool {
   for at, slot in arrived.frames {
     frame = slot else return true
-    if at > 0 and arrived.frames[at - 1]?.sequence != frame.sequence -% 1 { return true }
+    if arrived.frames[0]?.sequence != frame.sequence -% u64(at) { return true }
   }
 
   arrived.cut_off == :garbled
