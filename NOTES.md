@@ -40,7 +40,7 @@ None.
 - A reply that ends before its first 20 bytes is an outage. So is a call to the `Hub` that breaks, which stops the round as garbled.
 - A reply whose intact frames are all earlier than the place stops the round, even if it has damaged ones too.
 - If intact frames share a number before it's settled, the first sound one is accepted. An overload among them is reported too, and then counts toward its rod's peak, but isn't its latest reading.
-- A canceled round reports the overloads in the reply that it was reading, and leaves that reply's frames for the next round to settle.
+- A round that's canceled partway through a reply reports the overloads in it, and leaves that reply's frames for the next round to settle.
 - An overload from before a watch's place is reported by every round in which it arrives. It counts toward its rod's peak, and isn't its latest reading.
 - An overload takes effect in frame order within the round that reports it, so its rod's earlier readings in that round still change its level.
 - The warning share is compared with a reading's tension, which is rounded up to a whole newton.

@@ -366,7 +366,6 @@ fn Watch.try_batch(edit self, needed: BatchSize, edit requests: pace.Pace) fails
   }
 
   claim if fails { @ledger.position == old @ledger.position }
-
   claim before Hub.exchange(_, reply_size) { reply_size >= old requests.least * frame_size }
   claim requests.least == old requests.least
     or any Hub.exchange returned answer { is_flawed(answer) }

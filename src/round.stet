@@ -73,6 +73,10 @@ pub fn close(page: Page, edit board: Board, take stopped: Stop?) -> Round {
   }
 
   for alarm in alarms[raised..] { round.report(alarm.overload, edit board) }
+
+  // These keep the proof that every alarm is reported quick.
+  prove round.overloads == alarms.map(alarm => alarm.overload)
+  prove every alarm in page.alarms { alarms.has(alarm) and round.overloads.has(alarm.overload) }
   round
 }
 
