@@ -32,7 +32,7 @@ None.
 - `resume_at` passes frames that look damaged, since the reply can't show whether they really were. If 40 stray bytes follow frame 0 in a batch of three, frames 1 and 2 are called damaged and `resume_at` is 3, even if both are overloads. A retry gets them, unless the stray bytes come every time.
 - A reply whose frames have shifted is rejected as garbled, unless the link gave a reason of its own. Each whole 20 bytes between its intact frames, or at either end, counts as one damaged frame. So a frame that has lost a byte is reported as missing, and 20 stray bytes before a frame as a damaged frame and a sequence that went back.
 - A cut-off names the frame after the last one that arrived, even if that's past the end of the batch. A reply that has lost a byte is cut off too, once the `patience` has run out.
-- A watch counts a reply against the frame that its request began at, and the later ones that it left out before its first intact frame. The count carries over to the next round and the next stretch, but each stretch is asked for at least once. A reply that has the frame at the place, or only earlier frames, clears it.
+- A watch counts a reply against the frame that its request began at, and the later ones that it left out before its first intact frame. The count carries over to the next round and the next stretch, so a stretch that three replies have already left out isn't asked for again. A reply that has the frame at the place, or only earlier frames, clears it.
 - A stretch ends at the first frame that has arrived. If three replies disagree on how long it is, a watch waits for up to five, and then loses only the frames that three of them lacked.
 - A reply can't show where in a stretch its damaged frames were, so they're taken to be its last. A round that goes past its last frame leaves that many for the next.
 - Each request is for at least a quarter of a round, so a round may wait for frames past its end, which it keeps for the next. That stops for the rest of a round once a reply is shifted, or has a damaged frame or a gap inside it, as the link then isn't sound.

@@ -343,10 +343,14 @@ fn Watch.settle(edit self, size: BatchSize) -> Stop? {
     decreases (end - @ledger.position, @ledger.room(1), @tries.left())
 
     if tasks.is_canceled() { return :cut_off(@place(), :canceled) }
+    gap = @ledger.room(u64.max_value())
     if @ledger.settle_waiting() {
       @tries.move_on(1)
+    } else if @tries.loss(gap) is some(stretch) {
+      @ledger.lose(stretch)
+      @tries.move_on(min(stretch, gap))
     } else {
-      needed = Int(@ledger.room(u64(end - @ledger.position)))
+      needed = Int(min(end - @ledger.position, gap))
       @try_batch(needed, edit requests) catch stop { return stop }
     }
   }
@@ -356,7 +360,7 @@ fn Watch.settle(edit self, size: BatchSize) -> Stop? {
 
 // Asks the hub once for the frames at the place, of which the round lacks the first `needed`.
 fn Watch.try_batch(edit self, needed: BatchSize, edit requests: pace.Pace) fails Stop {
-  proved require @ledger.room(u64(needed)) == u64(needed)
+  proved require @ledger.room(u64(needed)) == u64(needed) and @tries.has_tries_left()
   claim @continues(old self) and @ledger.position >= old @ledger.position
   claim every Hub.exchange returned answer { hides_nothing(answer, @ledger, old self) }
   claim every Hub.exchange(request, _) returned answer {
@@ -390,17 +394,7 @@ fn Watch.try_batch(edit self, needed: BatchSize, edit requests: pace.Pace) fails
     prove hides_nothing(:ok(reply), @ledger, old self)
     prove loses_nothing(:ok(reply), place, @ledger, @rods)
     if tasks.is_canceled() or arrived.cut_off == :canceled { fail :cut_off(place, :canceled) }
-
-    gap = @ledger.room(u64.max_value())
-    match @tries.after(arrived, place, asked, reply.bytes.size, gap) {
-      :settle | :ask_again => {}
-      :give_up(stretch) => {
-        @ledger.lose(stretch)
-        @tries.move_on(min(stretch, gap))
-      }
-      :stop(why) => fail why
-    }
-
+    if @tries.after(arrived, place, asked, reply.bytes.size) is :stop(why) { fail why }
     return
   }
 

@@ -20,7 +20,8 @@ pub Stop is Shown {
   }
 }
 
-pub type Step = settle | ask_again | give_up(StretchSize) | stop(Stop)
+// What a reply means for the frame at the place.
+pub type Step = arrived | missing | stop(Stop)
 
 const least_misses = 3
 
@@ -40,6 +41,8 @@ pub spec fn Tries.left(self) -> Int {
   max(most_misses - @misses.size, 0) + if @looks_ahead { 0 } else { 1 }
 }
 
+pub spec fn Tries.has_tries_left(self) -> Bool { @misses.size < most_misses }
+
 // Whether a reply had something in it, but none of the `size` frames from `place` on, intact.
 spec fn lacks(frames: [Frame?], place: u64, size: u64) -> Bool {
   not frames.is_empty() and every slot in frames {
@@ -53,19 +56,30 @@ pub fn Tries.new() -> Tries { Tries {} }
 pub fn Tries.begin_round(edit self) { @looks_ahead = @misses.size >= least_misses - 1 }
 
 // Moves on by `settled` frames. A reply that left out later frames too still counts against them.
-// Otherwise each gap would take three more replies, and on a fast hub each of those opens another.
+// Otherwise each gap would take replies of its own, and on a fast hub each of those opens another.
 pub fn Tries.move_on(edit self, settled: u64) {
-  // No frame gains a miss, and the next isn't given up without a try of its own.
+  // No frame gains a miss.
   claim every size: StretchSize {
     @misses.count(missed => missed >= size)
       <= (old @misses).count(missed => missed >= i128(size) + settled)
   }
 
-  claim @misses.size < 3
-
-  longer = @misses.filter_map(missed => StretchSize.of(i128(missed) - settled))
-  @misses = copy longer.last_items(least_misses - 1)
+  @misses = @misses.filter_map(missed => StretchSize.of(i128(missed) - settled))
   @begin_round()
+}
+
+// How many frames to give up, or none if the hub has to be asked. `gap` is how many frames come
+// before the next one that has arrived.
+pub fn Tries.loss(self, gap: u64) -> StretchSize? {
+  // A frame is given up only after three replies that lacked it.
+  claim if result is some(size) { @misses.count(missed => missed >= size) >= 3 }
+  claim result is not none or @has_tries_left()
+
+  if @misses.size < least_misses { return none }
+  sizes = @misses.sorted()
+  agreed = sizes[sizes.size - least_misses]
+  if agreed < min(sizes[sizes.size - 1], gap) and sizes.size < most_misses { return none }
+  agreed
 }
 
 // The fewest frames to ask for next.
@@ -74,17 +88,7 @@ pub fn Tries.least_size(self) -> Size {
 }
 
 // Takes in the reply to a request for `asked` frames from `place`, which had `received` bytes.
-// `gap` is how many frames come before the next one that has arrived.
-pub fn Tries.after(
-  edit self,
-  arrived: Arrival,
-  place: u64,
-  asked: Size,
-  received: Size,
-  gap: u64,
-) -> Step {
-  // A frame is given up only after three replies that lacked it.
-  claim if result is :give_up(size) { @misses.count(missed => missed >= size) >= 3 }
+pub fn Tries.after(edit self, arrived: Arrival, place: u64, asked: Size, received: Size) -> Step {
   claim @misses.is_empty()
     or @misses == old @misses
     or (@misses.last() is some(missed)
@@ -92,20 +96,24 @@ pub fn Tries.after(
       and lacks(arrived.frames, place, missed))
 
   // An outage is never held against a frame.
-  claim if arrived.frames.is_empty() { result is not :give_up(_) and @misses == old @misses }
+  claim if arrived.frames.is_empty() { @misses == old @misses }
 
   // It doesn't ask for ever.
-  claim (result is :settle) == any slot in arrived.frames { slot?.sequence == place }
-  claim if result is :ask_again { @left() < (old self).left() }
+  claim (result is :arrived) == any slot in arrived.frames { slot?.sequence == place }
+  claim if result is :missing and (old self).has_tries_left() { @left() < (old self).left() }
 
   cut_off = Stop.cut_off(place, arrived.cut_off else LinkError.garbled)
   match find(arrived.frames, place) {
     :intact => {
       // The hub has what it seemed to lack, so it may have the rest of that stretch too.
       @misses.clear()
-      :settle
+      :arrived
     }
-    :missed(size) => @miss(size, gap)
+    :missed(size) => {
+      @misses.push(size)
+      if @misses.size >= least_misses - 1 { @looks_ahead = true }
+      :missing
+    }
     :only_earlier(found) => {
       // A damaged frame that was counted against this one may have been an earlier one too.
       @misses.clear()
@@ -115,24 +123,9 @@ pub fn Tries.after(
       may_have_lost_a_byte = asked == 1 and received > 0 and arrived.cut_off == :timed_out
       if not may_have_lost_a_byte or @looks_ahead { return :stop(cut_off) }
       @looks_ahead = true
-      :ask_again
+      :missing
     }
   }
-}
-
-fn Tries.miss(edit self, size: StretchSize, gap: u64) -> Step {
-  claim @misses == old @misses + [size] and result is not :settle
-  claim if result is :give_up(lost) { @misses.count(missed => missed >= lost) >= 3 }
-  claim if result is :ask_again { @left() < (old self).left() }
-
-  @misses.push(size)
-  if @misses.size >= least_misses - 1 { @looks_ahead = true }
-  if @misses.size < least_misses { return :ask_again }
-
-  sizes = @misses.sorted()
-  agreed = sizes[sizes.size - least_misses]
-  if agreed < min(sizes[sizes.size - 1], gap) and sizes.size < most_misses { return :ask_again }
-  :give_up(agreed)
 }
 
 type Finding = intact | missed(StretchSize) | only_earlier(u64) | nothing

@@ -1,7 +1,7 @@
 // Tests a watch on a hub that keeps only its latest frames, and goes on sampling while it's asked.
 
 import tensiometer { Frame, Hub, Level, LevelChange, Message, Reading, Reply, Rod, Rods, Round }
-import tensiometer { Stretch, Watch }
+import tensiometer { Stretch, Watch, frame_size }
 
 const one = Rod { id: 1, offset: 0, scale: 1, proof_load: 100 }
 const two = Rod { id: 2, offset: 0, scale: 1, proof_load: 200 }
@@ -148,6 +148,33 @@ test "beyond the limit, a watch accepts what arrives, and its readings don't get
 
     // The place is never behind the last three replies.
     expect Int(watch.place()) >= hub.oldest - 3 * hub.step
+  }
+}
+
+// A link to a hub that damages every twentieth frame of each reply.
+type NoisyLink {}
+
+NoisyLink is Hub {
+  fn exchange(self, request: [u8], reply_size: Size) -> Hub.exchange {
+    :ok(reply) = Hub.exchange(request, reply_size) else panic("the hub answers")
+    var bytes = copy reply.bytes
+    for at in 19 * frame_size..bytes.size by 20 * frame_size { bytes[at] ^= 1 }
+    :ok(Reply { ..reply, bytes })
+  }
+
+  fn hang_up(self) {}
+}
+
+test "damaged frames don't make the readings get ever older either" {
+  step = each(40, 150)
+  var watch = new_watch()
+  var hub = MovingHub { sample_at: in_turn(_, [:calm]), oldest: 4000, next: 5000, step }
+  for _ in 0..100 {
+    round = with Hub = edit hub {
+      with Hub = NoisyLink {} { watch.next_round(100) }
+    }
+
+    expect round.stopped is none and Int(watch.place()) >= hub.oldest - 5 * step
   }
 }
 
