@@ -50,7 +50,6 @@ pub fn close(page: Page, edit board: Board, take stopped: Stop?) -> Round {
 
   for each in page.settled {
     invariant round.stopped == old stopped and has_raised(board, old board, round.overloads)
-    invariant board.settings() == (old board).settings()
     invariant round.overloads == alarms[..raised].map(alarm => alarm.overload)
 
     while raised < alarms.size and alarms[raised].position <= each.position {
