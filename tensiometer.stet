@@ -246,6 +246,14 @@ spec fn loses_nothing(answer: Hub.exchange, place: u64, now: ledger.Ledger, rods
   }
 }
 
+spec fn frames_asked(request: [u8]) -> Int {
+  if request.size == message_size and Message.decode(request) is some(:ask_frames(_, count)) {
+    count
+  } else {
+    0
+  }
+}
+
 spec fn is_flawed(answer: Hub.exchange) -> Bool {
   if answer is :ok(reply) {
     not pace.is_flawless(arrival.unpack(reply))
@@ -303,8 +311,8 @@ pub fn Watch.next_round(edit self, size: BatchSize) -> Round uses Hub, tasks {
   }
 
   // On a sound link, each request is for at least a quarter of a round, whatever the rods read.
-  claim before Hub.exchange(_, reply_size) {
-    4 * reply_size >= size * frame_size or any Hub.exchange returned answer { is_flawed(answer) }
+  claim before Hub.exchange(request, _) {
+    4 * frames_asked(request) >= size or any Hub.exchange returned answer { is_flawed(answer) }
   }
 
   claim round.has_raised(@board, old @board, result.overloads)
@@ -323,8 +331,8 @@ fn Watch.settle(edit self, size: BatchSize) -> Stop? {
       and loses_nothing(answer, first, @ledger, @rods)
   }
 
-  claim before Hub.exchange(_, reply_size) {
-    4 * reply_size >= size * frame_size or any Hub.exchange returned answer { is_flawed(answer) }
+  claim before Hub.exchange(request, _) {
+    4 * frames_asked(request) >= size or any Hub.exchange returned answer { is_flawed(answer) }
   }
 
   end = @ledger.position + size
@@ -370,7 +378,10 @@ fn Watch.try_batch(edit self, needed: BatchSize, edit requests: pace.Pace) fails
   }
 
   claim if fails { @ledger.position == old @ledger.position }
-  claim before Hub.exchange(_, reply_size) { reply_size >= old requests.least * frame_size }
+  claim before Hub.exchange(request, reply_size) {
+    frames_asked(request) >= old requests.least and reply_size == frames_asked(request) * frame_size
+  }
+
   claim requests.least == old requests.least
     or any Hub.exchange returned answer { is_flawed(answer) }
 
