@@ -1,7 +1,9 @@
 # Notes
 
 ## Open questions
-None.
+1. **Should a re-zero be refused if the rod could then never show an overload?** The ticket lists three refusals, and this isn't one. But a higher offset can bring a gauge's largest count down to its proof load or below, which rule 8 forbids. So it's refused, with a fourth reason.
+2. **Should a waiting frame that was reported as an overload be accepted, if a re-zero brings it within its proof load?** It is, since a frame is read with the offset that its rod has when it's settled. The report and the peak stand, and the rod stays overloaded.
+3. **Is a rod slack if only rounding brings it within a tenth?** It isn't. For a 100 kN rod, -10,000.5 newtons reads as -10.000 kN, but a zero there would break rule 18. So both the reading and the unrounded tension have to be within a tenth.
 
 ## Rules that must always hold
 1. An accepted batch has no gaps, and begins right after the last accepted batch.
@@ -11,7 +13,7 @@ None.
 5. Decoding an encoded frame gives back the same rod, sequence and counts.
 6. A damaged frame is never shown as a reading, and a watch never accepts an overload.
 7. A larger count never converts to a smaller tension.
-8. Every rod that a client watches can be overloaded: some count from its gauge rejects a batch.
+8. Every rod that a client or a watch has can be overloaded, even after a re-zero: some count from its gauge rejects a batch.
 9. A list in which every rod can be overloaded, and no id is repeated, is accepted.
 10. Every frame from a watch's start to its place is settled exactly once, and none is passed over without a word.
 11. Every overload that arrives at a watch is reported, and its rod never again shows another level.
@@ -19,6 +21,9 @@ None.
 13. A watch loses a frame only after three replies had it damaged, garbled or left out. An outage never loses one.
 14. A frame that arrives intact before it's settled is never lost. If it's from a listed rod and within its proof load, it's accepted in its turn.
 15. On a sound link, and within the limit in README.md, a watch loses only the frames that were gone when it first asked, or when an outage ended.
+16. After a re-zero, those same counts from that rod read exactly 0 kN. Each frame from it that's settled afterward is read with the new offset, even one that had already arrived.
+17. A re-zero changes nothing for any other rod, and a refused one changes nothing at all.
+18. However often a rod is re-zeroed, its zero stays within a tenth of its proof load of the one that it was listed with.
 
 ## Other rules
 - A scale is above 0 and at most 2,000,000,000 newtons a count, with up to six decimal places. A proof load is above 0.
@@ -45,4 +50,7 @@ None.
 - An overload takes effect in frame order within the round that reports it, so its rod's earlier readings in that round still change its level.
 - The warning share is compared with a reading's tension, which is rounded up to a whole newton.
 - A stretch that spans two rounds is given in two parts.
+- A rod can be re-zeroed at any level, and even if it's silent.
+- A waiting overload that's still one after a re-zero isn't reported again. Its new tension reaches the board when it's settled.
+- If waiting frames share a number, a re-zero doesn't bring back one that had already given way.
 - When a hub's numbering has gone back for three rounds in a row, the demo starts a new watch at the hub's frame, and still shows the old one's overloaded rods as overloaded.
