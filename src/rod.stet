@@ -131,3 +131,9 @@ pub fn Rods.new(rods: [Rod]) -> Rods fails DuplicateRod | UnwatchableRod {
 pub fn Rods.get(self, id: u16) -> Rod? { @by_id.get(id) }
 
 internal fn Rods.ids(self) -> List<u16> { @by_id.keys() }
+
+internal fn Rods.recalibrate(edit self, id: u16, rod: Rod) {
+  proved require rod.can_be_overloaded()
+
+  @by_id[id] = rod
+}
