@@ -17,6 +17,12 @@ pub data Reading {
 
 pub fn Reading.newtons(self) -> Int { @tension.units }
 
+// The same frame as it reads by `rod`'s calibration. Another rod's reading stays as it is.
+internal fn Reading.reread(self, rod: Rod) -> Reading {
+  if @rod != rod.id { return self }
+  reading_of(Frame { rod: @rod, sequence: @sequence, counts: @counts }, rod)
+}
+
 // The readings of an accepted batch, oldest first. Only `judge` can make one.
 pub type Batch { pub readonly readings: List<Reading> }
   claim every reading in @readings { reading.tension <= reading.proof_load }

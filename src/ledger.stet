@@ -6,6 +6,7 @@ must only panic explicitly
 import sorted { SortedMap }
 import ./batch { Problem, Reading }
 import ./board { FrameCount }
+import ./rod { Rod }
 
 // A frame from a rod that isn't listed.
 pub data Uncalibrated { rod: u16, sequence: u64 }
@@ -81,7 +82,8 @@ pub spec fn Page.keeps(self, sequence: u64, is_sound: Bool) -> Bool {
 }
 
 // A frame that has arrived intact, and so is settled without asking for it again. If frames share a
-// number, a sound one comes first, and then an overload. `twin` is an overload that gave way.
+// number, a sound one comes first, and then an overload. `twin` is an overload that gave way, or
+// this very frame if it was reported before a re-zero made it sound.
 type Waiting =
   | sound(reading: Reading, twin: Reading?)
   | overload(Reading)
@@ -94,7 +96,7 @@ spec fn Waiting.sequence(self) -> u64 {
   }
 }
 
-// The overload that has been reported for this frame's number.
+// The overload that has been reported for this frame's number, as it reads now.
 fn Waiting.reported(self) -> Reading? {
   match self {
     :sound(_, twin) => twin
@@ -102,6 +104,16 @@ fn Waiting.reported(self) -> Reading? {
     :uncalibrated(_) => none
   }
 }
+
+// The reading that will be settled.
+fn Waiting.reading(self) -> Reading? {
+  match self {
+    :sound(reading, _) | :overload(reading) => reading
+    :uncalibrated(_) => none
+  }
+}
+
+fn Waiting.involves(self, rod: u16) -> Bool { @reading()?.rod == rod or @reported()?.rod == rod }
 
 pub type Ledger {
   pub readonly place: u64,
@@ -245,6 +257,26 @@ fn Ledger.note_overload(edit self, overload: Reading) {
   }
 
   @page.alarms.add(Alarm { position, overload })
+}
+
+// Reads a rod's waiting frames again, by its new calibration. That can take one across the proof
+// load either way. One that becomes an overload raises an alarm, unless it has raised one before.
+pub fn Ledger.reread(edit self, rod: Rod) {
+  positions = @waiting.iter()
+    .filter_map((position, frame) => if frame.involves(rod.id) { position } else { none })
+  for position in positions { @reread_at(position, rod) }
+}
+
+fn Ledger.reread_at(edit self, position: i128, rod: Rod) {
+  before = @waiting.get(position) else return
+  reading = (before.reading() else return).reread(rod)
+  reported = before.reported().map(overload => overload.reread(rod))
+  if reading.tension <= reading.proof_load {
+    _ = @waiting.put(position, :sound(reading, twin: reported))
+  } else {
+    _ = @waiting.put(position, :overload(reading))
+    if reported != reading { @page.alarms.add(Alarm { position, overload: reading }) }
+  }
 }
 
 // How many frames come before the next one that's waiting, up to `most`.

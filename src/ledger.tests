@@ -63,6 +63,86 @@ test "a frame from before the place raises an alarm, and is never settled" {
   expect ledger.room(10) == 10 and not ledger.settle_waiting()
 }
 
+// A count is a kilonewton, as in `reading`.
+fn zeroed_at(offset: i32) -> Rod { Rod { id: 1, offset, scale: 1000, proof_load: 100 } }
+
+fn Ledger.settle_all(edit self) -> Page {
+  while @settle_waiting() {}
+  @turn_page()
+}
+
+test "a rod's waiting frames are read again, and no others" {
+  other = Reading { ..reading(1), rod: 2 }
+  var ledger = Ledger.new(0)
+  ledger.keep([reading(0), other])
+  ledger.note([:unknown_rod(9, 2), overload(3)])
+  _ = ledger.turn_page()
+
+  ledger.reread(zeroed_at(5))
+  page = ledger.settle_all()
+  expect page.alarms.is_empty()
+    and page.outcomes() == [
+      :accepted(Reading { ..reading(0), tension: 45 }),
+      :accepted(other),
+      :uncalibrated(Uncalibrated { rod: 9, sequence: 2 }),
+      :overload(Reading { ..reading(3, 120), tension: 115 }),
+    ]
+}
+
+test "a waiting frame that becomes an overload raises one alarm, and isn't accepted" {
+  over = Reading { ..reading(1, 96), tension: 101 }
+  var ledger = Ledger.new(0)
+  ledger.keep([reading(0, 95), reading(1, 96)])
+  ledger.reread(zeroed_at(-5))
+  expect ledger.turn_page().alarms.keys() == [Alarm { position: 1, overload: over }]
+
+  ledger.note([:overload(over)])
+  page = ledger.settle_all()
+  expect page.alarms.is_empty()
+  expect page.outcomes() == [:accepted(Reading { ..reading(0, 95), tension: 100 }), :overload(over)]
+}
+
+test "a waiting overload that becomes sound is accepted, and never raises a second alarm" {
+  var ledger = Ledger.new(0)
+  ledger.note([overload(0, 105)])
+  _ = ledger.turn_page()
+  ledger.reread(zeroed_at(5))
+
+  is_zeroed_back = each(false, true)
+  if is_zeroed_back { ledger.reread(zeroed_at(0)) }
+  page = ledger.settle_all()
+  expect page.alarms.is_empty()
+  expect page.outcomes()
+    == if is_zeroed_back {
+      [:overload(reading(0, 105))]
+    } else {
+      [:accepted(Reading { ..reading(0, 105), tension: 100 })]
+    }
+}
+
+test "an overload that gave way to another rod's frame raises no second alarm after a re-zero" {
+  other = Reading { ..reading(0), rod: 2 }
+  var ledger = Ledger.new(0)
+  ledger.keep([other])
+  ledger.note([overload(0)])
+  _ = ledger.turn_page()
+
+  ledger.reread(zeroed_at(5))
+  ledger.note([:overload(Reading { ..reading(0, 120), tension: 115 })])
+  page = ledger.settle_all()
+  expect page.alarms.is_empty() and page.outcomes() == [:accepted(other)]
+}
+
+test "a frame that becomes an overload raises an alarm, even if its twin has raised one" {
+  var ledger = Ledger.new(0)
+  ledger.keep([reading(0, 96)])
+  ledger.note([overload(0)])
+  _ = ledger.turn_page()
+
+  ledger.reread(zeroed_at(-5))
+  expect ledger.turn_page().alarms.map(alarm => alarm.overload.tension) == [101]
+}
+
 test "a loss stops at a frame that has arrived" {
   var ledger = Ledger.new(0)
   if each(true, false) { ledger.note([overload(5)]) } else { ledger.keep([reading(5)]) }
