@@ -18,6 +18,7 @@ import ./src/pace
 import ./src/retry
 import ./src/rod
 import ./src/round
+import ./src/zero
 
 pub type Kilonewtons = rod.Kilonewtons
 pub type NewtonsPerCount = rod.NewtonsPerCount
@@ -45,6 +46,7 @@ pub type Round = round.Round
 pub type Uncalibrated = ledger.Uncalibrated
 pub type Stretch = ledger.Stretch
 pub type Stop = retry.Stop
+pub type RezeroRefusal = zero.RezeroRefusal
 
 // A program needs these only to play a hub, or to reach one some other way than TCP.
 pub type Frame = frame.Frame
@@ -181,7 +183,13 @@ pub fn Client.next_batch(edit self, size: BatchSize) -> Batch fails Rejection us
 }
 
 // Keeps watch on a hub's rods. Unlike a client, it gets past overloads and frames that are lost.
-pub type Watch { rods: Rods, ledger: ledger.Ledger, tries: retry.Tries, board: board.Board }
+pub type Watch {
+  listed: Rods,  // as they were given
+  rods: Rods,    // with the offsets that they have now
+  ledger: ledger.Ledger,
+  tries: retry.Tries,
+  board: board.Board,
+}
   claim every pub method {
     if (old self).is_between_rounds() { @is_between_rounds() }
   }
@@ -211,6 +219,7 @@ pub fn Watch.new(
 
   Watch {
     board: board.Board.new(rods, warning_share, calm_count, silence_limit),
+    listed: rods,
     rods,
     ledger: ledger.Ledger.new(start),
     tries: retry.Tries.new(),
@@ -222,6 +231,14 @@ pub fn Watch.place(self) -> u64 { @ledger.place }
 
 // Lists the rods by id, without asking the hub.
 pub fn Watch.board(self) -> List<RodStatus> { @board.list(@ledger.position) }
+
+// Makes the counts of a slack rod's latest reading its offset, and returns that. Each of its frames
+// that's settled from now on is read with it. This doesn't ask the hub, or change the board.
+pub fn Watch.rezero(edit self, id: u16) -> i32 fails RezeroRefusal uses nothing {
+  zeroed = zero.rezero(edit @rods, @listed, id, @board.latest(id)?.counts)
+  @ledger.reread(zeroed)
+  zeroed.offset
+}
 
 // Whether each overload that's intact in the hub's answer is reported in `now`'s page, or was
 // already waiting in `before`, and so was reported then.

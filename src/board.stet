@@ -104,6 +104,8 @@ pub fn Board.new(
 
 fn Board.state(self, rod: u16) -> RodState { @states.get(rod) else RodState {} }
 
+pub fn Board.latest(self, rod: u16) -> Reading? { @state(rod).latest }
+
 // Lists the rods by id, as they stand when `settled` frames have been settled.
 pub fn Board.list(self, settled: FrameCount) -> List<RodStatus> {
   claim result.map(status => status.rod) == @ids
