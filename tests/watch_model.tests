@@ -2,12 +2,14 @@
 // plain model of the board.
 
 import tensiometer { FakeHub, Frame, Hub, Level, LevelChange, LinkError, Reply, Rod, RodStatus }
-import tensiometer { Kilonewtons, Reading, Rods, Round, WarningShare, Watch }
+import tensiometer { Kilonewtons, Reading, RezeroRefusal, Rods, Round, WarningShare, Watch }
 
 // Rod 3 isn't listed. A count is a kilonewton, and a percent of the proof load.
 type RodId = u16 where 1 <= it <= 3
 
 table Load | counts: i32 {
+  below    | -10
+  above    | 10
   calm     | 79
   high     | 80
   at_limit | 100
@@ -71,6 +73,7 @@ fn FaultyLink.take_arrived(edit self) -> List<Frame> { replace(edit @arrived, []
 data Settings { warning_share: WarningShare, calm_count: Few, silence_limit: Few }
 
 data ModelRod {
+  offset: i32 = 0,
   level: Level = :unseen,
   latest: Reading? = none,
   peak: Kilonewtons? = none,
@@ -94,11 +97,20 @@ fn Model.index(self, sequence: u64) -> Int { Int(sequence -% @first) }
 
 fn Model.reading(self, at: Int) -> Reading {
   Sample { rod, load, .. } = @samples[at]
-  tension = Kilonewtons(load.counts)
+  tension = Kilonewtons(load.counts - @rods[rod - 1].offset)
   Reading { rod, sequence: @first +% u64(at), counts: load.counts, tension, proof_load: 100 }
 }
 
-fn Sample.is_overload(self) -> Bool { @rod != 3 and @load.counts > 100 }
+fn Model.is_overload(self, at: Int) -> Bool { @samples[at].rod != 3 and @reading(at).tension > 100 }
+
+fn Model.rezero(edit self, rod: RodId) -> Text {
+  if rod == 3 { return "{RezeroRefusal.not_listed(rod)}" }
+  edit state = @rods[rod - 1]
+  counts = state.latest?.counts else return "{RezeroRefusal.no_reading(rod)}"
+  if counts.abs() > 10 { return "{RezeroRefusal.not_slack(rod, Kilonewtons(counts))}" }
+  state.offset = counts
+  "{counts}"
+}
 
 fn Model.set_level(edit self, at: Int, level: Level, edit changes: List<LevelChange>) {
   Reading { rod, sequence, tension, .. } = @reading(at)
@@ -114,7 +126,7 @@ fn Model.settle_reading(edit self, at: Int, edit changes: List<LevelChange>) {
   edit state = @rods[reading.rod - 1]
   state.latest = reading
   state.quiet = 0
-  is_high = reading.counts >= @settings.warning_share
+  is_high = reading.tension >= Kilonewtons(@settings.warning_share)
   state.calm = if is_high { 0 } else { state.calm + 1 }
   is_warning = is_high or (state.level == :warning and state.calm < @settings.calm_count)
   @set_level(at, if is_warning { :warning } else { :normal }, edit changes)
@@ -123,15 +135,14 @@ fn Model.settle_reading(edit self, at: Int, edit changes: List<LevelChange>) {
 // Takes only the place, the lost frames and the stop from `round`, and works out the rest of it.
 fn Model.follow(edit self, round: Round, place: u64, arrived: [Frame]) -> Round {
   var expected = Round { lost: round.lost, stopped: round.stopped }
-  arrived_now = Set.of(arrived.map(frame => @index(frame.sequence)))
-  @arrived.add_all(arrived_now)
+  @arrived.extend(arrived.map(frame => @index(frame.sequence)))
   for stretch in round.lost {
     for at in @index(stretch.first)..=@index(stretch.last) { @lost.push(at) }
   }
 
   end = @index(place)
   for at in 0..max(end, @samples.size) {
-    if arrived_now.has(at) and @samples[at].is_overload() and not @reported.has(at) {
+    if at >= @settled and @arrived.has(at) and @is_overload(at) and not @reported.has(at) {
       @reported.add(at)
       expected.overloads.push(@reading(at))
       @set_level(at, :overloaded, edit expected.changes)
@@ -151,7 +162,7 @@ fn Model.follow(edit self, round: Round, place: u64, arrived: [Frame]) -> Round 
       continue
     }
 
-    if not @samples[at].is_overload() { expected.readings.push(@reading(at)) }
+    if not @is_overload(at) { expected.readings.push(@reading(at)) }
     @settle_reading(at, edit expected.changes)
   }
 
@@ -184,12 +195,14 @@ fn hub_with(first: u64, samples: [Sample]) -> FakeHub {
 }
 
 // Runs rounds of these sizes in turn, until every sample is settled. Returns those that were lost.
+// After each round, it tries to re-zero each rod in `rezeroed`.
 fn lost_on_voyage(
   first: u64,
   samples: [Sample],
   sizes: [Few],
   settings: Settings,
   mishaps: [Mishap],
+  rezeroed: [RodId] = [],
 ) -> List<Int> {
   // A dropped frame shows only once there's a later one.
   all = (copy samples) + [Sample { rod: 1, load: :calm, fault: :intact }]
@@ -204,6 +217,11 @@ fn lost_on_voyage(
       goal = model.settled + size
       round = with Hub = edit link { watch.next_round(size) }
       expect round == model.follow(round, watch.place(), link.take_arrived())
+      for rod in rezeroed {
+        verdict = "{watch.rezero(rod)}" catch refusal { "{refusal}" }
+        expect verdict == model.rezero(rod)
+      }
+
       expect watch.board() == model.board()
 
       expect (round.stopped is none) == (model.settled >= goal)
@@ -227,6 +245,17 @@ test "whatever the link does, each frame is settled once, and the board agrees w
   mishaps: List<Mishap>,
 ) {
   _ = lost_on_voyage(first, samples, sizes, settings, mishaps)
+}
+
+test "with re-zeros between rounds, each frame is read by the offset that it's settled with" (
+  first: u64,
+  samples: Samples,
+  sizes: List<Few>,
+  settings: Settings,
+  mishaps: List<Mishap>,
+  rezeroed: Set<RodId>,
+) {
+  _ = lost_on_voyage(first, samples, sizes, settings, mishaps, rezeroed.keys())
 }
 
 test "outages cost nothing, and nor does a frame that's spoiled only twice" (
