@@ -194,11 +194,16 @@ pub type Watch {
     if (old self).is_between_rounds() { @is_between_rounds() }
   }
 
+  // However often a rod is re-zeroed, its zero stays near the one that it was listed with.
+  claim zero.stay_near(@rods, @listed)
+  claim every pub method { identical(@listed, old @listed) }
+
 spec fn Watch.is_between_rounds(self) -> Bool { @ledger.page_start() == @ledger.place }
 
 // Whether this is `before`, later in the same round.
 spec fn Watch.continues(self, before: Watch) -> Bool {
   @ledger.continues(before.ledger)
+    and identical(@listed, before.listed)
     and identical(@rods, before.rods)
     and identical(@board, before.board)
 }
@@ -214,6 +219,7 @@ pub fn Watch.new(
   silence_limit: SilenceLimit,
 ) -> Watch {
   claim result.place() == start and result.is_between_rounds()
+  claim identical(result.listed, old rods) and identical(result.rods, old rods)
   claim result.board.settings() == (warning_share, calm_count, silence_limit)
   claim every reading: Reading { not result.ledger.holds(reading) }
 
@@ -235,6 +241,23 @@ pub fn Watch.board(self) -> List<RodStatus> { @board.list(@ledger.position) }
 // Makes the counts of a slack rod's latest reading its offset, and returns that. Each of its frames
 // that's settled from now on is read with it. This doesn't ask the hub, or change the board.
 pub fn Watch.rezero(edit self, id: u16) -> i32 fails RezeroRefusal uses nothing {
+  spec latest = (old @board).latest(id)?.counts
+
+  claim succeeds == (zero.reason_to_refuse(@listed, id, latest) is none)
+  claim if fails RezeroRefusal(refusal) { refusal == zero.reason_to_refuse(@listed, id, latest) }
+  claim if succeeds {
+    result == latest
+      and @rods.get(id) is some(rod)
+      and rod.offset == result
+      and rod.tension(result) == 0
+  }
+
+  // What it leaves alone.
+  claim if fails { identical(self, old self) }
+  claim every other: u16 { other == id or @rods.get(other) == (old @rods).get(other) }
+  claim identical(@board, old @board) and identical(@tries, old @tries)
+  claim @place() == (old self).place() and @ledger.position == old @ledger.position
+
   zeroed = zero.rezero(edit @rods, @listed, id, @board.latest(id)?.counts)
   @ledger.reread(zeroed)
   zeroed.offset
@@ -333,7 +356,7 @@ pub fn Watch.next_round(edit self, size: BatchSize) -> Round uses Hub, tasks {
   }
 
   claim round.has_raised(@board, old @board, result.overloads)
-  claim @board.settings() == (old @board).settings()
+  claim @board.settings() == (old @board).settings() and identical(@rods, old @rods)
 
   stopped = @settle(size)
   round.close(@ledger.turn_page(), edit @board, stopped)

@@ -24,7 +24,7 @@ pub spec fn Rod.exact_micronewtons(self, counts: i32) -> Int {
 }
 
 // Whether the gauge's largest count is above the proof load, with no rounding.
-spec fn Rod.can_be_overloaded(self) -> Bool {
+pub spec fn Rod.can_be_overloaded(self) -> Bool {
   @exact_micronewtons(2_147_483_647) > @proof_load.units * 1_000_000
 }
 
@@ -49,7 +49,7 @@ pub proof fn a_larger_count_is_never_less_tension(rod: Rod, smaller: i32, larger
 
 // A set of rods in which no two have the same id, and each can be overloaded.
 pub type Rods { by_id: Map<u16, Rod> }
-  claim every _, rod in @by_id { rod.can_be_overloaded() }
+  claim every id, rod in @by_id { rod.id == id and rod.can_be_overloaded() }
 
 pub data DuplicateRod { id: u16 }
 
@@ -111,6 +111,7 @@ pub fn Rods.new(rods: [Rod]) -> Rods fails DuplicateRod | UnwatchableRod {
   var by_id = Map<u16, Rod>()
   for at, rod in rods {
     invariant are_sound_before(rods, at)
+    invariant every id, kept in by_id { kept.id == id and kept.can_be_overloaded() }
     invariant every id: u16 {
       by_id.has(id) == any i in 0..at { rods[i].id == id }
     }
@@ -132,8 +133,8 @@ pub fn Rods.get(self, id: u16) -> Rod? { @by_id.get(id) }
 
 internal fn Rods.ids(self) -> List<u16> { @by_id.keys() }
 
-internal fn Rods.recalibrate(edit self, id: u16, rod: Rod) {
+internal fn Rods.recalibrate(edit self, rod: Rod) {
   proved require rod.can_be_overloaded()
 
-  @by_id[id] = rod
+  @by_id[rod.id] = rod
 }

@@ -23,16 +23,60 @@ pub RezeroRefusal is Shown {
   }
 }
 
+// Whether `counts` is within a tenth of the proof load of the rod's zero, with no rounding.
+spec fn is_near_zero(listed: Rod, counts: i32) -> Bool {
+  limit = listed.proof_load.units * 100_000
+  0 - limit <= listed.exact_micronewtons(counts) <= limit
+}
+
+// Whether `rods` are the `listed` ones, with no change but that each zero may have moved by up to a
+// tenth of its rod's proof load.
+pub spec fn stay_near(rods: Rods, listed: Rods) -> Bool {
+  every id: u16 {
+    if listed.get(id) is some(original) {
+      rods.get(id) is some(rod)
+        and rod == Rod { ..original, offset: rod.offset }
+        and is_near_zero(original, rod.offset)
+    } else {
+      rods.get(id) is none
+    }
+  }
+}
+
+// Why rod `id` mustn't be re-zeroed at the counts `latest`, or none if it may be.
+pub spec fn reason_to_refuse(listed: Rods, id: u16, latest: i32?) -> RezeroRefusal? {
+  rod = listed.get(id) else return :not_listed(id)
+  counts = latest else return :no_reading(id)
+  tension = rod.tension(counts)
+  if 10 * tension.units.abs() > rod.proof_load.units or not is_near_zero(rod, counts) {
+    return :not_slack(id, tension)
+  }
+
+  if Rod { ..rod, offset: counts }.can_be_overloaded() { none } else { :unwatchable(id) }
+}
+
 // Makes `latest`, the counts of its latest reading, the offset of rod `id` in `rods`, and returns
 // that rod. Slackness goes by `listed`, so that one re-zero after another can't walk the zero away.
 pub fn rezero(edit rods: Rods, listed: Rods, id: u16, latest: i32?) -> Rod fails RezeroRefusal {
+  claim succeeds == (reason_to_refuse(listed, id, latest) is none)
+  claim if fails RezeroRefusal(refusal) {
+    refusal == reason_to_refuse(listed, id, latest) and identical(rods, old rods)
+  }
+
+  claim if succeeds {
+    result.id == id and result.offset == latest and rods.get(id) == result
+  }
+
+  claim every other: u16 { other == id or rods.get(other) == (old rods).get(other) }
+  claim if stay_near(old rods, listed) { stay_near(rods, listed) }
+
   original = listed.get(id) else fail :not_listed(id)
   counts = latest else fail :no_reading(id)
   if not is_slack(original, counts) { fail :not_slack(id, original.tension(counts)) }
 
   zeroed = Rod { ..original, offset: counts }
   if zeroed.tension(i32.max_value()) <= zeroed.proof_load { fail :unwatchable(id) }
-  rods.recalibrate(id, zeroed)
+  rods.recalibrate(zeroed)
   zeroed
 }
 
