@@ -252,6 +252,11 @@ pub fn Watch.rezero(edit self, id: u16) -> i32 fails RezeroRefusal uses nothing 
       and rod.tension(result) == 0
   }
 
+  // The frames that have arrived, and are yet to be settled, go by the new offset too.
+  claim if succeeds {
+    @rods.get(id) is some(rod) and @ledger.has_reread(old @ledger, rod)
+  }
+
   // What it leaves alone.
   claim if fails { identical(self, old self) }
   claim every other: u16 { other == id or @rods.get(other) == (old @rods).get(other) }
@@ -312,7 +317,8 @@ pub fn Watch.next_round(edit self, size: BatchSize) -> Round uses Hub, tasks {
     if (old self).is_between_rounds() { page.covers((old self).place(), @place()) }
   }
 
-  // No overload is hidden. One that's waiting was reported by the round in which it began to wait.
+  // No overload is hidden. One that's waiting was reported by the round in which it began to wait,
+  // or by the round after the re-zero that made it one.
   claim every Hub.exchange returned answer {
     if answer is :ok(Reply { bytes, .. }) {
       every at in 0..bytes.size {
@@ -328,6 +334,11 @@ pub fn Watch.next_round(edit self, size: BatchSize) -> Round uses Hub, tasks {
     if @ledger.holds(reading) {
       result.overloads.has(reading) or (old @ledger).holds(reading)
     }
+  }
+
+  // An overload that a re-zero has brought to light is reported, even if this round stops.
+  claim every reading: Reading {
+    if (old @ledger).reports(reading) { result.overloads.has(reading) }
   }
 
   // No sound reading is lost. It's accepted by this round, or else waits for a later one.

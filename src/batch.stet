@@ -19,6 +19,13 @@ pub fn Reading.newtons(self) -> Int { @tension.units }
 
 // The same frame as it reads by `rod`'s calibration. Another rod's reading stays as it is.
 internal fn Reading.reread(self, rod: Rod) -> Reading {
+  claim result
+    == if @rod == rod.id {
+      Reading { ..self, tension: rod.tension(@counts), proof_load: rod.proof_load }
+    } else {
+      self
+    }
+
   if @rod != rod.id { return self }
   reading_of(Frame { rod: @rod, sequence: @sequence, counts: @counts }, rod)
 }

@@ -259,17 +259,86 @@ fn Ledger.note_overload(edit self, overload: Reading) {
   @page.alarms.add(Alarm { position, overload })
 }
 
+// Whether what waits at `position` is what did in `before`, as it reads by `rod`'s calibration. It
+// will be accepted exactly if it's within its proof load, and otherwise has an alarm or had one.
+spec fn Ledger.has_reread_at(self, position: i128, before: Ledger, rod: Rod) -> Bool {
+  now = @waiting.get(position)
+  was = before.waiting.get(position) else return now is none
+  if not was.involves(rod.id) { return now == was }
+
+  stale = was.reading() else return false
+  reading = stale.reread(rod)
+  if reading.tension <= reading.proof_load {
+    return now is some(:sound(kept, _)) and kept == reading
+  }
+
+  now == :overload(reading)
+    and (@reports(reading) or (was.reported() is some(earlier) and earlier.reread(rod) == reading))
+}
+
+pub spec fn Ledger.has_reread(self, before: Ledger, rod: Rod) -> Bool {
+  every position: i128 { @has_reread_at(position, before, rod) }
+}
+
+// Whether nothing has been settled since `before`, and no alarm has been dropped.
+spec fn Ledger.stands_at(self, before: Ledger) -> Bool {
+  @place == before.place
+    and @position == before.position
+    and identical(@page.settled, before.page.settled)
+    and every alarm in before.page.alarms { @page.alarms.has(alarm) }
+}
+
 // Reads a rod's waiting frames again, by its new calibration. That can take one across the proof
 // load either way. One that becomes an overload raises an alarm, unless it has raised one before.
 pub fn Ledger.reread(edit self, rod: Rod) {
+  claim @stands_at(old self) and @has_reread(old self, rod)
+
   positions = @waiting.iter()
     .filter_map((position, frame) => if frame.involves(rod.id) { position } else { none })
-  for position in positions { @reread_at(position, rod) }
+  prove positions == @waiting.entries()
+    .filter_map(entry => if entry.value.involves(rod.id) { entry.key } else { none })
+  prove every entry in @waiting.entries() {
+    if entry.value.involves(rod.id) { positions.has(entry.key) }
+  }
+
+  prove every position: i128 {
+    positions.has(position) == (@waiting.get(position) is some(frame) and frame.involves(rod.id))
+  }
+
+  prove every j in 0..positions.size {
+    every i in 0..j { positions[i] < positions[j] }
+  }
+
+  for at, position in positions {
+    invariant @stands_at(old self)
+    invariant every i in 0..at { @has_reread_at(positions[i], old self, rod) }
+    invariant every other: i128 {
+      positions[..at].has(other) or @waiting.get(other) == (old @waiting).get(other)
+    }
+
+    spec so_far = self
+    @reread_at(position, rod)
+    prove every overload: Reading {
+      if so_far.reports(overload) { @reports(overload) }
+    }
+
+    prove @has_reread_at(position, old self, rod)
+  }
 }
 
 fn Ledger.reread_at(edit self, position: i128, rod: Rod) {
+  claim @stands_at(old self)
+  claim if (old @waiting).get(position) is some(was) and was.involves(rod.id) {
+    @has_reread_at(position, old self, rod)
+  }
+
+  claim every other: i128 {
+    other == position or @waiting.get(other) == (old @waiting).get(other)
+  }
+
   before = @waiting.get(position) else return
-  reading = (before.reading() else return).reread(rod)
+  stale = before.reading() else return
+  reading = stale.reread(rod)
   reported = before.reported().map(overload => overload.reread(rod))
   if reading.tension <= reading.proof_load {
     _ = @waiting.put(position, :sound(reading, twin: reported))
