@@ -63,7 +63,7 @@ A watch's `place()` is its first unsettled frame. `next_round(size)` settles the
 | Field | What it has |
 |-|-|
 | `readings` | Each frame that arrived intact, from a listed rod and within its proof load. It may have come in any reply, even one that was cut off, or in an earlier round. |
-| `overloads` | Each overload that first arrived in this round, even if its frame is out of place or not yet settled. It's given again only if the hub's numbering goes back. |
+| `overloads` | Each overload that first arrived in this round, or that a re-zero has made one since the last, even if its frame is out of place or not yet settled. It's given again only if the hub's numbering goes back. |
 | `uncalibrated` | The `rod` and `sequence` of each frame from a rod that isn't listed. |
 | `lost` | Each stretch, from `first` to `last`, that never arrived intact, and that at least three replies had damaged, garbled or left out. **Any of those frames could have been an overload.** A round goes past its last frame to finish a stretch that the hub left out. |
 | `changes` | Each change of level: its `rod`, the new `level`, and the `sequence` of the frame that caused it. |
@@ -87,6 +87,29 @@ A real hub keeps only its latest frames, and goes on sampling while it's being a
 | `:normal` | When no other level applies. |
 | `:warning` | From a reading at or above `warning_share` percent (1 to 100) of the proof load, until `calm_count` readings in a row are below that. A lost frame restarts every rod's count. |
 | `:overloaded` | Once an overload is reported, for the life of the watch. |
+
+### Re-zero a slack rod
+A gauge drifts, so a slack rod comes to read a little above or below zero. Slacken the rod, run rounds until the board shows a reading that was taken since, and call `rezero(id)`. The counts of that latest reading become the rod's offset, which is returned for you to save. It doesn't ask the hub.
+
+```stet
+fn zero_gauge(edit watch: Watch, id: u16) -> Text {
+  offset = watch.rezero(id) catch refusal { return "{refusal}" }
+  "rod {id} now has offset {offset}"
+}
+```
+
+**A rod that's re-zeroed under a light load reads that much too low from then on,** so its warnings and overloads come that much late. A watch can't tell a light load from drift, so check that the rod really is slack. The limit of a tenth, below, goes by the list that the watch was given, so a new watch with a saved offset allows another tenth from there.
+
+The place and the board stay as they are. Each of the rod's frames that's settled afterward is read with the new offset, even one that had already arrived. If that makes one an overload, the next round reports it. If it brings a reported overload within the proof load, that frame is accepted, but the peak stands and the rod stays overloaded.
+
+A refusal changes nothing. It's a `RezeroRefusal`, which prints as a sentence, and is the first of these that applies:
+
+| Refusal | Meaning |
+|-|-|
+| `:not_listed(rod)` | The watch has no such rod. |
+| `:no_reading(rod)` | The rod has no latest reading. |
+| `:not_slack(rod, tension)` | By the calibration that it was listed with, the rod reads more than a tenth of its proof load above or below zero, before or after rounding. Exactly a tenth is allowed. |
+| `:unwatchable(rod)` | With that offset, even the largest count wouldn't be above the proof load, so the rod could never show an overload. |
 
 ### When a list of rods is refused
 `Rods.new` fails at the first rod in the list that has something wrong. A rod with both faults is refused as a repeat.
@@ -181,20 +204,26 @@ For a watch:
 - A round never goes on asking for ever, and says that it stopped exactly when it settled fewer frames than were asked for.
 - The frames that a round settles run end to end, from the old place to the new one. Its `readings` are the accepted ones among them, in order, and none is above its proof load. Listing the lost and uncalibrated ones is only tested.
 - Every overload that's intact in a reply is reported by that round, unless an earlier round reported it. Its rod is then overloaded, and stays so after every later round. That it's reported only once is only tested.
-- A frame that's intact in a reply, and wasn't settled when that was asked for, is never settled as lost. If it's from a listed rod and within its proof load, a reading with its number is in that round's `readings`, or else waits, and no later round drops it. That each reading is what an intact frame said is proved where it's taken from a reply, and from there on is only tested.
+- A frame that's intact in a reply, and wasn't settled when that was asked for, is never settled as lost. If it's from a listed rod and within its proof load, a reading with its number is in that round's `readings`, or else waits, and no later round drops it, though a re-zero can make it an overload. That each reading is what an intact frame said is proved where it's taken from a reply, and from there on is only tested.
 - Each request in a round is for at least a quarter of the round, until a reply is garbled, or has a damaged frame or a gap inside it. That this keeps up with a hub within the limit is only tested.
 - The rule for giving up needs three replies that had at least 20 bytes and lacked the frames, and never counts a shorter one. That a watch counts only the replies that lacked each frame, as its place moves on, is only tested.
 - A watch's board has the warning share, calm count and silence limit that the watch was given, and no round changes them.
 - Each reading that the board takes in sets its rod's level, latest reading and peak as described above, gives a change exactly when the level changes, and touches no other rod. A rod whose latest reading is at or above the warning share is in warning or overloaded. The board lists each rod by id, and calls one silent by the rule above. That a round feeds it every reading and loss, in order, is only tested.
 
+For a re-zero:
+- It's refused exactly when the table above says, with that reason, and then changes nothing at all.
+- Otherwise it returns the counts of the rod's latest reading, which become its offset and read exactly 0 kN. It doesn't ask the hub, or change the place, the board or another rod's calibration.
+- However often a rod is re-zeroed, its zero stays within a tenth of its proof load of the listed one, even before rounding. Its scale and proof load stay as listed, it can still be overloaded, and no round changes its offset.
+- Each of the rod's waiting frames is read again with the new offset, and other rods' waiting readings stay as they are. One that's then above the proof load no longer waits to be accepted, and the next round reports it, unless it was reported before. That later rounds hand over those readings as they are, and report no overload twice or falsely, is only tested.
+
 In these, "intact" means that 20 bytes have the marker and a good checksum, unless they straddle two frames of a reply that's nothing but good frames. A checksum catches accidents, and not forgery, and about one random change in four billion gets past it. The proofs rely on Stet's standard library, including its CRC-32.
 
 ## What's only tested
-- The rest of a watch, against a plain model on generated voyages and faulty links: that an overload or an outage costs no sound reading, that a frame that never comes is lost, the order of a round's lists, and the reasons for a stop. Cancellation and the longest stretches have tests of their own, and the largest round is run over a real socket.
+- The rest of a watch, against a plain model on generated voyages and faulty links, with and without re-zeros: that an overload or an outage costs no sound reading, that a frame that never comes is lost, the order of a round's lists, and the reasons for a stop. Cancellation and the longest stretches have tests of their own, and the largest round is run over a real socket.
 - A watch on generated hubs that keep only their latest frames, with outages: that within the limit it loses only frames that were gone, and that what the rods read never changes what's lost.
 - In a reply that a lost or stray byte has shifted: that the intact frames are listed once and in order, and how many damaged frames the other bytes count as. Its `resume_at` depends on both.
 - The byte layout of the records other than frames. A frame with any two bits flipped is tested on one sample.
-- The wording of a refused list of rods and of a rejection, including that it prints every problem, and `newtons()`.
+- The wording of a refused list of rods, a refused re-zero and a rejection, including that it prints every problem, and `newtons()`.
 - Which `LinkError` is given when a call to the `Hub` gets no answer, or when `live_sequence()` fails.
 - That `TcpHub` hands over the bytes that it read, and its time limits and reconnecting, on a simulated network with faults. The demo and the largest batch are also run over a real socket.
 - That a `TcpHub` reads a hub through `grants.peer`, and asks nothing of one whose certificate isn't trusted. The TLS there is simulated, so no test uses a real certificate.
