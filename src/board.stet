@@ -104,7 +104,12 @@ pub fn Board.new(
 
 fn Board.state(self, rod: u16) -> RodState { @states.get(rod) else RodState {} }
 
-pub fn Board.latest(self, rod: u16) -> Reading? { @state(rod).latest }
+pub fn Board.latest(self, rod: u16) -> Reading? {
+  // It's the one that `list` shows.
+  claim result == @state(rod).latest
+
+  @state(rod).latest
+}
 
 // Lists the rods by id, as they stand when `settled` frames have been settled.
 pub fn Board.list(self, settled: FrameCount) -> List<RodStatus> {

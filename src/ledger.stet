@@ -264,9 +264,9 @@ fn Ledger.note_overload(edit self, overload: Reading) {
 spec fn Ledger.has_reread_at(self, position: i128, before: Ledger, rod: Rod) -> Bool {
   now = @waiting.get(position)
   was = before.waiting.get(position) else return now is none
-  if not was.involves(rod.id) { return now == was }
+  :sound(stale, _) | :overload(stale) = was else return now == was
+  if stale.rod != rod.id and was.reported()?.rod != rod.id { return now == was }
 
-  stale = was.reading() else return false
   reading = stale.reread(rod)
   if reading.tension <= reading.proof_load {
     return now is some(:sound(kept, _)) and kept == reading
@@ -295,6 +295,8 @@ pub fn Ledger.reread(edit self, rod: Rod) {
 
   positions = @waiting.iter()
     .filter_map((position, frame) => if frame.involves(rod.id) { position } else { none })
+
+  // Those are all of the rod's frames, and each comes once.
   prove positions == @waiting.entries()
     .filter_map(entry => if entry.value.involves(rod.id) { entry.key } else { none })
   prove every entry in @waiting.entries() {
