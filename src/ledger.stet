@@ -299,9 +299,6 @@ pub fn Ledger.reread(edit self, rod: Rod) {
   // Those are all of the rod's frames, and each comes once.
   prove positions == @waiting.entries()
     .filter_map(entry => if entry.value.involves(rod.id) { entry.key } else { none })
-  prove every entry in @waiting.entries() {
-    if entry.value.involves(rod.id) { positions.has(entry.key) }
-  }
 
   prove every position: i128 {
     positions.has(position) == (@waiting.get(position) is some(frame) and frame.involves(rod.id))
