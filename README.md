@@ -201,25 +201,31 @@ These hold for whatever bytes a `Hub` returns.
 - Every rod that a client watches can be overloaded: an intact frame with its largest count rejects the batch, and is named as an overload.
 
 For a watch:
-- A round never goes on asking for ever, and says that it stopped exactly when it settled fewer frames than were asked for.
-- The frames that a round settles run end to end, from the old place to the new one. Its `readings` are the accepted ones among them, in order, and none is above its proof load. Listing the lost and uncalibrated ones is only tested.
-- Every overload that's intact in a reply is reported by that round, unless an earlier round reported it. Its rod is then overloaded, and stays so after every later round. That it's reported only once is only tested.
-- A frame that's intact in a reply, and wasn't settled when that was asked for, is never settled as lost. If it's from a listed rod and within its proof load, a reading with its number is in that round's `readings`, or else waits, and no later round drops it, though a re-zero can make it an overload. That each reading is what an intact frame said is proved where it's taken from a reply, and from there on is only tested.
+- A round never goes on asking for ever, and says that it stopped exactly when it settled fewer frames than were asked for. **That a watch gets past a bad frame isn't proved,** and REVIEWS.md has a case where it doesn't.
+- A round settles every frame from the old place to the new one, once each. Its `readings` are the accepted ones, in order, and none is above its proof load. Listing the lost and uncalibrated ones is only tested.
+- Every overload that's intact in a reply is reported by that round, unless it was reported before. Its rod is then overloaded, and stays so.
+- A frame that arrives intact is never lost, unless it was already settled. If it's from a listed rod and within its proof load, it's accepted by that round or waits for a later one, though a re-zero can make it an overload.
 - Each request in a round is for at least a quarter of the round, until a reply is garbled, or has a damaged frame or a gap inside it. That this keeps up with a hub within the limit is only tested.
-- The rule for giving up needs three replies that had at least 20 bytes and lacked the frames, and never counts a shorter one. That a watch counts only the replies that lacked each frame, as its place moves on, is only tested.
-- A watch's board has the warning share, calm count and silence limit that the watch was given, and no round changes them.
-- Each reading that the board takes in sets its rod's level, latest reading and peak as described above, gives a change exactly when the level changes, and touches no other rod. A rod whose latest reading is at or above the warning share is in warning or overloaded. The board lists each rod by id, and calls one silent by the rule above. That a round feeds it every reading and loss, in order, is only tested.
+- The rule for giving up on a frame needs three replies that lacked it, each of at least 20 bytes. That a watch follows this rule, and gives up no other frame, is only tested. Any 20 bytes count as a reply, so a watch can lose frames that the hub has yet to sample, as REVIEWS.md shows.
+- The board has the warning share, calm count and silence limit that the watch was given, and no round changes them.
+- Each reading that the board takes in sets its rod's level, latest reading and peak as described above, gives a change exactly when the level changes, and touches no other rod. A rod whose latest reading is at or above the warning share is in warning or overloaded.
+- The board lists each rod by id, and calls one silent once its count of frames reaches the limit. That a watch gives the board every reading and loss in order, and the right count of frames, is only tested.
 
 For a re-zero:
 - It's refused exactly when the table above says, with that reason, and then changes nothing at all.
 - Otherwise it returns the counts of the rod's latest reading, which become its offset and read exactly 0 kN. It doesn't ask the hub, or change the place, the board or another rod's calibration.
-- However often a rod is re-zeroed, its zero stays within a tenth of its proof load of the listed one, even before rounding. Its scale and proof load stay as listed, it can still be overloaded, and no round changes its offset.
-- Each of the rod's waiting frames is read again with the new offset, and other rods' waiting readings stay as they are. One that's then above the proof load no longer waits to be accepted, and the next round reports it, unless it was reported before. That later rounds hand over those readings as they are, and report no overload twice or falsely, is only tested.
+- However often a watch re-zeroes a rod, its zero stays within a tenth of its proof load of the one that this watch was given, even before rounding. Its scale and proof load stay as listed, it can still be overloaded, and no round changes its offset.
+- Each of the rod's frames that has arrived and is waiting to be settled is read again with the new offset. Other rods' waiting readings stay as they are. One that's then above the proof load isn't accepted, and the next round reports it, unless it was reported before.
+
+Three things that those rules for a watch and a re-zero rely on are only tested:
+- That a reading is handed over unchanged. It's proved to match its frame when it's taken from a reply, and when a re-zero reads it again.
+- That no overload is reported twice, or falsely.
+- That after a re-zero, a watch still knows which waiting frames were "reported before". A slip there could leave an overload unreported after a second re-zero.
 
 In these, "intact" means that 20 bytes have the marker and a good checksum, unless they straddle two frames of a reply that's nothing but good frames. A checksum catches accidents, and not forgery, and about one random change in four billion gets past it. The proofs rely on Stet's standard library, including its CRC-32.
 
 ## What's only tested
-- The rest of a watch, against a plain model on generated voyages and faulty links, with and without re-zeros: that an overload or an outage costs no sound reading, that a frame that never comes is lost, the order of a round's lists, and the reasons for a stop. Cancellation and the longest stretches have tests of their own, and the largest round is run over a real socket.
+- The rest of a watch, against a plain model on generated voyages and faulty links, with and without re-zeros: that an overload or an outage costs no sound reading, that a frame that the hub always drops or damages is lost, the order of a round's lists, and the reasons for a stop. Cancellation and the longest stretches have tests of their own, and the largest round is run over a real socket.
 - A watch on generated hubs that keep only their latest frames, with outages: that within the limit it loses only frames that were gone, and that what the rods read never changes what's lost.
 - In a reply that a lost or stray byte has shifted: that the intact frames are listed once and in order, and how many damaged frames the other bytes count as. Its `resume_at` depends on both.
 - The byte layout of the records other than frames. A frame with any two bits flipped is tested on one sample.
