@@ -30,3 +30,33 @@ README.md or NOTES.md gives each of these, so they aren't bugs. I tried each, an
 4. **Should a watch say what it skipped when a restarted hub catches up?** A watch at frame 100 stopped three times as "went back", and then carried on. The new frame 50 was an overload, and was neither reported nor called lost.
 5. **Should `resume_at` pass frames that were only pushed out of a reply?** With 40 stray bytes after frame 0 in a batch of three, two overloads were called damaged, and `resume_at` was 3.
 6. **Should a list of rods be checked further for wrong units?** A 245 kN rod with a scale of 2.5 was accepted with its scale in kilonewtons, or its proof load in newtons. It was then normal at a true 500 kN.
+
+## 2027-01-07, second review, at 2ccc09f
+The code is as it was for the review above, so its bugs are still open. I looked where it didn't: cancellation, real TLS, and use from another project. These showed nothing wrong:
+- TLS 1.2 and 1.3 with a real certificate, with one-byte records, damaged and short frames, abrupt closes and rounds of 65,535. An untrusted certificate, and TLS at only one end, each stop the round and lose nothing.
+- Adding the package to a new project as README.md says, then building its samples, running its test and making a release. The compiler refuses a forged `Batch`, a moved `next_sequence`, a changed calibration, and one `TcpHub` in two tasks.
+- The demo from frames far past the hub's, from the largest frame, and with no hub.
+- Re-zeroing every rod with the largest round waiting. That took 0.4 seconds for 1,000 rods, 3 for 10,000 and 17 for 65,535.
+
+The cases have the same rod and watch as above, and a `TcpHub` with its default `patience`, over a real socket. Frames read 50 kN unless a case says otherwise.
+
+### Bug 3: a watch whose rounds have a deadline can stop for good at a missing frame, even on a sound link
+Each round here is `tasks.limit_waits(deadline, () => watch.next_round(size))`, as in the project's own tests, and as a dashboard would write to redraw on time.
+- **Input, on a sound link:** a hub has frames 5 to 2,004, so 0 to 4 are gone, and frame 150 is 150 kN. The link carries 48 frames a second, like a 9,600-baud line. Run 60 rounds of 200, each with a deadline of 1 second. That's within README.md's limit for a hub.
+- **Right:** frames 0 to 4 are lost, the later ones are accepted, and frame 150 is reported. README.md says that a watch gets past lost frames, and that after a cancel it's enough to run another round. Every reply began at frame 5, and brought over 40 intact frames.
+- **It did:** stop all 60 rounds with "frame 0 didn't arrive, as the wait for the hub was canceled". It accepted no reading, called nothing lost and never reported the overload. If the hub has every frame but frame 1 is always damaged, it's stuck at frame 1 in the same way.
+- **Compare:** if the hub still has frames 0 to 4, the same rounds report frame 150 after 4 seconds. With them gone, it takes 10 seconds with a deadline of 2, and 6 with no deadline.
+- **Also, on a fast link:** frame 1 always loses one byte, and frame 150 is 150 kN. Rounds of 4, 8 and 100 with a deadline of 1 second were all stuck at frame 1 for 60 rounds. So were 12 rounds of 100 at 5 seconds, and 7 rounds of four at 15 seconds, which is longer than the `patience`. With no deadline, all three sizes lose frame 1 alone and report frame 150, so this isn't bug 2.
+- **Also, as a late warning:** a hub takes ten samples a second, frame 1 is always damaged, and the rod reads 95 kN from frame 20, at second 2. Rounds of 1,000 with a deadline of 1 second gave the warning at second 26. Without the damaged frame, they gave it at second 4.
+
+### Bug 4 (minor): connecting over TLS can take 25 seconds, where NOTES.md says 10
+- **Input:** a `TcpHub` on `grants.peer`, with a `patience` of 1 second. The hub accepts the connection and never answers the handshake, as a hung one would. Run one round.
+- **Right:** the round stops after 10 seconds. NOTES.md says, "Connecting to a hub gives up after 10 seconds, whatever the `patience`."
+- **It did:** stop after 25 seconds, with "the hub can't be reached: the connection timed out". Nothing was lost.
+
+### More for the owner to decide
+README.md or NOTES.md allows each of these too. I tried each, and each could hurt a user.
+
+7. **Should an overload that has arrived wait for its round's retries?** In a round of four, frame 0 was 150 kN and frame 1 always lost a byte. The overload arrived at once, and was reported 50 seconds later. In a round of 100 in which every 25th frame lost a byte, it took 130 seconds. So README.md's "a smaller one warns sooner" doesn't make even its own rounds of four prompt.
+8. **Should a watch keep up with its hub on a link that's a little noisy?** README.md's limit is only for a sound link. With its own figures (rounds of 100, 1,000 frames kept and 25 samples between requests), damaging every 50th frame each time lost 48,890 of 100,000 frames, of which at most 2,000 were the damaged ones. Damaging every 20th frame just once lost 63,770, though one retry would have brought any of those. Every 100th cost only the damaged frames.
+9. **Should a watch cope with a gateway that greets each connection?** With 61 stray bytes at the start of each connection, and a sound link otherwise, rounds of four called every frame lost, including an overload. Rounds of 100 lost the last four frames of each round. With 60 bytes, neither lost any.
