@@ -1,7 +1,7 @@
 // Tests a watch against the fake hub, on cases that were worked out by hand.
 
 import tensiometer { FakeHub, Hub, Kilonewtons, Level, Reading, Rod, RodStatus, Rods, Round }
-import tensiometer { Stretch, Uncalibrated, Watch }
+import tensiometer { Client, Stretch, Uncalibrated, Watch }
 
 with tensiometer
 
@@ -67,6 +67,30 @@ test "a warning ends at the calm count that the watch was given" {
   measure([(one, 90)] + List.filled(9, (one, Kilonewtons(50))))
   var watch = Watch.new(Rods.new([one, two]), 0, warning_share: 80, calm_count, silence_limit: 4)
   expect changes(watch.next_round(10)) == [(1, :warning, 0), (1, :normal, u64(calm_count))]
+}
+
+// Checks that a client and a watch both accept these readings, and returns the watch's changes.
+fn changes_after(edit watch: Watch, rod: Rod, tensions: [Kilonewtons]) -> List<(u16, Level, u64)> {
+  for tension in tensions { Hub.measure(rod, tension) }
+  var client = Client.new(Rods.new([one, two]), 0)
+  round = watch.next_round(tensions.size)
+  expect round.readings.map(reading => reading.tension) == tensions
+  expect client.next_batch(tensions.size).readings == round.readings
+  changes(round)
+}
+
+test "a gauge that breaks doesn't end its rod's warning" {
+  var watch = watch_from(0)
+  expect changes_after(edit watch, one, [95, -2_147_483.648, -2_147_483.648, 50, 50])
+    == [(1, :warning, 0), (1, :normal, 4)]
+  expect lines(watch.board())[0] == "1 normal 50.000 95.000"
+}
+
+test "a reading more than half of its proof load below zero is a warning" {
+  (rod, half) = each((one, Kilonewtons(-50)), (two, Kilonewtons(-100)))
+  var watch = watch_from(0)
+  expect changes_after(edit watch, rod, [half, half - 0.001, half, half])
+    == [(rod.id, :normal, 0), (rod.id, :warning, 1), (rod.id, :normal, 3)]
 }
 
 test "a rod is silent from the limit that the watch was given" {
