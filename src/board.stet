@@ -53,6 +53,17 @@ pub type Board {
     }
   }
 
+  // Nor does one whose latest reading could come from a broken gauge.
+  claim every _, state in @states {
+    if state.latest is some(reading) and is_far_below_zero(reading) {
+      state.level is :warning | :overloaded
+    }
+  }
+
+spec fn is_far_below_zero(reading: Reading) -> Bool {
+  -2 * reading.tension.units > reading.proof_load.units
+}
+
 spec fn is_at_share(reading: Reading, share: Int) -> Bool {
   100 * reading.tension.units >= share * reading.proof_load.units
 }
@@ -63,7 +74,7 @@ pub spec fn Board.settings(self) -> (Int, Int, Int) {
 
 pub spec fn Board.level(self, rod: u16) -> Level { @state(rod).level }
 
-// The readings below the share that a rod in warning has given in a row, since the last loss.
+// The calm readings that a rod in warning has given in a row, since the last loss.
 spec fn Board.calm_run(self, rod: u16) -> Int {
   if @state(rod).losses_seen == @losses { @state(rod).calm_readings } else { 0 }
 }
@@ -130,7 +141,7 @@ pub fn Board.list(self, settled: FrameCount) -> List<RodStatus> {
 pub fn Board.record(edit self, reading: Reading, position: FrameCount) -> LevelChange? {
   spec rod = reading.rod
   spec was = (old self).level(rod)
-  spec is_calm = not is_at_share(reading, old @warning_share)
+  spec is_calm = not is_at_share(reading, old @warning_share) and not is_far_below_zero(reading)
   spec run = (old self).calm_run(rod) + 1
 
   claim @level(rod)

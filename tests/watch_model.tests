@@ -15,6 +15,8 @@ table Load | counts: i32 {
   at_limit | 100
   over     | 101
   far_over | 150
+  sunken   | -50
+  broken   | -51
 }
 
 type Times = Int where 1 <= it <= 4
@@ -126,7 +128,7 @@ fn Model.settle_reading(edit self, at: Int, edit changes: List<LevelChange>) {
   edit state = @rods[reading.rod - 1]
   state.latest = reading
   state.quiet = 0
-  is_high = reading.tension >= Kilonewtons(@settings.warning_share)
+  is_high = reading.tension >= Kilonewtons(@settings.warning_share) or reading.tension < -50
   state.calm = if is_high { 0 } else { state.calm + 1 }
   is_warning = is_high or (state.level == :warning and state.calm < @settings.calm_count)
   @set_level(at, if is_warning { :warning } else { :normal }, edit changes)
