@@ -24,6 +24,7 @@
 16. After a re-zero, those same counts from that rod read exactly 0 kN. Each frame from it that's settled afterward is read with the new offset, even one that had already arrived.
 17. A re-zero changes nothing for any other rod, and a refused one changes nothing at all.
 18. However often a rod is re-zeroed, its zero stays within a tenth of its proof load of the one that it was listed with.
+19. A rod is never normal while its latest reading is more than half of its proof load below zero.
 
 ## Other rules
 - A scale is above 0 and at most 2,000,000,000 newtons a count, with up to six decimal places. A proof load is above 0.
@@ -48,7 +49,7 @@
 - A round that's canceled partway through a reply reports the overloads in it, and leaves that reply's frames for the next round to settle.
 - An overload from before a watch's place is reported by every round in which it arrives. It counts toward its rod's peak, and isn't its latest reading.
 - An overload takes effect in frame order within the round that reports it, so its rod's earlier readings in that round still change its level.
-- The warning share is compared with a reading's tension, which is rounded up to a whole newton.
+- The warning share, and half of the proof load below zero, are compared with a reading's tension, which is rounded up to a whole newton.
 - A stretch that spans two rounds is given in two parts.
 - A rod can be re-zeroed at any level, and even if it's silent.
 - A waiting overload that's still one after a re-zero isn't reported again. Its new tension reaches the board when it's settled.

@@ -85,8 +85,10 @@ A real hub keeps only its latest frames, and goes on sampling while it's being a
 |-|-|
 | `:unseen` | Until the rod's first reading. |
 | `:normal` | When no other level applies. |
-| `:warning` | From a reading at or above `warning_share` percent (1 to 100) of the proof load, until `calm_count` readings in a row are below that. A lost frame restarts every rod's count. |
+| `:warning` | From a reading at or above `warning_share` percent (1 to 100) of the proof load, or far below zero, until `calm_count` readings in a row are neither. A lost frame restarts every rod's count. |
 | `:overloaded` | Once an overload is reported, for the life of the watch. |
+
+A watch can't tell a broken gauge from a sound one. So **a reading that's more than half of its proof load below zero acts on its rod's level like one at the warning share**. It's still accepted, by watches and clients, and is still the rod's latest reading.
 
 ### Re-zero a slack rod
 A gauge drifts, so a slack rod comes to read a little above or below zero. Slacken the rod, run rounds until the board shows a reading that was taken since, and call `rezero(id)`. The counts of that latest reading become the rod's offset, which is returned for you to save. It doesn't ask the hub.
@@ -208,7 +210,7 @@ For a watch:
 - Each request in a round is for at least a quarter of the round, until a reply is garbled, or has a damaged frame or a gap inside it. That this keeps up with a hub within the limit is only tested.
 - The rule for giving up on a frame needs three replies that lacked it, each of at least 20 bytes. That a watch follows this rule, and gives up no other frame, is only tested. Any 20 bytes count as a reply, so a watch can lose frames that the hub has yet to sample, as REVIEWS.md shows.
 - The board has the warning share, calm count and silence limit that the watch was given, and no round changes them.
-- Each reading that the board takes in sets its rod's level, latest reading and peak as described above, gives a change exactly when the level changes, and touches no other rod. A rod whose latest reading is at or above the warning share is in warning or overloaded.
+- Each reading that the board takes in sets its rod's level, latest reading and peak as described above, gives a change exactly when the level changes, and touches no other rod. A rod whose latest reading is at or above the warning share, or more than half of its proof load below zero, is in warning or overloaded.
 - The board lists each rod by id, and calls one silent once its count of frames reaches the limit. That a watch gives the board every reading and loss in order, and the right count of frames, is only tested.
 
 For a re-zero:

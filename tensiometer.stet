@@ -209,8 +209,9 @@ spec fn Watch.continues(self, before: Watch) -> Bool {
 }
 
 // Makes a watch whose first frame is `start`. A rod is in warning from `warning_share` percent of
-// its proof load, until it gives `calm_count` readings in a row below that. It's silent once
-// `silence_limit` frames have been settled without a reading from it.
+// its proof load, or from more than half of that load below zero, until it gives `calm_count`
+// readings in a row that are neither. It's silent once `silence_limit` frames have been settled
+// without a reading from it.
 pub fn Watch.new(
   take rods: Rods,
   start: u64,

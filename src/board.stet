@@ -162,12 +162,13 @@ pub fn Board.record(edit self, reading: Reading, position: FrameCount) -> LevelC
 
   before = @state(reading.rod)
   is_high = i128(reading.tension.units) * 100 >= i128(reading.proof_load.units) * @warning_share
+  may_be_broken = i128(reading.tension.units) * 2 + reading.proof_load.units < 0
   calm_so_far = if before.losses_seen == @losses { before.calm_readings } else { 0 }
 
   var level = Level.normal, calm_readings = 0
   if before.level == :overloaded or reading.tension > reading.proof_load {
     level = :overloaded
-  } else if is_high {
+  } else if is_high or may_be_broken {
     level = :warning
   } else if before.level == :warning and calm_so_far < @calm_count - 1 {
     level = :warning
