@@ -178,6 +178,40 @@ test "damaged frames don't make the readings get ever older either" {
   }
 }
 
+// A link to a hub that always damages frames 99, 199 and so on.
+type HundredthLink {}
+
+HundredthLink is Hub {
+  fn exchange(self, request: [u8], reply_size: Size) -> Hub.exchange {
+    :ok(reply) = Hub.exchange(request, reply_size) else panic("the hub answers")
+    var bytes = copy reply.bytes
+    for at in 0..bytes.size by frame_size {
+      if Frame.decode(bytes[at..at + frame_size]) is some(sent) and sent.sequence % 100 == 99 {
+        bytes[at] ^= 1
+      }
+    }
+
+    :ok(Reply { ..reply, bytes })
+  }
+
+  fn hang_up(self) {}
+}
+
+test "a watch keeps up with a hub at the limit, though each round's last frame is damaged" {
+  var watch = new_watch()
+  var hub = MovingHub { sample_at: in_turn(_, [:calm]), oldest: 0, next: 0, step: 25 }
+  for last in 99..20_000 by 100 {
+    round = with Hub = edit hub {
+      with Hub = HundredthLink {} { watch.next_round(100) }
+    }
+
+    expect round.lost == [Stretch { first: u64(last), last: u64(last) }]
+    expect round.readings.size == 99
+  }
+
+  expect watch.place() == 20_000
+}
+
 type RoundSize = Int where 1 <= it <= 60
 type Samples = List<Sample> where 1 <= it.size <= 6
 type Turns = List<Turn> where it.size <= 20

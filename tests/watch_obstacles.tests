@@ -1,0 +1,118 @@
+// Tests that a watch gets past what a link or a gateway puts in its way, and no further.
+
+import tensiometer { Frame, Hub, LinkError, Message, Reading, Reply, Rod, Rods, Round, Stop }
+import tensiometer { Stretch, Watch, frame_size }
+
+// A hub that has the frames before `next`, and all that's between it and a watch.
+type Route {
+  next: Int = 10_000,
+  overload: Int? = none,
+  spoiled: Set<Int> = Set(),   // every time that they're sent
+  greeting: Size = 0,          // how many stray bytes begin each connection
+  scripted: List<Reply> = [],  // what's sent in place of the first replies
+  is_connected: Bool = false,
+  requests: List<Int> = [],  // the sizes of this round's
+}
+
+fn encoded(sequence: Int, counts: i32 = 50_000) -> List<u8> {
+  Frame { rod: 1, sequence: u64(sequence), counts }.encode()
+}
+
+fn damaged(sequence: Int) -> List<u8> { concat(["x", encoded(sequence)[1..]]) }
+
+fn Route.carry(self, sequence: Int) -> List<u8> {
+  if @spoiled.has(sequence) { return damaged(sequence) }
+  encoded(sequence, if sequence == @overload { 150_000 } else { 50_000 })
+}
+
+fn Route.reply(edit self, first: Int, count: Int) -> Reply {
+  if not @scripted.is_empty() { return @scripted.remove(0) }
+
+  var bytes = List.filled(if @is_connected { 0 } else { @greeting }, u8('x'))
+  @is_connected = true
+  for sequence in first..min(first + count, @next) { bytes.extend(@carry(sequence)) }
+  Reply { bytes, cut_off: :timed_out }
+}
+
+Route is Hub {
+  fn exchange(edit self, request: [u8], reply_size: Size) -> Hub.exchange {
+    some(:ask_frames(first, count)) = Message.decode(request) else panic("a watch asks for frames")
+    @requests.push(count)
+    var reply = @reply(Int(first), count)
+    reply.bytes.truncate(reply_size)
+    if reply.bytes.size == reply_size { reply.cut_off = none }
+    :ok(reply)
+  }
+
+  fn hang_up(edit self) { @is_connected = false }
+}
+
+fn new_watch() -> Watch {
+  rods = Rods.new([Rod { id: 1, offset: 0, scale: 1, proof_load: 100 }])
+  Watch.new(rods, 0, warning_share: 80, calm_count: 2, silence_limit: 4)
+}
+
+// The frames from `first` to `last`, inclusive.
+fn span(first: Int, last: Int) -> List<Int> { List.filled_by(last + 1 - first, i => first + i) }
+
+fn sequences(readings: [Reading]) -> List<Int> { readings.map(reading => Int(reading.sequence)) }
+
+// What some rounds gave, by frame.
+data Tally {
+  accepted: List<Int> = [],
+  overloads: List<Int> = [],
+  lost: List<Int> = [],
+  stops: List<Stop> = [],
+}
+
+fn Route.run(edit self, edit watch: Watch, rounds: Size, size: Int) -> Tally {
+  var tally = Tally {}
+  for _ in 0..rounds {
+    @requests.clear()
+    round = with Hub = edit self { watch.next_round(size) }
+    expect @requests.first_items(1).all(first => first <= max(size, 16))
+
+    tally.accepted.extend(sequences(round.readings))
+    tally.overloads.extend(sequences(round.overloads))
+    tally.lost.extend(round.lost.flat_map(stretch => span(Int(stretch.first), Int(stretch.last))))
+    if round.stopped is some(why) { tally.stops.push(why) }
+  }
+
+  tally
+}
+
+test "a refusal in words is an outage" {
+  words = "Port already in use\r\n".repeat(100).bytes[..each(21, 90, 2000)]
+  var scripted = List.filled(300, Reply { bytes: copy words, cut_off: :closed })
+  if each(false, true) {
+    scripted.insert(0, Reply { bytes: concat([encoded(0), damaged(1), encoded(2), encoded(3)]) })
+  }
+
+  var watch = new_watch(), route = Route { next: 8, overload: 6, scripted }
+  tally = route.run(edit watch, 320, 4)
+  expect tally.lost.is_empty() and tally.accepted == [0, 1, 2, 3, 4, 5, 7]
+  expect tally.overloads == [6] and watch.place() == 8
+}
+
+test "a damaged frame isn't lost until the hub has a later one" {
+  var watch = new_watch(), route = Route { next: 2, spoiled: Set.of([1]) }
+  expect route.run(edit watch, 3, 2)
+    == Tally { accepted: [0], stops: List.filled(3, Stop.cut_off(1, :timed_out)) }
+
+  route.next += 1
+  expect route.run(edit watch, 1, 2) == Tally { accepted: [2], lost: [1] } and watch.place() == 3
+}
+
+test "a gateway's greeting costs nothing" {
+  (rounds, size) = each((10, 4), (1, 100))
+  var watch = new_watch(), route = Route { overload: 6, greeting: each(61, 300) }
+  expect route.run(edit watch, rounds, size)
+    == Tally { accepted: span(0, 5) + span(7, rounds * size - 1), overloads: [6] }
+  expect watch.place() == u64(rounds * size)
+}
+
+test "small rounds get past a hundred damaged frames, and each ends at its last frame" {
+  var watch = new_watch(), route = Route { overload: 110, spoiled: Set.of(span(1, 100)) }
+  accepted = [0] + span(101, 109) + span(111, 159)
+  expect route.run(edit watch, 40, 4) == Tally { accepted, overloads: [110], lost: span(1, 100) }
+}
