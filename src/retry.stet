@@ -43,11 +43,14 @@ pub spec fn Tries.left(self) -> Int {
 
 pub spec fn Tries.has_tries_left(self) -> Bool { @misses.size < most_misses }
 
-// Whether a reply had something in it, but none of the `size` frames from `place` on, intact.
+// Whether a reply had none of the `size` frames from `place` on intact, but had a later one.
 spec fn lacks(frames: [Frame?], place: u64, size: u64) -> Bool {
-  not frames.is_empty() and every slot in frames {
-    if slot is some(frame) { frame.sequence -% place >= size }
-  }
+  (any slot in frames {
+    slot is some(frame) and ledger.is_unsettled(frame.sequence, place)
+  })
+    and every slot in frames {
+      if slot is some(frame) { frame.sequence -% place >= size }
+    }
 }
 
 pub fn Tries.new() -> Tries { Tries {} }

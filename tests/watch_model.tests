@@ -35,8 +35,10 @@ type Mishap =
   | stalled_at(Offset)
   | stray_bytes(at: Offset, size: Offset)
   | lost_byte(Offset)
+  | refused(words: Offset)
 
-type FaultyLink { mishaps: List<Mishap>, arrived: List<Frame> = [] }
+// `replies` has the intact frames of each one.
+type FaultyLink { mishaps: List<Mishap>, replies: List<List<Frame>> = [] }
 
 FaultyLink is Hub {
   fn exchange(edit self, request: [u8], reply_size: Size) -> Hub.exchange {
@@ -56,13 +58,19 @@ FaultyLink is Hub {
         for _ in 0..size { bytes.insert(at, 'x') }
       }
       :lost_byte(at) => if at < bytes.size { _ = bytes.remove(at) }
+      :refused(words) => {
+        bytes = List.filled(words, u8('x'))
+        cause = :closed
+      }
     }
 
     bytes.truncate(reply_size)
+    var intact = List<Frame>()
     for at in 0..=bytes.size - 20 {
-      if Frame.decode(bytes[at..at + 20]) is some(frame) { @arrived.push(frame) }
+      if Frame.decode(bytes[at..at + 20]) is some(frame) { intact.push(frame) }
     }
 
+    @replies.push(intact)
     cut_off: LinkError? = if bytes.size < reply_size { cause } else { none }
     :ok(Reply { bytes, cut_off })
   }
@@ -70,7 +78,7 @@ FaultyLink is Hub {
   fn hang_up(self) {}
 }
 
-fn FaultyLink.take_arrived(edit self) -> List<Frame> { replace(edit @arrived, []) }
+fn FaultyLink.take_replies(edit self) -> List<List<Frame>> { replace(edit @replies, []) }
 
 data Settings { warning_share: WarningShare, calm_count: Few, silence_limit: Few }
 
@@ -92,6 +100,7 @@ data Model {
   settled: Int = 0,
   reported: Set<Int> = Set(),
   arrived: Set<Int> = Set(),
+  replies: List<List<Int>> = [],
   lost: List<Int> = [],
 }
 
@@ -135,9 +144,14 @@ fn Model.settle_reading(edit self, at: Int, edit changes: List<LevelChange>) {
 }
 
 // Takes only the place, the lost frames and the stop from `round`, and works out the rest of it.
-fn Model.follow(edit self, round: Round, place: u64, arrived: [Frame]) -> Round {
+fn Model.follow(edit self, round: Round, place: u64, replies: [List<Frame>]) -> Round {
   var expected = Round { lost: round.lost, stopped: round.stopped }
-  @arrived.extend(arrived.map(frame => @index(frame.sequence)))
+  for reply in replies {
+    intact = reply.map(frame => @index(frame.sequence))
+    @arrived.extend(intact)
+    @replies.push(intact)
+  }
+
   for stretch in round.lost {
     for at in @index(stretch.first)..=@index(stretch.last) { @lost.push(at) }
   }
@@ -154,6 +168,7 @@ fn Model.follow(edit self, round: Round, place: u64, arrived: [Frame]) -> Round 
     for edit state in @rods { state.quiet += 1 }
     if @lost.has(at) {
       expect not @arrived.has(at)
+      expect @replies.count(intact => intact.any(later => later > at)) >= 3
       for edit state in @rods { state.calm = 0 }
       continue
     }
@@ -218,7 +233,7 @@ fn lost_on_voyage(
       size = sizes.get(turn % (sizes.size + 1)) else 1
       goal = model.settled + size
       round = with Hub = edit link { watch.next_round(size) }
-      expect round == model.follow(round, watch.place(), link.take_arrived())
+      expect round == model.follow(round, watch.place(), link.take_replies())
       for rod in rezeroed {
         verdict = "{watch.rezero(rod)}" catch refusal { "{refusal}" }
         expect verdict == model.rezero(rod)

@@ -116,3 +116,36 @@ test "small rounds get past a hundred damaged frames, and each ends at its last 
   accepted = [0] + span(101, 109) + span(111, 159)
   expect route.run(edit watch, 40, 4) == Tally { accepted, overloads: [110], lost: span(1, 100) }
 }
+
+type RoundSize = Int where 1 <= it <= 300
+type Few = Int where 0 <= it <= 20
+type StrayBytes = Int where 0 <= it <= 300
+type Shortfall = Int where 0 <= it <= 99
+
+// Each is within README.md's limits. A run of damaged frames is that much short of the longest.
+type Obstacle = greeting(StrayBytes) | damaged(Shortfall)
+
+// The hub has `before` sound frames ahead of any that are spoiled. An overload follows those, and
+// then `after` more.
+data Course { size: RoundSize, before: Few, obstacle: Obstacle, after: Few }
+
+test "within the limits, a watch loses just the spoiled frames, and gets past them" (
+  course: Course,
+) {
+  Course { size, before, obstacle, after } = course
+  var route = Route {}, length = 0
+  match obstacle {
+    :greeting(bytes) => route.greeting = bytes
+    :damaged(shortfall) => length = max(100, size.ceil_div(2)) - shortfall
+  }
+
+  overload = before + length
+  route.spoiled = Set.of(span(before, overload - 1))
+  route.overload = overload
+  route.next = overload + 1 + after
+
+  var watch = new_watch()
+  tally = route.run(edit watch, route.next.ceil_div(size), size)
+  expect tally.lost == span(before, overload - 1) and tally.overloads == [overload]
+  expect tally.accepted == span(0, before - 1) + span(overload + 1, overload + after)
+}
