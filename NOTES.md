@@ -18,7 +18,7 @@
 10. Every frame from a watch's start to its place is settled exactly once, and none is passed over without a word.
 11. Every overload that arrives at a watch is reported, and its rod never again shows another level.
 12. One rod's overload never costs a watch a sound reading, not even by making it fall behind.
-13. A watch loses a frame only after three replies had it damaged, garbled or left out. An outage never loses one.
+13. A watch loses a frame only after three replies lacked it and had a later frame intact. So an outage never loses one.
 14. A frame that arrives intact before it's settled is never lost. If it's from a listed rod and within its proof load, it's accepted in its turn.
 15. On a sound link, and within the limit in README.md, a watch loses only the frames that were gone when it first asked, or when an outage ended.
 16. After a re-zero, those same counts from that rod read exactly 0 kN. Each frame from it that's settled afterward is read with the new offset, even one that had already arrived.
@@ -38,12 +38,13 @@
 - `resume_at` passes frames that look damaged, since the reply can't show whether they really were. If 40 stray bytes follow frame 0 in a batch of three, frames 1 and 2 are called damaged and `resume_at` is 3, even if both are overloads. A retry gets them, unless the stray bytes come every time.
 - A reply whose frames have shifted is rejected as garbled, unless the link gave a reason of its own. Each whole 20 bytes between its intact frames, or at either end, counts as one damaged frame. So a frame that has lost a byte is reported as missing, and 20 stray bytes before a frame as a damaged frame and a sequence that went back.
 - A cut-off names the frame after the last one that arrived, even if that's past the end of the batch. A reply that has lost a byte is cut off too, once the `patience` has run out.
-- A watch counts a reply against the frame that its request began at, and the later ones that it left out before its first intact frame. The count carries over to the next round and the next stretch, so a stretch that three replies have already left out isn't asked for again. A reply that has the frame at the place, or only earlier frames, clears it.
-- A stretch ends at the first frame that has arrived. If three replies disagree on how long it is, a watch waits for up to five, and then loses only the frames that three of them lacked.
-- A reply can't show where in a stretch its damaged frames were, so they're taken to be its last. A round that goes past its last frame leaves that many for the next.
-- Each request is for at least a quarter of a round, so a round may wait for frames past its end, which it keeps for the next. That stops for the rest of a round once a reply is shifted, or has a damaged frame or a gap inside it, as the link then isn't sound.
-- Before it gives up on a frame, a watch asks for four frames, even past the end of its round, since stray bytes can push a lone frame out of its reply. It does the same when a frame times out partway, since that may be a lost byte.
-- A reply that ends before its first 20 bytes is an outage. So is a call to the `Hub` that breaks, which stops the round as garbled.
+- A watch counts a reply against the frame that its request began at, and each later one before its first intact frame. The count carries over to the next round and the next stretch, so frames that three replies have already lacked aren't asked for again. A round can give those as lost even though it gets no intact frame itself. A reply that has the frame at the place, or only earlier frames, clears it.
+- A stretch ends at the first frame that has arrived.
+- A reply can't show where in a stretch its damaged frames were, so they're taken to be its last. A round goes past its last frame only for those that some reply left out, and leaves the damaged ones for the next.
+- Each request is for at least a quarter of a round, so a round may wait for frames past its end, which it keeps for the next. That drops to two frames for the rest of a round once a reply is shifted, or has a damaged frame or a gap inside it, as the link then isn't sound.
+- After a reply with no intact frame, a watch asks for twice as many frames, even past the end of its round. That goes up to 116, or half a round and 16 more, and carries over to the next round. From the third such reply for a frame, the round stops if the reply was cut off, or as garbled if the request can't grow.
+- After stray bytes before the frame that's due, the next request has room for twice those bytes and a frame.
+- A reply that ends before its first 20 bytes stops the round at once, unless it's a lone frame that timed out partway, since that may be a lost byte. A call to the `Hub` that breaks stops the round as garbled.
 - A reply whose intact frames are all earlier than the place stops the round, even if it has damaged ones too.
 - If intact frames share a number before it's settled, the first sound one is accepted. An overload among them is reported too, and then counts toward its rod's peak, but isn't its latest reading.
 - A round that's canceled partway through a reply reports the overloads in it, and leaves that reply's frames for the next round to settle.

@@ -65,18 +65,25 @@ A watch's `place()` is its first unsettled frame. `next_round(size)` settles the
 | `readings` | Each frame that arrived intact, from a listed rod and within its proof load. It may have come in any reply, even one that was cut off, or in an earlier round. |
 | `overloads` | Each overload that first arrived in this round, or that a re-zero has made one since the last, even if its frame is out of place or not yet settled. It's given again only if the hub's numbering goes back. |
 | `uncalibrated` | The `rod` and `sequence` of each frame from a rod that isn't listed. |
-| `lost` | Each stretch, from `first` to `last`, that never arrived intact, and that at least three replies had damaged, garbled or left out. **Any of those frames could have been an overload.** A round goes past its last frame to finish a stretch that the hub left out. |
+| `lost` | Each stretch, from `first` to `last`, that never arrived intact, though at least three replies had a later frame intact. **Any of those frames could have been an overload.** A round goes past its last frame to finish a stretch that the hub left out. |
 | `changes` | Each change of level: its `rod`, the new `level`, and the `sequence` of the frame that caused it. |
 | `stopped` | Why the round ended early, or none. It keeps what it has settled, so always show its lists. |
 
 | `stopped` | Meaning |
 |-|-|
-| `:cut_off(place, cause)` | The hub was unreachable, slow or hung up, or your task was canceled. That loses nothing, so wait and run another round. |
+| `:cut_off(place, cause)` | The hub was unreachable, slow or hung up, its replies had no intact frame, or your task was canceled. That loses nothing, so wait and run another round. |
 | `:went_back(place, found)` | The hub answered only with earlier frames. A watch never goes back, so **it settles nothing until the hub catches up**. To follow the hub, start a new watch at `found`, as the demo does. That one won't know which rods were overloaded. |
 
 A round reports only when it ends, so a smaller one warns sooner.
 
 A real hub keeps only its latest frames, and goes on sampling while it's being asked. On a sound link, a watch loses only the frames that were gone when it first asked, or when an outage ended, whatever the rods read. That holds while **the hub keeps at least ten rounds' worth of frames, and takes at most a quarter of a round's worth between requests**. So rounds of 100 suit a hub that keeps 1,000 frames, and takes up to 25 samples between requests, counting the time that your program spends between rounds. Beyond that limit, use larger rounds. Otherwise the watch still accepts what arrives, but may lose the frames in between.
+
+### What a watch gets past
+With rounds of any size, a watch gets past each of these, if the hub has a later frame:
+- 300 stray bytes at the start of each connection, such as a gateway's greeting, which cost no frame.
+- 100 damaged frames in a row, or half a round's worth if that's more.
+
+Beyond those limits it may keep stopping, with a reason. To get a later frame, it may ask for frames past the end of its round, and waiting for those delays alarms. So a round's first request is for at most 16 frames, or the round's size if that's more.
 
 ### The board
 `board()` lists the rods by id, without asking the hub. Each has its `rod`, `level`, `latest` settled reading and `peak` tension, which count overloads and are none at first. `is_silent` is true while at least `silence_limit` frames have been settled since its latest reading, or since the start.
@@ -208,7 +215,7 @@ For a watch:
 - Every overload that's intact in a reply is reported by that round, unless it was reported before. Its rod is then overloaded, and stays so.
 - A frame that arrives intact is never lost, unless it was already settled. If it's from a listed rod and within its proof load, it's accepted by that round or waits for a later one, though a re-zero can make it an overload.
 - Each request in a round is for at least a quarter of the round, until a reply is garbled, or has a damaged frame or a gap inside it. That this keeps up with a hub within the limit is only tested.
-- The rule for giving up on a frame needs three replies that lacked it, each of at least 20 bytes. That a watch follows this rule, and gives up no other frame, is only tested. Any 20 bytes count as a reply, so a watch can lose frames that the hub has yet to sample, as REVIEWS.md shows.
+- The rule for giving up on a frame needs three replies that lacked it and had a later frame intact. That a watch follows this rule, and gives up no other frame, is only tested.
 - The board has the warning share, calm count and silence limit that the watch was given, and no round changes them.
 - Each reading that the board takes in sets its rod's level, latest reading and peak as described above, gives a change exactly when the level changes, and touches no other rod. A rod whose latest reading is at or above the warning share, or more than half of its proof load below zero, is in warning or overloaded.
 - The board lists each rod by id, and calls one silent once its count of frames reaches the limit. That a watch gives the board every reading and loss in order, and the right count of frames, is only tested.

@@ -403,14 +403,17 @@ fn Watch.settle(edit self, size: BatchSize) -> Stop? {
     decreases (end - @ledger.position, @ledger.room(1), @tries.left())
 
     if tasks.is_canceled() { return :cut_off(@place(), :canceled) }
-    gap = @ledger.room(u64.max_value())
     if @ledger.settle_waiting() {
       @tries.move_on(1)
-    } else if @tries.loss(gap) is some(stretch) {
+      continue
+    }
+
+    gap = @ledger.room(u64.max_value())
+    needed = Int(min(end - @ledger.position, gap))
+    if @tries.loss(needed) is some(stretch) {
       @ledger.lose(stretch)
       @tries.move_on(min(stretch, gap))
     } else {
-      needed = Int(min(end - @ledger.position, gap))
       @try_batch(needed, edit requests) catch stop { return stop }
     }
   }
@@ -445,7 +448,7 @@ fn Watch.try_batch(edit self, needed: BatchSize, edit requests: pace.Pace) fails
   }
 
   place = @place()
-  asked = max(requests.size(needed), @tries.least_size())
+  asked = requests.size(needed, @tries.reach)
   reply = ask(:ask_frames(place, u16(asked)), asked * frame_size)
   arrived = arrival.unpack(reply)
 
@@ -457,7 +460,8 @@ fn Watch.try_batch(edit self, needed: BatchSize, edit requests: pace.Pace) fails
     prove hides_nothing(:ok(reply), @ledger, old self)
     prove loses_nothing(:ok(reply), place, @ledger, @rods)
     if tasks.is_canceled() or arrived.cut_off == :canceled { fail :cut_off(place, :canceled) }
-    if @tries.after(arrived, place, asked, reply.bytes.size) is :stop(why) { fail why }
+    step = @tries.after(arrived, place, asked, reply.bytes.size, requests.longest)
+    if step is :stop(why) { fail why }
     return
   }
 

@@ -7,10 +7,22 @@ import ./arrival { Arrival }
 // A request has 16 bits for its count of frames.
 pub type BatchSize = Int where 1 <= it <= 65_535
 
+// README.md's limits: the frames' worth that a link may swallow or put before a reply, and the run
+// of damaged frames that even the smallest round gets past.
+const most_missing = 15
+const most_damaged = 100
+
 // `most` shrinks after a fault and grows back, so that each one doesn't cost a whole round again.
 // `least` lets each reply gain as many frames as a hub within README.md's limit discards. It holds
 // even for a small gap, or at the round's end, since the hub may answer from its oldest frame.
-pub type Pace { pub readonly least: BatchSize, most: BatchSize }
+// Waiting for later frames delays alarms, so a request reaches no further for one than `longest`,
+// and a round's first has a lower limit.
+pub type Pace {
+  pub readonly least: BatchSize,
+  most: BatchSize,
+  pub readonly longest: BatchSize,
+  reach_limit: BatchSize,  // for the next request
+}
 
 // Whether a reply could have come over a sound link, which can still have an outage. A sound hub
 // can begin with a later frame than was asked for.
@@ -23,20 +35,30 @@ pub spec fn is_flawless(arrived: Arrival) -> Bool {
 pub fn Pace.new(round_size: BatchSize) -> Pace {
   claim 4 * result.least >= round_size
 
-  Pace { least: round_size.ceil_div(4), most: round_size }
+  Pace {
+    least: round_size.ceil_div(4),
+    most: round_size,
+    longest: most_missing + max(most_damaged, round_size.ceil_div(2)) + 1,
+    reach_limit: max(most_missing + 1, round_size),
+  }
 }
 
-// How many frames to ask for, when the next `needed` have yet to arrive.
-pub fn Pace.size(self, needed: BatchSize) -> BatchSize { max(min(needed, @most), @least) }
+// How many frames to ask for, when the next `needed` have yet to arrive, and it may take `reach`
+// to get an intact one.
+pub fn Pace.size(self, needed: BatchSize, reach: BatchSize = 1) -> BatchSize {
+  max(max(min(needed, @most), @least), min(reach, @reach_limit))
+}
 
 // Takes in the reply to a request for `asked` frames, and whether it had them all in order.
 pub fn Pace.after(edit self, arrived: Arrival, asked: BatchSize, is_whole: Bool) {
-  claim @least == if is_flawless(arrived) { old @least } else { 1 }
+  claim @least == if is_flawless(arrived) { old @least } else { 2 }
 
   @most = if is_whole { min(2 * asked, 65_535) } else { max(asked / 2, 1) }
+  @reach_limit = @longest
 
   // A link that spoils frames can leave many small gaps, and long requests for each would be slow.
-  if shows_a_flaw(arrived) { @least = 1 }
+  // But a reply counts against a frame only if it has a later one too.
+  if shows_a_flaw(arrived) { @least = 2 }
 }
 
 fn shows_a_flaw(arrived: Arrival) -> Bool {

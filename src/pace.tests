@@ -21,12 +21,20 @@ test "outages and late starts never take a request below a quarter" {
   }
 }
 
-test "once the link has spoiled a frame, a round asks for no more than it needs" {
+test "once the link has spoiled a frame, a round asks for what it needs, and at least two" {
   arrived = each(reply([10, none]), reply([none]), reply([10, 12]), reply([10, 11], :garbled))
   var pace = Pace.new(100)
   pace.after(arrived, 100, is_whole: false)
-  expect pace.size(1) == 1 and pace.size(100) == 50
+  expect pace.size(1) == 2 and pace.size(100) == 50
 
-  pace.after(reply([11]), 1, is_whole: true)
-  expect pace.size(1) == 1 and pace.size(100) == 2
+  pace.after(reply([11, 12]), 2, is_whole: true)
+  expect pace.size(1) == 2 and pace.size(100) == 4
+}
+
+test "a round's first request reaches no further than 16 frames or its size, and the others do" {
+  (size, first, later) = each((1, 16, 116), (100, 100, 116), (1001, 1001, 517))
+  var pace = Pace.new(size)
+  expect pace.size(1, reach: 65_535) == first
+  pace.after(reply([none]), first, is_whole: false)
+  expect pace.size(1, reach: 65_535) == later
 }

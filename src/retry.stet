@@ -7,6 +7,7 @@ import ./batch { Problem }
 import ./frame { Frame, frame_size }
 import ./ledger { StretchSize }
 import ./link { LinkError }
+import ./pace { BatchSize }
 
 // Why a round ended early. Each case begins with the watch's place.
 pub type Stop = cut_off(sequence: u64, cause: LinkError) | went_back(expected: u64, found: u64)
@@ -24,24 +25,26 @@ pub Stop is Shown {
 pub type Step = arrived | missing | stop(Stop)
 
 const least_misses = 3
-
-// A hub's oldest frame may move on between replies, so they needn't ever agree on a stretch.
-const most_misses = 5
-
-// A reply is only as long as was asked for, so stray bytes can push a lone frame out of it, and a
-// lost byte makes one look late. Asking for some more frames shows what really came.
-const look_ahead_size = 4
+const most_retries = 2
 
 // How the tries for one frame have gone. Each miss is a reply that lacked that many frames, from
-// this one on.
-pub type Tries { misses: List<StretchSize> = [], looks_ahead: Bool = false }
+// this one on, and had the next one intact.
+pub type Tries {
+  misses: List<StretchSize> = [],
+  left_out: u64 = 0,  // the most of those frames that a reply had no sign of
 
-// An upper limit on the tries that are left.
-pub spec fn Tries.left(self) -> Int {
-  max(most_misses - @misses.size, 0) + if @looks_ahead { 0 } else { 1 }
+  // How many frames to ask for, so as to get an intact one. A reply is only as long as was asked
+  // for, and damaged frames and stray bytes take up room in it.
+  pub readonly reach: BatchSize = 1,
+  retries: Size = most_retries,  // left in this round, for replies that have no intact frame
 }
 
-pub spec fn Tries.has_tries_left(self) -> Bool { @misses.size < most_misses }
+// An upper limit on the tries that are left. The reach only grows between one miss and the next.
+pub spec fn Tries.left(self) -> Int {
+  max(least_misses - @misses.size, 0) * 65_535 + (65_535 - @reach) + @retries
+}
+
+pub spec fn Tries.has_tries_left(self) -> Bool { @misses.size < least_misses }
 
 // Whether a reply had none of the `size` frames from `place` on intact, but had a later one.
 spec fn lacks(frames: [Frame?], place: u64, size: u64) -> Bool {
@@ -55,10 +58,10 @@ spec fn lacks(frames: [Frame?], place: u64, size: u64) -> Bool {
 
 pub fn Tries.new() -> Tries { Tries {} }
 
-// The misses carry over, or outages between them could keep a watch at a bad frame for ever.
-pub fn Tries.begin_round(edit self) { @looks_ahead = @misses.size >= least_misses - 1 }
+// The rest carries over, or outages could keep a watch at a bad frame for ever.
+pub fn Tries.begin_round(edit self) { @retries = most_retries }
 
-// Moves on by `settled` frames. A reply that left out later frames too still counts against them.
+// Moves on by `settled` frames. A reply that lacked later frames too still counts against them.
 // Otherwise each gap would take replies of its own, and on a fast hub each of those opens another.
 pub fn Tries.move_on(edit self, settled: u64) {
   // No frame gains a miss.
@@ -67,87 +70,114 @@ pub fn Tries.move_on(edit self, settled: u64) {
       <= (old @misses).count(missed => missed >= i128(size) + settled)
   }
 
-  @misses = @misses.filter_map(missed => StretchSize.of(i128(missed) - settled))
-  @begin_round()
+  if @misses.is_empty() { return }
+  self = Tries {
+    misses: @misses.filter_map(missed => StretchSize.of(i128(missed) - settled)),
+    left_out: @left_out - min(settled, @left_out),
+  }
 }
 
-// How many frames to give up, or none if the hub has to be asked. `gap` is how many frames come
-// before the next one that has arrived.
-pub fn Tries.loss(self, gap: u64) -> StretchSize? {
+// How many frames to give up, or none if the hub has to be asked. That's more than the `needed`
+// that the round lacks only to finish a stretch that was left out.
+pub fn Tries.loss(self, needed: BatchSize) -> StretchSize? {
   // A frame is given up only after three replies that lacked it.
   claim if result is some(size) { @misses.count(missed => missed >= size) >= 3 }
   claim result is not none or @has_tries_left()
 
   if @misses.size < least_misses { return none }
-  sizes = @misses.sorted()
-  agreed = sizes[sizes.size - least_misses]
-  if agreed < min(sizes[sizes.size - 1], gap) and sizes.size < most_misses { return none }
-  agreed
+  agreed = @misses.min() else panic("there are misses")
+  min(agreed, max(u64(needed), @left_out))
 }
 
-// The fewest frames to ask for next.
-pub fn Tries.least_size(self) -> Size {
-  if @looks_ahead { look_ahead_size } else { 1 }
-}
-
-// Takes in the reply to a request for `asked` frames from `place`, which had `received` bytes.
-pub fn Tries.after(edit self, arrived: Arrival, place: u64, asked: Size, received: Size) -> Step {
+// Takes in the reply to a request for `asked` frames from `place`, which had `received` bytes. The
+// reach grows no further than `longest`.
+pub fn Tries.after(
+  edit self,
+  arrived: Arrival,
+  place: u64,
+  asked: BatchSize,
+  received: Size,
+  longest: BatchSize,
+) -> Step {
   claim @misses.is_empty()
     or @misses == old @misses
     or (@misses.last() is some(missed)
       and @misses == old @misses + [missed]
       and lacks(arrived.frames, place, missed))
 
-  // An outage is never held against a frame.
-  claim if arrived.frames.is_empty() { @misses == old @misses }
+  // A reply with no intact frame is never held against one.
+  claim if arrived.frames.all(slot => slot is none) { @misses == old @misses }
 
   // It doesn't ask for ever.
   claim (result is :arrived) == any slot in arrived.frames { slot?.sequence == place }
   claim if result is :missing and (old self).has_tries_left() { @left() < (old self).left() }
 
-  cut_off = Stop.cut_off(place, arrived.cut_off else LinkError.garbled)
+  // These lead the reply, and are damaged frames or stray bytes.
+  spoiled = arrived.frames.find_where(slot => slot is not none) else arrived.frames.size
+
   match find(arrived.frames, place) {
     :intact => {
-      // The hub has what it seemed to lack, so it may have the rest of that stretch too.
-      @misses.clear()
+      // The hub has what it seemed to lack, so it may have the rest of that stretch too. Stray
+      // bytes may lead the next reply as well, so that's to have room for as many frames again.
+      self = Tries { reach: min(2 * spoiled + 1, longest) }
       :arrived
     }
     :missed(size) => {
       @misses.push(size)
-      if @misses.size >= least_misses - 1 { @looks_ahead = true }
+      @left_out = max(@left_out, size - min(u64(spoiled), size))
+
+      // The next reply has to get as far. If this one was short, the link may have swallowed some.
+      swallowed = Int(min(u64(max(asked - arrived.frames.size, 0)), size))
+      @reach = min(spoiled + swallowed + 1, longest)
       :missing
     }
     :only_earlier(found) => {
-      // A damaged frame that was counted against this one may have been an earlier one too.
-      @misses.clear()
+      // The later frames that were counted against this one belong to another numbering.
+      self = Tries {}
       :stop(:went_back(place, found))
     }
-    :nothing => {
-      may_have_lost_a_byte = asked == 1 and received > 0 and arrived.cut_off == :timed_out
-      if not may_have_lost_a_byte or @looks_ahead { return :stop(cut_off) }
-      @looks_ahead = true
+    :nothing => if @reach_further(arrived, asked, received, longest) {
       :missing
+    } else {
+      :stop(:cut_off(place, arrived.cut_off else LinkError.garbled))
     }
   }
+}
+
+// Takes in a reply that had no intact frame, and returns whether to ask again in this round.
+fn Tries.reach_further(
+  edit self,
+  arrived: Arrival,
+  asked: BatchSize,
+  received: Size,
+  longest: BatchSize,
+) -> Bool {
+  may_have_lost_a_byte = asked == 1 and received > 0 and arrived.cut_off == :timed_out
+  if arrived.frames.is_empty() and not may_have_lost_a_byte { return false }
+
+  before = @reach
+  @reach = max(before, min(2 * asked, longest))
+  if @retries > 0 {
+    @retries -= 1
+    return true
+  }
+
+  // A reply that was cut off may have cost a long wait, which holds up the round's alarms.
+  arrived.cut_off is none and @reach > before
 }
 
 type Finding = intact | missed(StretchSize) | only_earlier(u64) | nothing
 
 // What a reply shows of the frame at `place`.
 fn find(frames: [Frame?], place: u64) -> Finding {
-  claim (result is :nothing) == frames.is_empty()
+  claim (result is :nothing) == frames.all(slot => slot is none)
   claim (result is :intact) == any slot in frames { slot?.sequence == place }
   claim if result is :missed(size) { lacks(frames, place, size) }
 
-  damaged = frames.find_where(slot => slot is not none)
-    else return if frames.is_empty() { :nothing } else { :missed(1) }
-
   // The numbers wrap, so this is an earlier frame only if there's no other.
-  nearest = frames.filter_map(slot => slot.map(frame => frame.sequence -% place)).min()
-    else panic("one frame is intact")
+  nearest =
+    frames.filter_map(slot => slot.map(frame => frame.sequence -% place)).min() else return :nothing
   if nearest == 0 { return :intact }
   if Int.wrap(nearest) < 0 { return :only_earlier(place +% nearest) }
-
-  // The damaged frames that lead the reply weren't left out, and get tries of their own.
-  :missed(if nearest > u64(damaged) { nearest - u64(damaged) } else { 1 })
+  :missed(nearest)
 }
