@@ -3,13 +3,17 @@
 import tensiometer { Frame, Hub, LinkError, Message, Reading, Reply, Rod, Rods, Round, Stop }
 import tensiometer { Stretch, Watch, frame_size }
 
+type Spoil = damaged | swallowed | byte_short
+
 // A hub that has the frames before `next`, and all that's between it and a watch.
 type Route {
   next: Int = 10_000,
   overload: Int? = none,
-  spoiled: Set<Int> = Set(),   // every time that they're sent
-  greeting: Size = 0,          // how many stray bytes begin each connection
-  scripted: List<Reply> = [],  // what's sent in place of the first replies
+  spoiled: Set<Int> = Set(),  // every time that they're sent
+  spoil: Spoil = :damaged,
+  ending: LinkError = :timed_out,  // of a reply that's short
+  greeting: Size = 0,              // how many stray bytes begin each connection
+  scripted: List<Reply> = [],      // what's sent in place of the first replies
   is_connected: Bool = false,
   requests: List<Int> = [],  // the sizes of this round's
 }
@@ -21,8 +25,13 @@ fn encoded(sequence: Int, counts: i32 = 50_000) -> List<u8> {
 fn damaged(sequence: Int) -> List<u8> { concat(["x", encoded(sequence)[1..]]) }
 
 fn Route.carry(self, sequence: Int) -> List<u8> {
-  if @spoiled.has(sequence) { return damaged(sequence) }
-  encoded(sequence, if sequence == @overload { 150_000 } else { 50_000 })
+  if sequence == @overload { return encoded(sequence, 150_000) }
+  if not @spoiled.has(sequence) { return encoded(sequence) }
+  match @spoil {
+    :damaged => damaged(sequence)
+    :swallowed => []
+    :byte_short => copy encoded(sequence)[1..]
+  }
 }
 
 fn Route.reply(edit self, first: Int, count: Int) -> Reply {
@@ -31,7 +40,7 @@ fn Route.reply(edit self, first: Int, count: Int) -> Reply {
   var bytes = List.filled(if @is_connected { 0 } else { @greeting }, u8('x'))
   @is_connected = true
   for sequence in first..min(first + count, @next) { bytes.extend(@carry(sequence)) }
-  Reply { bytes, cut_off: :timed_out }
+  Reply { bytes, cut_off: @ending }
 }
 
 Route is Hub {
@@ -115,6 +124,23 @@ test "small rounds get past a hundred damaged frames, and each ends at its last 
   var watch = new_watch(), route = Route { overload: 110, spoiled: Set.of(span(1, 100)) }
   accepted = [0] + span(101, 109) + span(111, 159)
   expect route.run(edit watch, 40, 4) == Tally { accepted, overloads: [110], lost: span(1, 100) }
+}
+
+// Checks forty rounds on a route that spoils frames 1 to `last`, and has an overload in frame 20.
+fn expect_to_lose_only(last: Int, size: Int, spoil: Spoil, ending: LinkError) {
+  var watch = new_watch()
+  var route = Route { overload: 20, spoiled: Set.of(span(1, last)), spoil, ending }
+  tally = route.run(edit watch, 40, size)
+  expect tally.lost == span(1, last) and tally.overloads == [20]
+  expect tally.accepted == [0] + span(last + 1, 19) + span(21, Int(watch.place()) - 1)
+}
+
+test "frames that the link swallows don't stop a watch for good" {
+  expect_to_lose_only(each(1, 15), size: each(1, 4, 100), :swallowed, :timed_out)
+}
+
+test "nor does a frame that's a byte short, from a hub that then hangs up" {
+  expect_to_lose_only(1, size: each(1, 4, 100), :byte_short, :closed)
 }
 
 type RoundSize = Int where 1 <= it <= 300
