@@ -147,22 +147,27 @@ type RoundSize = Int where 1 <= it <= 300
 type Few = Int where 0 <= it <= 20
 type StrayBytes = Int where 0 <= it <= 300
 type Shortfall = Int where 0 <= it <= 99
+type Missing = Int where 1 <= it <= 15
 
 // Each is within README.md's limits. A run of damaged frames is that much short of the longest.
-type Obstacle = greeting(StrayBytes) | damaged(Shortfall)
+type Obstacle = greeting(StrayBytes) | damaged(Shortfall) | swallowed(Missing) | byte_short(Missing)
 
 // The hub has `before` sound frames ahead of any that are spoiled. An overload follows those, and
 // then `after` more.
-data Course { size: RoundSize, before: Few, obstacle: Obstacle, after: Few }
+data Course { size: RoundSize, before: Few, obstacle: Obstacle, after: Few, hangs_up: Bool }
 
 test "within the limits, a watch loses just the spoiled frames, and gets past them" (
   course: Course,
 ) {
-  Course { size, before, obstacle, after } = course
-  var route = Route {}, length = 0
+  Course { size, before, obstacle, after, hangs_up } = course
+  var route = Route { ending: if hangs_up { :closed } else { :timed_out } }, length = 0
   match obstacle {
     :greeting(bytes) => route.greeting = bytes
     :damaged(shortfall) => length = max(100, size.ceil_div(2)) - shortfall
+    :swallowed(frames) | :byte_short(frames) => {
+      route.spoil = if obstacle is :swallowed(_) { :swallowed } else { :byte_short }
+      length = frames
+    }
   }
 
   overload = before + length
@@ -170,8 +175,10 @@ test "within the limits, a watch loses just the spoiled frames, and gets past th
   route.overload = overload
   route.next = overload + 1 + after
 
+  // A reply that's left empty looks like an outage, and may stop a few rounds.
+  stops = if route.spoil == :damaged { 0 } else { 5 }
   var watch = new_watch()
-  tally = route.run(edit watch, route.next.ceil_div(size), size)
+  tally = route.run(edit watch, route.next.ceil_div(size) + stops, size)
   expect tally.lost == span(before, overload - 1) and tally.overloads == [overload]
   expect tally.accepted == span(0, before - 1) + span(overload + 1, overload + after)
 }
