@@ -80,6 +80,7 @@ A real hub keeps only its latest frames, and goes on sampling while it's being a
 
 ### What a watch gets past
 With rounds of any size, a watch gets past each of these, if the hub has a later frame:
+- 15 frames in a row that the link swallows. That looks like an outage at first, so a few rounds may stop.
 - 300 stray bytes at the start of each connection, such as a gateway's greeting, which cost no frame.
 - 100 damaged frames in a row, or half a round's worth if that's more.
 

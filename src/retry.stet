@@ -152,11 +152,14 @@ fn Tries.reach_further(
   received: Size,
   longest: BatchSize,
 ) -> Bool {
-  may_have_lost_a_byte = asked == 1 and received > 0 and arrived.cut_off == :timed_out
-  if arrived.frames.is_empty() and not may_have_lost_a_byte { return false }
+  if arrived.cut_off is some(:unreachable(_)) { return false }
 
+  // Even an empty reply reaches further, as the link may have swallowed all that was asked for.
   before = @reach
   @reach = max(before, min(2 * asked, longest))
+
+  may_have_lost_a_byte = asked == 1 and received > 0 and arrived.cut_off == :timed_out
+  if arrived.frames.is_empty() and not may_have_lost_a_byte { return false }
   if @retries > 0 {
     @retries -= 1
     return true

@@ -111,6 +111,15 @@ test "an outage stops the round, and neither adds a miss nor forgets one" {
   expect tries.after_frames([none, 11]) == :missing and tries.loss(needed: 9) == 1
 }
 
+test "an empty reply doubles the reach for the next round, unless the hub was never asked" {
+  var tries = Tries.new()
+  _ = tries.after_outage(:unreachable("refused"))
+  expect tries.reach == 1
+  _ = tries.after_outage(each(LinkError.timed_out, :closed))
+  tries.begin_round()
+  expect tries.reach == 2
+}
+
 test "a lone frame that times out partway gets one look ahead" {
   var tries = Tries.new()
   expect tries.after_outage(:timed_out, received: 19) == :missing and tries.reach == 2

@@ -113,7 +113,7 @@ test "a damaged frame isn't lost until the hub has a later one" {
 }
 
 test "a gateway's greeting costs nothing" {
-  (rounds, size) = each((10, 4), (1, 100))
+  (rounds, size) = each((40, 1), (10, 4), (1, 100))
   var watch = new_watch(), route = Route { overload: 6, greeting: each(61, 300) }
   expect route.run(edit watch, rounds, size)
     == Tally { accepted: span(0, 5) + span(7, rounds * size - 1), overloads: [6] }
