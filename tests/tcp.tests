@@ -272,6 +272,33 @@ test "a caller's deadline ends a round, which still reports the overload that it
   expect round.stopped == :cut_off(0, :canceled)
 }
 
+test "rounds of a second each get past the frames that are gone, on a slow link" {
+  outcome = with_peers(
+    10m,
+    [test_peers.Server { port: hub_port }],
+    [],
+    (_, received) => {
+      some(:ask_frames(first, count)) = Message.decode(received) else return []
+      received.clear()
+      frames(max(first, 5), count).chunks(20).map(piece => send(21, piece))
+    },
+    () => with Hub = tcp_hub() {
+      var watch = new_watch()
+      List.filled_by(5, _ => {
+        began = Clock.monotonic()
+        round = tasks.limit_waits(1s, () => watch.next_round(200))
+        expect round.stopped is some(:cut_off(_, :canceled)) and Clock.monotonic() - began == 1s
+        round
+      })
+    },
+  )
+  rounds = outcome.result else panic("the rounds never ended")
+  expect rounds.flat_map(round => round.lost) == [tensiometer.Stretch { first: 0, last: 4 }]
+
+  accepted = rounds.flat_map(round => round.readings).map(reading => Int(reading.sequence))
+  expect accepted.size > 80 and accepted == List.filled_by(accepted.size, i => 5 + i)
+}
+
 test "a round stops at a hub that isn't listening" {
   var watch = new_watch()
   with Hub = tcp_hub() {

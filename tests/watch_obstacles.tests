@@ -5,16 +5,19 @@ import tensiometer { Stretch, Watch, frame_size }
 
 type Spoil = damaged | swallowed | byte_short
 
-// A hub that has the frames before `next`, and all that's between it and a watch.
+// A hub that has the frames from `oldest` up to `next`, and all that's between it and a watch.
 type Route {
+  oldest: Int = 0,
   next: Int = 10_000,
   overload: Int? = none,
   spoiled: Set<Int> = Set(),  // every time that they're sent
   spoil: Spoil = :damaged,
   ending: LinkError = :timed_out,  // of a reply that's short
-  greeting: Size = 0,              // how many stray bytes begin each connection
-  scripted: List<Reply> = [],      // what's sent in place of the first replies
+  greeting: Size = 0,  // how many stray bytes begin each connection
+  scripted: List<Reply> = [],  // what's sent in place of the first replies
+  deadline: Size? = none,  // how many frames' worth may come in a round before it's canceled
   is_connected: Bool = false,
+  received: Size = 0,        // bytes, in this round
   requests: List<Int> = [],  // the sizes of this round's
 }
 
@@ -47,9 +50,15 @@ Route is Hub {
   fn exchange(edit self, request: [u8], reply_size: Size) -> Hub.exchange {
     some(:ask_frames(first, count)) = Message.decode(request) else panic("a watch asks for frames")
     @requests.push(count)
-    var reply = @reply(Int(first), count)
+    var reply = @reply(max(Int(first), @oldest), count)
     reply.bytes.truncate(reply_size)
     if reply.bytes.size == reply_size { reply.cut_off = none }
+    if @deadline is some(frames) and @received + reply.bytes.size > frames * frame_size {
+      reply.bytes.truncate(frames * frame_size - @received)
+      reply.cut_off = :canceled
+    }
+
+    @received += reply.bytes.size
     :ok(reply)
   }
 
@@ -78,6 +87,7 @@ fn Route.run(edit self, edit watch: Watch, rounds: Size, size: Int) -> Tally {
   var tally = Tally {}
   for _ in 0..rounds {
     @requests.clear()
+    @received = 0
     round = with Hub = edit self { watch.next_round(size) }
     expect @requests.first_items(1).all(first => first <= max(size, 16))
 
@@ -139,8 +149,17 @@ test "frames that the link swallows don't stop a watch for good" {
   expect_to_lose_only(each(1, 15), size: each(1, 4, 100), :swallowed, :timed_out)
 }
 
-test "nor does a frame that's a byte short, from a hub that then hangs up" {
-  expect_to_lose_only(1, size: each(1, 4, 100), :byte_short, :closed)
+test "nor does a frame that's a byte short, whether the hub hangs up or a deadline passes" {
+  expect_to_lose_only(1, size: each(1, 4, 100), :byte_short, each(LinkError.closed, :canceled))
+}
+
+test "rounds that are all canceled get past frames that are gone or damaged" {
+  (oldest, spoiled) = each((5, List<Int>()), (0, span(1, 1)))
+  var watch = new_watch()
+  var route = Route { oldest, overload: 150, spoiled: Set.of(spoiled), deadline: 40 }
+  tally = route.run(edit watch, 10, 200)
+  expect tally.lost == span(0, oldest - 1) + spoiled and tally.overloads == [150]
+  expect tally.stops.size == 10 and tally.stops.all(why => why is :cut_off(_, :canceled))
 }
 
 type RoundSize = Int where 1 <= it <= 300
