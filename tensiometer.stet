@@ -440,6 +440,13 @@ fn Watch.try_batch(edit self, needed: BatchSize, edit requests: pace.Pace) fails
   claim requests.least == old requests.least
     or any Hub.exchange returned answer { is_flawed(answer) }
 
+  // A reply that has only later frames counts against the one at the place, however it ended.
+  claim every Hub.exchange returned answer {
+    if answer is :ok(reply) and retry.lacks(arrival.unpack(reply).frames, old @ledger.place, 1) {
+      @tries.miss_count() == (old @tries).miss_count() + 1
+    }
+  }
+
   // Every try gets somewhere, so a round ends.
   claim if succeeds {
     @ledger.position > old @ledger.position

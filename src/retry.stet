@@ -44,10 +44,12 @@ pub spec fn Tries.left(self) -> Int {
   max(least_misses - @misses.size, 0) * 65_535 + (65_535 - @reach) + @retries
 }
 
+pub spec fn Tries.miss_count(self) -> Int { @misses.size }
+
 pub spec fn Tries.has_tries_left(self) -> Bool { @misses.size < least_misses }
 
 // Whether a reply had none of the `size` frames from `place` on intact, but had a later one.
-spec fn lacks(frames: [Frame?], place: u64, size: u64) -> Bool {
+pub spec fn lacks(frames: [Frame?], place: u64, size: u64) -> Bool {
   (any slot in frames {
     slot is some(frame) and ledger.is_unsettled(frame.sequence, place)
   })
@@ -104,6 +106,8 @@ pub fn Tries.after(
     or (@misses.last() is some(missed)
       and @misses == old @misses + [missed]
       and lacks(arrived.frames, place, missed))
+
+  claim if lacks(arrived.frames, place, 1) { @misses.size == old @misses.size + 1 }
 
   // A reply with no intact frame is never held against one.
   claim if arrived.frames.all(slot => slot is none) { @misses == old @misses }

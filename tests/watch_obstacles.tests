@@ -171,15 +171,19 @@ type Missing = Int where 1 <= it <= 15
 // Each is within README.md's limits. A run of damaged frames is that much short of the longest.
 type Obstacle = greeting(StrayBytes) | damaged(Shortfall) | swallowed(Missing) | byte_short(Missing)
 
-// The hub has `before` sound frames ahead of any that are spoiled. An overload follows those, and
-// then `after` more.
-data Course { size: RoundSize, before: Few, obstacle: Obstacle, after: Few, hangs_up: Bool }
+// What ends a wait. A deadline leaves time for that many frames more than it has to.
+type Limit = patience | hanging_up | deadline(Few)
+
+// The hub's first `gone` frames are gone, and it has `before` sound ones ahead of any that are
+// spoiled. An overload follows those, and then `after` more.
+data Course { size: RoundSize, gone: Few, before: Few, obstacle: Obstacle, after: Few }
 
 test "within the limits, a watch loses just the spoiled frames, and gets past them" (
   course: Course,
+  limit: Limit,
 ) {
-  Course { size, before, obstacle, after, hangs_up } = course
-  var route = Route { ending: if hangs_up { :closed } else { :timed_out } }, length = 0
+  Course { size, gone, before, obstacle, after } = course
+  var route = Route { oldest: gone }, length = 0
   match obstacle {
     :greeting(bytes) => route.greeting = bytes
     :damaged(shortfall) => length = max(100, size.ceil_div(2)) - shortfall
@@ -189,15 +193,27 @@ test "within the limits, a watch loses just the spoiled frames, and gets past th
     }
   }
 
-  overload = before + length
-  route.spoiled = Set.of(span(before, overload - 1))
+  first = gone + before
+  overload = first + length
+  route.spoiled = Set.of(span(first, overload - 1))
   route.overload = overload
   route.next = overload + 1 + after
 
   // A reply that's left empty looks like an outage, and may stop a few rounds.
-  stops = if route.spoil == :damaged { 0 } else { 5 }
+  var stops = if route.spoil == :damaged { 0 } else { 5 }
+  match limit {
+    :patience => {}
+    :hanging_up => route.ending = :closed
+    :deadline(spare) => {
+      route.ending = :canceled
+      route.deadline = max(size, 16) + length + 1 + spare
+      stops = 60
+    }
+  }
+
   var watch = new_watch()
   tally = route.run(edit watch, route.next.ceil_div(size) + stops, size)
-  expect tally.lost == span(before, overload - 1) and tally.overloads == [overload]
-  expect tally.accepted == span(0, before - 1) + span(overload + 1, overload + after)
+  expect tally.lost == span(0, gone - 1) + span(first, overload - 1)
+  expect tally.accepted == span(gone, first - 1) + span(overload + 1, overload + after)
+  expect tally.overloads == [overload]
 }
