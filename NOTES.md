@@ -25,6 +25,7 @@
 17. A re-zero changes nothing for any other rod, and a refused one changes nothing at all.
 18. However often a rod is re-zeroed, its zero stays within a tenth of its proof load of the one that it was listed with.
 19. A rod is never normal while its latest reading is more than half of its proof load below zero.
+20. Within the limits in README.md, no spoiled or missing frame stops a watch for good, with or without deadlines.
 
 ## Other rules
 - A scale is above 0 and at most 2,000,000,000 newtons a count, with up to six decimal places. A proof load is above 0.
@@ -47,7 +48,6 @@
 - A reply that ends before its first 20 bytes stops the round at once, unless it's a lone frame that timed out partway, since that may be a lost byte. A call to the `Hub` that breaks stops the round as garbled.
 - A reply whose intact frames are all earlier than the place stops the round, even if it has damaged ones too.
 - If intact frames share a number before it's settled, the first sound one is accepted. An overload among them is reported too, and then counts toward its rod's peak, but isn't its latest reading.
-- A round that's canceled partway through a reply reports the overloads in it, and leaves that reply's frames for the next round to settle.
 - An overload from before a watch's place is reported by every round in which it arrives. It counts toward its rod's peak, and isn't its latest reading.
 - An overload takes effect in frame order within the round that reports it, so its rod's earlier readings in that round still change its level.
 - The warning share, and half of the proof load below zero, are compared with a reading's tension, which is rounded up to a whole newton.

@@ -466,8 +466,8 @@ fn Watch.try_batch(edit self, needed: BatchSize, edit requests: pace.Pace) fails
     @salvage(arrived.frames, rejection.problems)
     prove hides_nothing(:ok(reply), @ledger, old self)
     prove loses_nothing(:ok(reply), place, @ledger, @rods)
-    if tasks.is_canceled() or arrived.cut_off == :canceled { fail :cut_off(place, :canceled) }
     step = @tries.after(arrived, place, asked, reply.bytes.size, requests.longest)
+    if tasks.is_canceled() or arrived.cut_off == :canceled { fail :cut_off(place, :canceled) }
     if step is :stop(why) { fail why }
     return
   }

@@ -60,7 +60,7 @@ pub spec fn lacks(frames: [Frame?], place: u64, size: u64) -> Bool {
 
 pub fn Tries.new() -> Tries { Tries {} }
 
-// The rest carries over, or outages could keep a watch at a bad frame for ever.
+// The rest carries over, or outages and deadlines could keep a watch at a bad frame for ever.
 pub fn Tries.begin_round(edit self) { @retries = most_retries }
 
 // Moves on by `settled` frames. A reply that lacked later frames too still counts against them.
