@@ -162,6 +162,13 @@ test "rounds that are all canceled get past frames that are gone or damaged" {
   expect tally.stops.size == 10 and tally.stops.all(why => why is :cut_off(_, :canceled))
 }
 
+test "a round's first request doesn't use up the time for a hundred damaged frames" {
+  var watch = new_watch()
+  var route = Route { overload: 110, spoiled: Set.of(span(1, 100)), deadline: 126 }
+  tally = route.run(edit watch, 40, size: each(4, 16, 50, 100, 101, 200))
+  expect tally.lost == span(1, 100) and tally.overloads == [110]
+}
+
 type RoundSize = Int where 1 <= it <= 300
 type Few = Int where 0 <= it <= 20
 type StrayBytes = Int where 0 <= it <= 300
@@ -171,7 +178,7 @@ type Missing = Int where 1 <= it <= 15
 // Each is within README.md's limits. A run of damaged frames is that much short of the longest.
 type Obstacle = greeting(StrayBytes) | damaged(Shortfall) | swallowed(Missing) | byte_short(Missing)
 
-// What ends a wait. A deadline leaves time for that many frames more than it has to.
+// What ends a wait. A deadline leaves time for that many frames more than README.md asks.
 type Limit = patience | hanging_up | deadline(Few)
 
 // The hub's first `gone` frames are gone, and it has `before` sound ones ahead of any that are
@@ -206,7 +213,7 @@ test "within the limits, a watch loses just the spoiled frames, and gets past th
     :hanging_up => route.ending = :closed
     :deadline(spare) => {
       route.ending = :canceled
-      route.deadline = max(size, 16) + length + 1 + spare
+      route.deadline = 25 + length + 1 + spare
       stops = 60
     }
   }
