@@ -43,7 +43,7 @@
 - A stretch ends at the first frame that has arrived.
 - A reply can't show where in a stretch its damaged frames were, so they're taken to be its last. A round goes past its last frame only for those that some reply left out, and leaves the damaged ones for the next.
 - Each request is for at least a quarter of a round, so a round may wait for frames past its end, which it keeps for the next. That drops to two frames for the rest of a round once a reply is shifted, or has a damaged frame or a gap inside it, as the link then isn't sound.
-- After a reply with no intact frame, even an empty one from a hub that could be reached, a watch asks for twice as many frames, even past the end of its round. That goes up to 116, or half a round and 16 more, and carries over to the next round, so the first round after an outage may wait for 16 frames. From the third such reply for a frame, the round stops if the reply was cut off, or as garbled if the request can't grow.
+- After a reply with no intact frame, even an empty one from a hub that could be reached, a watch asks for twice as many frames, even past the end of its round. That goes up to 116, or half a round and 16 more, and carries over to the next round, so the first round after an outage may wait for 16 frames, or a whole round's worth. From the third such reply for a frame, the round stops if the reply was cut off, or as garbled if the request can't grow.
 - After stray bytes before the frame that's due, the next request has room for twice those bytes and a frame.
 - A reply that ends before its first 20 bytes stops the round at once, unless it's a lone frame that timed out partway, since that may be a lost byte. A call to the `Hub` that breaks stops the round as garbled.
 - A reply whose intact frames are all earlier than the place stops the round, even if it has damaged ones too.

@@ -84,7 +84,7 @@ With rounds of any size, a watch gets past each of these, if the hub has a later
 - 300 stray bytes at the start of each connection, such as a gateway's greeting, which cost no frame.
 - 100 damaged frames in a row, or half a round's worth if that's more.
 
-Beyond those limits it may keep stopping, with a reason. To get a later frame, it may ask for frames past the end of its round, and waiting for those delays alarms. So a round's first request is for at most 16 frames, or the round's size if that's more.
+Beyond those limits it may keep stopping, with a reason. To get a later frame, it may ask for frames past the end of its round, and waiting for those delays alarms. So a round's first request is for at most 16 frames, or the round's size if that's more. If a run of damaged frames is too long for that, a deadline has to leave time for two requests: one of up to 25 frames, and one for the run and the frame after it.
 
 ### The board
 `board()` lists the rods by id, without asking the hub. Each has its `rod`, `level`, `latest` settled reading and `peak` tension, which count overloads and are none at first. `is_silent` is true while at least `silence_limit` frames have been settled since its latest reading, or since the start.

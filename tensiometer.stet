@@ -455,7 +455,7 @@ fn Watch.try_batch(edit self, needed: BatchSize, edit requests: pace.Pace) fails
   }
 
   place = @place()
-  asked = requests.size(needed, @tries.reach)
+  asked = requests.size(needed, @tries.ahead)
   reply = ask(:ask_frames(place, u16(asked)), asked * frame_size)
   arrived = arrival.unpack(reply)
 

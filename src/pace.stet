@@ -16,12 +16,19 @@ const most_damaged = 100
 // `least` lets each reply gain as many frames as a hub within README.md's limit discards. It holds
 // even for a small gap, or at the round's end, since the hub may answer from its oldest frame.
 // Waiting for later frames delays alarms, so a request reaches no further for one than `longest`,
-// and a round's first has a lower limit.
+// and a round's first no further than `first_limit`.
 pub type Pace {
   pub readonly least: BatchSize,
   most: BatchSize,
   pub readonly longest: BatchSize,
-  reach_limit: BatchSize,  // for the next request
+  first_limit: BatchSize?,  // none once it has been made
+}
+
+// What's known of the way to the next intact frame. A reply is only as long as was asked for, and
+// damaged frames and stray bytes take up room in it.
+pub data Ahead {
+  spoiled: Size = 0,     // how many frames' worth of those have led a reply
+  reach: BatchSize = 1,  // how many frames to ask for, to get past those and any that are swallowed
 }
 
 // Whether a reply could have come over a sound link, which can still have an outage. A sound hub
@@ -39,14 +46,18 @@ pub fn Pace.new(round_size: BatchSize) -> Pace {
     least: round_size.ceil_div(4),
     most: round_size,
     longest: most_missing + max(most_damaged, round_size.ceil_div(2)) + 1,
-    reach_limit: max(most_missing + 1, round_size),
+    first_limit: max(most_missing + 1, round_size),
   }
 }
 
-// How many frames to ask for, when the next `needed` have yet to arrive, and it may take `reach`
-// to get an intact one.
-pub fn Pace.size(self, needed: BatchSize, reach: BatchSize = 1) -> BatchSize {
-  max(max(min(needed, @most), @least), min(reach, @reach_limit))
+// How many frames to ask for, when the next `needed` have yet to arrive.
+pub fn Pace.size(self, needed: BatchSize, ahead: Ahead = Ahead {}) -> BatchSize {
+  usual = max(min(needed, @most), @least)
+  limit = @first_limit else return max(usual, min(ahead.reach, @longest))
+
+  // A first request that can't get far enough mustn't use up the time for one that can.
+  if ahead.spoiled >= limit { return max(@least, most_missing + 1) }
+  max(usual, min(ahead.reach, limit))
 }
 
 // Takes in the reply to a request for `asked` frames, and whether it had them all in order.
@@ -54,7 +65,7 @@ pub fn Pace.after(edit self, arrived: Arrival, asked: BatchSize, is_whole: Bool)
   claim @least == if is_flawless(arrived) { old @least } else { 2 }
 
   @most = if is_whole { min(2 * asked, 65_535) } else { max(asked / 2, 1) }
-  @reach_limit = @longest
+  @first_limit = none
 
   // A link that spoils frames can leave many small gaps, and long requests for each would be slow.
   // But a reply counts against a frame only if it has a later one too.

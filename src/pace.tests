@@ -34,7 +34,13 @@ test "once the link has spoiled a frame, a round asks for what it needs, and at 
 test "a round's first request reaches no further than 16 frames or its size, and the others do" {
   (size, first, later) = each((1, 16, 116), (100, 100, 116), (1001, 1001, 517))
   var pace = Pace.new(size)
-  expect pace.size(1, reach: 65_535) == first
+  expect pace.size(1, Ahead { reach: 65_535 }) == first
   pace.after(reply([none]), first, is_whole: false)
-  expect pace.size(1, reach: 65_535) == later
+  expect pace.size(1, Ahead { reach: 65_535 }) == later
+}
+
+test "a first request that could bring only spoiled frames is kept short" {
+  ahead = Ahead { spoiled: 100, reach: 101 }
+  expect [4, 50, 100, 101].map(size => Pace.new(BatchSize(size)).size(4, ahead))
+    == [16, 16, 25, 101]
 }

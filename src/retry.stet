@@ -7,7 +7,7 @@ import ./batch { Problem }
 import ./frame { Frame, frame_size }
 import ./ledger { StretchSize }
 import ./link { LinkError }
-import ./pace { BatchSize }
+import ./pace { Ahead, BatchSize }
 
 // Why a round ended early. Each case begins with the watch's place.
 pub type Stop = cut_off(sequence: u64, cause: LinkError) | went_back(expected: u64, found: u64)
@@ -32,16 +32,13 @@ const most_retries = 2
 pub type Tries {
   misses: List<StretchSize> = [],
   left_out: u64 = 0,  // the most of those frames that a reply had no sign of
-
-  // How many frames to ask for, so as to get an intact one. A reply is only as long as was asked
-  // for, and damaged frames and stray bytes take up room in it.
-  pub readonly reach: BatchSize = 1,
+  pub readonly ahead: Ahead = Ahead {},
   retries: Size = most_retries,  // left in this round, for replies that have no intact frame
 }
 
 // An upper limit on the tries that are left. The reach only grows between one miss and the next.
 pub spec fn Tries.left(self) -> Int {
-  max(least_misses - @misses.size, 0) * 65_535 + (65_535 - @reach) + @retries
+  max(least_misses - @misses.size, 0) * 65_535 + (65_535 - @ahead.reach) + @retries
 }
 
 pub spec fn Tries.miss_count(self) -> Int { @misses.size }
@@ -123,7 +120,7 @@ pub fn Tries.after(
     :intact => {
       // The hub has what it seemed to lack, so it may have the rest of that stretch too. Stray
       // bytes may lead the next reply as well, so that's to have room for as many frames again.
-      self = Tries { reach: min(2 * spoiled + 1, longest) }
+      self = Tries { ahead: Ahead { spoiled, reach: min(2 * spoiled + 1, longest) } }
       :arrived
     }
     :missed(size) => {
@@ -132,7 +129,7 @@ pub fn Tries.after(
 
       // The next reply has to get as far. If this one was short, the link may have swallowed some.
       swallowed = Int(min(u64(max(asked - arrived.frames.size, 0)), size))
-      @reach = min(spoiled + swallowed + 1, longest)
+      @ahead = Ahead { spoiled, reach: min(spoiled + swallowed + 1, longest) }
       :missing
     }
     :only_earlier(found) => {
@@ -159,8 +156,9 @@ fn Tries.reach_further(
   if arrived.cut_off is some(:unreachable(_)) { return false }
 
   // Even an empty reply reaches further, as the link may have swallowed all that was asked for.
-  before = @reach
-  @reach = max(before, min(2 * asked, longest))
+  before = @ahead.reach
+  @ahead.reach = max(before, min(2 * asked, longest))
+  @ahead.spoiled = max(@ahead.spoiled, arrived.frames.size)
 
   may_have_lost_a_byte = asked == 1 and received > 0 and arrived.cut_off == :timed_out
   if arrived.frames.is_empty() and not may_have_lost_a_byte { return false }
@@ -170,7 +168,7 @@ fn Tries.reach_further(
   }
 
   // A reply that was cut off may have cost a long wait, which holds up the round's alarms.
-  arrived.cut_off is none and @reach > before
+  arrived.cut_off is none and @ahead.reach > before
 }
 
 type Finding = intact | missed(StretchSize) | only_earlier(u64) | nothing

@@ -14,7 +14,7 @@ fn Tries.after_frames(edit self, sequences: [u64?], short: Size = 0) -> Step {
 }
 
 fn Tries.after_outage(edit self, cause: LinkError, received: Size = 0) -> Step {
-  @after(Arrival { frames: [], cut_off: cause }, place, @reach, received, longest)
+  @after(Arrival { frames: [], cut_off: cause }, place, @ahead.reach, received, longest)
 }
 
 // What's given up after the last of these replies, when each one before it led to another try.
@@ -64,10 +64,10 @@ test "a reply that has the frame isn't a miss, wherever it has it" {
 test "replies with no intact frame double the reach, and stop the round at the longest" {
   var tries = Tries.new()
   for size in [1, 2, 4, 8, 16, 32, 64] {
-    expect tries.reach == size and tries.after_frames(List.filled(size, none)) == :missing
+    expect tries.ahead.reach == size and tries.after_frames(List.filled(size, none)) == :missing
   }
 
-  expect tries.reach == longest
+  expect tries.ahead.reach == longest
   expect tries.after_frames(List.filled(longest, none)) == :stop(:cut_off(place, :garbled))
   expect tries.misses.is_empty()
 }
@@ -83,17 +83,17 @@ test "a damaged frame with nothing after it gets three tries in each round" {
 
 test "a miss reaches just as far as its later frame, until the frames are given up" {
   var tries = Tries.new()
-  expect tries.after_frames([none, none, 12, 13]) == :missing and tries.reach == 3
-  expect tries.after_frames([13, 14, 15, 16], short: 3) == :missing and tries.reach == 4
+  expect tries.after_frames([none, none, 12, 13]) == :missing and tries.ahead.reach == 3
+  expect tries.after_frames([13, 14, 15, 16], short: 3) == :missing and tries.ahead.reach == 4
   tries.move_on(1)
-  expect tries.reach == 1
+  expect tries.ahead.reach == 1
 }
 
 test "stray bytes before the frame leave room for as many frames again" {
   var tries = Tries.new()
   expect tries.after_frames([none, none, none, 10]) == :arrived
   tries.move_on(1)
-  expect tries.reach == 7
+  expect tries.ahead.reach == 7
 }
 
 test "an outage stops the round, and neither adds a miss nor forgets one" {
@@ -114,15 +114,15 @@ test "an outage stops the round, and neither adds a miss nor forgets one" {
 test "an empty reply doubles the reach for the next round, unless the hub was never asked" {
   var tries = Tries.new()
   _ = tries.after_outage(:unreachable("refused"))
-  expect tries.reach == 1
+  expect tries.ahead.reach == 1
   _ = tries.after_outage(each(LinkError.timed_out, :closed))
   tries.begin_round()
-  expect tries.reach == 2
+  expect tries.ahead.reach == 2
 }
 
 test "a lone frame that times out partway gets one look ahead" {
   var tries = Tries.new()
-  expect tries.after_outage(:timed_out, received: 19) == :missing and tries.reach == 2
+  expect tries.after_outage(:timed_out, received: 19) == :missing and tries.ahead.reach == 2
   expect tries.after_outage(:timed_out, received: 19) == :stop(:cut_off(place, :timed_out))
 }
 
