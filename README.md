@@ -216,6 +216,7 @@ For a watch:
 - Every overload that's intact in a reply is reported by that round, unless it was reported before. Its rod is then overloaded, and stays so.
 - A frame that arrives intact is never lost, unless it was already settled. If it's from a listed rod and within its proof load, it's accepted by that round or waits for a later one, though a re-zero can make it an overload.
 - Each request in a round is for at least a quarter of the round, until a reply is garbled, or has a damaged frame or a gap inside it. That this keeps up with a hub within the limit is only tested.
+- A round's first request is for at most 16 frames, or the round's size if that's more.
 - The rule for giving up on a frame needs three replies that lacked it and had a later frame intact. That a watch follows this rule, and gives up no other frame, is only tested.
 - The board has the warning share, calm count and silence limit that the watch was given, and no round changes them.
 - Each reading that the board takes in sets its rod's level, latest reading and peak as described above, gives a change exactly when the level changes, and touches no other rod. A rod whose latest reading is at or above the warning share, or more than half of its proof load below zero, is in warning or overloaded.

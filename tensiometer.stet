@@ -367,6 +367,11 @@ pub fn Watch.next_round(edit self, size: BatchSize) -> Round uses Hub, tasks {
     4 * frames_asked(request) >= size or any Hub.exchange returned answer { is_flawed(answer) }
   }
 
+  // Waiting for later frames delays alarms, so the first request is short.
+  claim before Hub.exchange(request, _) {
+    frames_asked(request) <= max(size, 16) or Hub.exchange called
+  }
+
   claim round.has_raised(@board, old @board, result.overloads)
   claim @board.settings() == (old @board).settings() and identical(@rods, old @rods)
 
@@ -387,6 +392,10 @@ fn Watch.settle(edit self, size: BatchSize) -> Stop? {
     4 * frames_asked(request) >= size or any Hub.exchange returned answer { is_flawed(answer) }
   }
 
+  claim before Hub.exchange(request, _) {
+    frames_asked(request) <= max(size, 16) or Hub.exchange called
+  }
+
   end = @ledger.position + size
   @tries.begin_round()
 
@@ -400,6 +409,7 @@ fn Watch.settle(edit self, size: BatchSize) -> Stop? {
     }
 
     invariant 4 * requests.least >= size or any Hub.exchange returned answer { is_flawed(answer) }
+    invariant requests.is_held_to(max(size, 16)) or Hub.exchange called
     decreases (end - @ledger.position, @ledger.room(1), @tries.left())
 
     if tasks.is_canceled() { return :cut_off(@place(), :canceled) }
@@ -435,6 +445,11 @@ fn Watch.try_batch(edit self, needed: BatchSize, edit requests: pace.Pace) fails
   claim if fails { @ledger.position == old @ledger.position }
   claim before Hub.exchange(request, reply_size) {
     frames_asked(request) >= old requests.least and reply_size == frames_asked(request) * frame_size
+  }
+
+  claim Hub.exchange.calls.size == 1
+  claim before Hub.exchange(request, _) {
+    frames_asked(request) == (old requests).size(needed, old @tries.ahead)
   }
 
   claim requests.least == old requests.least

@@ -39,8 +39,15 @@ pub spec fn is_flawless(arrived: Arrival) -> Bool {
   }
 }
 
+// Whether the next request is for at most `limit` frames, whatever is needed and whatever is ahead.
+pub spec fn Pace.is_held_to(self, limit: Int) -> Bool {
+  every needed: BatchSize {
+    every ahead: Ahead { @size(needed, ahead) <= limit }
+  }
+}
+
 pub fn Pace.new(round_size: BatchSize) -> Pace {
-  claim 4 * result.least >= round_size
+  claim 4 * result.least >= round_size and result.is_held_to(max(round_size, 16))
 
   Pace {
     least: round_size.ceil_div(4),
