@@ -211,13 +211,13 @@ These hold for whatever bytes a `Hub` returns.
 - Every rod that a client watches can be overloaded: an intact frame with its largest count rejects the batch, and is named as an overload.
 
 For a watch:
-- A round never goes on asking for ever, and says that it stopped exactly when it settled fewer frames than were asked for. **That a watch gets past a bad frame isn't proved,** and REVIEWS.md has a case where it doesn't.
+- A round never goes on asking for ever, and says that it stopped exactly when it settled fewer frames than were asked for. **That a watch gets past a bad frame is only tested.**
 - A round settles every frame from the old place to the new one, once each. Its `readings` are the accepted ones, in order, and none is above its proof load. Listing the lost and uncalibrated ones is only tested.
 - Every overload that's intact in a reply is reported by that round, unless it was reported before. Its rod is then overloaded, and stays so.
 - A frame that arrives intact is never lost, unless it was already settled. If it's from a listed rod and within its proof load, it's accepted by that round or waits for a later one, though a re-zero can make it an overload.
 - Each request in a round is for at least a quarter of the round, until a reply is garbled, or has a damaged frame or a gap inside it. That this keeps up with a hub within the limit is only tested.
 - A round's first request is for at most 16 frames, or the round's size if that's more.
-- The rule for giving up on a frame needs three replies that lacked it and had a later frame intact. That a watch follows this rule, and gives up no other frame, is only tested.
+- A watch gives up a frame only after three replies lacked it and had a later frame intact. Such a reply counts against the frame at the place however it ended, even by a cancel.
 - The board has the warning share, calm count and silence limit that the watch was given, and no round changes them.
 - Each reading that the board takes in sets its rod's level, latest reading and peak as described above, gives a change exactly when the level changes, and touches no other rod. A rod whose latest reading is at or above the warning share, or more than half of its proof load below zero, is in warning or overloaded.
 - The board lists each rod by id, and calls one silent once its count of frames reaches the limit. That a watch gives the board every reading and loss in order, and the right count of frames, is only tested.
@@ -237,6 +237,7 @@ In these, "intact" means that 20 bytes have the marker and a good checksum, unle
 
 ## What's only tested
 - The rest of a watch, against a plain model on generated voyages and faulty links, with and without re-zeros: that an overload or an outage costs no sound reading, that a frame that the hub always drops or damages is lost, the order of a round's lists, and the reasons for a stop. Cancellation and the longest stretches have tests of their own, and the largest round is run over a real socket.
+- That a watch gets past swallowed, short and damaged frames and greetings, and loses no other frame, with generated round sizes and deadlines, up to the limits above.
 - A watch on generated hubs that keep only their latest frames, with outages: that within the limit it loses only frames that were gone, and that what the rods read never changes what's lost.
 - In a reply that a lost or stray byte has shifted: that the intact frames are listed once and in order, and how many damaged frames the other bytes count as. Its `resume_at` depends on both.
 - The byte layout of the records other than frames. A frame with any two bits flipped is tested on one sample.

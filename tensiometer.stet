@@ -194,6 +194,9 @@ pub type Watch {
     if (old self).is_between_rounds() { @is_between_rounds() }
   }
 
+  // What's held against the frames at the place is true of those very frames.
+  claim @tries.are_at(@ledger.place)
+
   // However often a rod is re-zeroed, its zero stays near the one that it was listed with.
   claim zero.stay_near(@rods, @listed)
   claim every pub method { identical(@listed, old @listed) }
@@ -342,6 +345,9 @@ pub fn Watch.next_round(edit self, size: BatchSize) -> Round uses Hub, tasks {
     if (old @ledger).reports(reading) { result.overloads.has(reading) }
   }
 
+  // A frame is lost only after three replies lacked it and had a later one, as `give_up` requires.
+  claim never uses ledger.Ledger.lose except [Watch.give_up]
+
   // No sound reading is lost. It's accepted by this round, or else waits for a later one.
   claim every Hub.exchange(request, _) returned answer {
     if Message.decode(request) is some(:ask_frames(first, _))
@@ -418,17 +424,25 @@ fn Watch.settle(edit self, size: BatchSize) -> Stop? {
       continue
     }
 
-    gap = @ledger.room(u64.max_value())
-    needed = Int(min(end - @ledger.position, gap))
+    needed = Int(min(end - @ledger.position, @ledger.room(u64.max_value())))
     if @tries.loss(needed) is some(stretch) {
-      @ledger.lose(stretch)
-      @tries.move_on(min(stretch, gap))
+      @give_up(stretch)
     } else {
       @try_batch(needed, edit requests) catch stop { return stop }
     }
   }
 
   none
+}
+
+// Loses `size` frames, or those before the next one that has arrived.
+fn Watch.give_up(edit self, size: ledger.StretchSize) {
+  proved require @tries.show_lost(@ledger.place, size)
+  claim @continues(old self) and @ledger.position == old @ledger.position + (old @ledger).room(size)
+
+  lost = @ledger.room(size)
+  @ledger.lose(size)
+  @tries.move_on(lost)
 }
 
 // Asks the hub once for the frames at the place, of which the round lacks the first `needed`.
@@ -455,10 +469,12 @@ fn Watch.try_batch(edit self, needed: BatchSize, edit requests: pace.Pace) fails
   claim requests.least == old requests.least
     or any Hub.exchange returned answer { is_flawed(answer) }
 
-  // A reply that has only later frames counts against the one at the place, however it ended.
+  // A reply counts against the frame at the place exactly if it has a later one, however it ended.
   claim every Hub.exchange returned answer {
     if answer is :ok(reply) and retry.lacks(arrival.unpack(reply).frames, old @ledger.place, 1) {
       @tries.miss_count() == (old @tries).miss_count() + 1
+    } else {
+      @tries.miss_count() <= (old @tries).miss_count()
     }
   }
 

@@ -361,6 +361,7 @@ pub fn Ledger.room(self, most: u64) -> u64 {
 pub fn Ledger.settle_waiting(edit self) -> Bool {
   claim @continues(old self) and result == ((old self).room(1) == 0)
   claim @position == old @position + if result { 1 } else { 0 }
+  claim @place == if result { old @place +% 1 } else { old @place }
 
   next = @waiting.remove(@position) else return false
   match next {
@@ -386,7 +387,7 @@ pub fn Ledger.accept(edit self, readings: [Reading]) {
 // Loses `size` frames, but stops at one that's waiting, since that did arrive.
 pub fn Ledger.lose(edit self, size: StretchSize) {
   claim @continues(old self) and @position == old @position + (old self).room(size)
-  claim identical(@page.alarms, old @page.alarms)
+  claim @place == old @place +% (old self).room(size) and identical(@page.alarms, old @page.alarms)
 
   lost = @room(size)
   if lost > 0 {

@@ -27,11 +27,13 @@ pub type Step = arrived | missing | stop(Stop)
 const least_misses = 3
 const most_retries = 2
 
-// How the tries for one frame have gone. Each miss is a reply that lacked that many frames, from
-// this one on, and had the next one intact.
+// A reply that lacked `size` frames from the place on, and had the next one intact.
+type Miss { size: StretchSize, reply: ProofOnly<List<Frame?>> }
+
+// How the tries for the frame at the place have gone.
 pub type Tries {
-  misses: List<StretchSize> = [],
-  left_out: u64 = 0,  // the most of those frames that a reply had no sign of
+  misses: List<Miss> = [],
+  left_out: u64 = 0,  // the most frames that one of those had no sign of
   pub readonly ahead: Ahead = Ahead {},
   retries: Size = most_retries,  // left in this round, for replies that have no intact frame
 }
@@ -55,6 +57,16 @@ pub spec fn lacks(frames: [Frame?], place: u64, size: u64) -> Bool {
     }
 }
 
+// Whether each miss is true of the frames from `place` on.
+pub spec fn Tries.are_at(self, place: u64) -> Bool {
+  every miss in @misses { lacks(miss.reply, place, miss.size) }
+}
+
+// Whether three replies lacked the `size` frames from `place` on, and had a later one.
+pub spec fn Tries.show_lost(self, place: u64, size: u64) -> Bool {
+  @misses.size >= 3 and every miss in @misses { lacks(miss.reply, place, size) }
+}
+
 pub fn Tries.new() -> Tries { Tries {} }
 
 // The rest carries over, or outages and deadlines could keep a watch at a bad frame for ever.
@@ -65,13 +77,19 @@ pub fn Tries.begin_round(edit self) { @retries = most_retries }
 pub fn Tries.move_on(edit self, settled: u64) {
   // No frame gains a miss.
   claim every size: StretchSize {
-    @misses.count(missed => missed >= size)
-      <= (old @misses).count(missed => missed >= i128(size) + settled)
+    @misses.count(miss => miss.size >= size)
+      <= (old @misses).count(miss => miss.size >= i128(size) + settled)
+  }
+
+  claim every place: u64 {
+    if (old self).are_at(place) { @are_at(place +% settled) }
   }
 
   if @misses.is_empty() { return }
   self = Tries {
-    misses: @misses.filter_map(missed => StretchSize.of(i128(missed) - settled)),
+    misses: @misses.filter_map(miss => {
+      Miss { size: try StretchSize.of(i128(miss.size) - settled), reply: miss.reply }
+    }),
     left_out: @left_out - min(settled, @left_out),
   }
 }
@@ -80,11 +98,14 @@ pub fn Tries.move_on(edit self, settled: u64) {
 // that the round lacks only to finish a stretch that was left out.
 pub fn Tries.loss(self, needed: BatchSize) -> StretchSize? {
   // A frame is given up only after three replies that lacked it.
-  claim if result is some(size) { @misses.count(missed => missed >= size) >= 3 }
+  claim every place: u64 {
+    if result is some(size) and @are_at(place) { @show_lost(place, size) }
+  }
+
   claim result is not none or @has_tries_left()
 
   if @misses.size < least_misses { return none }
-  agreed = @misses.min() else panic("there are misses")
+  agreed = @misses.map(miss => miss.size).min() else panic("there are misses")
   min(agreed, max(u64(needed), @left_out))
 }
 
@@ -99,15 +120,17 @@ pub fn Tries.after(
   longest: BatchSize,
 ) -> Step {
   claim @misses.is_empty()
-    or @misses == old @misses
-    or (@misses.last() is some(missed)
-      and @misses == old @misses + [missed]
-      and lacks(arrived.frames, place, missed))
+    or identical(@misses, old @misses)
+    or (@misses.last() is some(miss)
+      and identical(@misses, old @misses + [miss])
+      and miss.reply == arrived.frames
+      and lacks(arrived.frames, place, miss.size))
 
+  claim if (old self).are_at(place) { @are_at(place) }
   claim if lacks(arrived.frames, place, 1) { @misses.size == old @misses.size + 1 }
 
   // A reply with no intact frame is never held against one.
-  claim if arrived.frames.all(slot => slot is none) { @misses == old @misses }
+  claim if arrived.frames.all(slot => slot is none) { identical(@misses, old @misses) }
 
   // It doesn't ask for ever.
   claim (result is :arrived) == any slot in arrived.frames { slot?.sequence == place }
@@ -124,7 +147,7 @@ pub fn Tries.after(
       :arrived
     }
     :missed(size) => {
-      @misses.push(size)
+      @misses.push(Miss { size, reply: proof_only(arrived.frames) })
       @left_out = max(@left_out, size - min(u64(spoiled), size))
 
       // The next reply has to get as far. If this one was short, the link may have swallowed some.

@@ -48,9 +48,9 @@ test "a miss counts against each frame that it left out, until a reply has the f
   var tries = Tries.new()
   for first in [110, 210, 310] { _ = tries.after_frames([u64(first)]) }
   tries.move_on(1)
-  expect tries.misses == [99, 199, 299] and tries.loss(needed: 1) is not none
+  expect tries.misses.map(miss => miss.size) == [99, 199, 299] and tries.loss(needed: 1) is not none
   tries.move_on(199)
-  expect tries.misses == [100] and tries.loss(needed: 1) is none
+  expect tries.misses.map(miss => miss.size) == [100] and tries.loss(needed: 1) is none
   expect tries.after_frames([10]) == :arrived and tries.misses.is_empty()
 }
 
