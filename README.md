@@ -237,7 +237,7 @@ In these, "intact" means that 20 bytes have the marker and a good checksum, unle
 
 ## What's only tested
 - The rest of a watch, against a plain model on generated voyages and faulty links, with and without re-zeros: that an overload or an outage costs no sound reading, that a frame that the hub always drops or damages is lost, the order of a round's lists, and the reasons for a stop. Cancellation and the longest stretches have tests of their own, and the largest round is run over a real socket.
-- That a watch gets past swallowed, short and damaged frames and greetings, and loses no other frame, with generated round sizes and deadlines, up to the limits above.
+- That a watch gets past swallowed, short and damaged frames and greetings, and loses no other frame, with generated round sizes and deadlines, up to the limits above. The largest round meets those limits over a real socket.
 - A watch on generated hubs that keep only their latest frames, with outages: that within the limit it loses only frames that were gone, and that what the rods read never changes what's lost.
 - In a reply that a lost or stray byte has shifted: that the intact frames are listed once and in order, and how many damaged frames the other bytes count as. Its `resume_at` depends on both.
 - The byte layout of the records other than frames. A frame with any two bits flipped is tested on one sample.
