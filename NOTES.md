@@ -1,9 +1,8 @@
 # Notes
 
 ## Open questions
-1. **Should a re-zero be refused if the rod could then never show an overload?** The ticket lists three refusals, and this isn't one. But a higher offset can bring a gauge's largest count down to its proof load or below, which rule 8 forbids. So it's refused, with a fourth reason.
-2. **Should a waiting frame that was reported as an overload be accepted, if a re-zero brings it within its proof load?** It is, since a frame is read with the offset that its rod has when it's settled. The report and the peak stand, and the rod stays overloaded.
-3. **Is a rod slack if only rounding brings it within a tenth?** It isn't. For a 100 kN rod, -10,000.5 newtons reads as -10.000 kN, but a zero there would break rule 18. So both the reading and the unrounded tension have to be within a tenth.
+1. **May a round that gets no intact frame give a loss that earlier rounds' replies showed?** It does. The ticket says that such a round loses nothing, and none of its own replies count. But three earlier ones may already have lacked the frame, if the third was canceled, or if a run of damaged frames went past that round's end. Asking again would cost three long replies in every round of the run.
+2. **Should `live_sequence()` get past a greeting?** It doesn't, as the ticket names only watches. Behind a gateway that greets each connection it fails as garbled, so a program has to choose its watch's first frame some other way.
 
 ## Rules that must always hold
 1. An accepted batch has no gaps, and begins right after the last accepted batch.
@@ -31,7 +30,7 @@
 - A scale is above 0 and at most 2,000,000,000 newtons a count, with up to six decimal places. A proof load is above 0.
 - A frame from a rod with no calibration rejects its batch, since its proof load isn't known.
 - A count below a rod's offset gives a negative tension, which is accepted.
-- Connecting to a hub gives up after 10 seconds, whatever the `patience`.
+- Connecting to a hub gives up after 10 seconds, and a TLS handshake after 25, whatever the `patience`.
 - A client's request that fails isn't sent again unless the program asks. So a hub that closes an idle connection costs one rejection, or stops one round of a watch.
 - A damaged frame is taken to have used one sequence number, for its report and for `resume_at`.
 - Sequence numbers wrap, so a rejection says "missing" or "went back" by the shorter way around.
@@ -39,12 +38,13 @@
 - `resume_at` passes frames that look damaged, since the reply can't show whether they really were. If 40 stray bytes follow frame 0 in a batch of three, frames 1 and 2 are called damaged and `resume_at` is 3, even if both are overloads. A retry gets them, unless the stray bytes come every time.
 - A reply whose frames have shifted is rejected as garbled, unless the link gave a reason of its own. Each whole 20 bytes between its intact frames, or at either end, counts as one damaged frame. So a frame that has lost a byte is reported as missing, and 20 stray bytes before a frame as a damaged frame and a sequence that went back.
 - A cut-off names the frame after the last one that arrived, even if that's past the end of the batch. A reply that has lost a byte is cut off too, once the `patience` has run out.
-- A watch counts a reply against the frame that its request began at, and each later one before its first intact frame. The count carries over to the next round and the next stretch, so frames that three replies have already lacked aren't asked for again. A round can give those as lost even though it gets no intact frame itself. A reply that has the frame at the place, or only earlier frames, clears it.
+- A watch counts a reply against the frame that its request began at, and each later one before its first intact frame. The count carries over to the next round and the next stretch, so frames that three replies have already lacked aren't asked for again. A reply that has the frame at the place, or only earlier frames, clears it.
 - A stretch ends at the first frame that has arrived.
 - A reply can't show where in a stretch its damaged frames were, so they're taken to be its last. A round goes past its last frame only for those that some reply left out, and leaves the damaged ones for the next.
 - Each request is for at least a quarter of a round, so a round may wait for frames past its end, which it keeps for the next. That drops to two frames for the rest of a round once a reply is shifted, or has a damaged frame or a gap inside it, as the link then isn't sound.
 - After a reply with no intact frame, even an empty one from a hub that could be reached, a watch asks for twice as many frames, even past the end of its round. That goes up to 116, or half a round and 16 more, and carries over to the next round, so the first round after an outage may wait for 16 frames, or a whole round's worth. From the third such reply for a frame, the round stops if the reply was cut off, or as garbled if the request can't grow.
-- After stray bytes before the frame that's due, the next request has room for twice those bytes and a frame.
+- After stray bytes before the frame that's due, the next request has room for as many frames again, within those limits.
+- If a whole round's worth at the place is known to be spoiled, a round's first request is for just 16 frames, or a quarter of the round if that's more.
 - A reply that ends before its first 20 bytes stops the round at once, unless it's a lone frame that timed out partway, since that may be a lost byte. A call to the `Hub` that breaks stops the round as garbled.
 - A reply whose intact frames are all earlier than the place stops the round, even if it has damaged ones too.
 - If intact frames share a number before it's settled, the first sound one is accepted. An overload among them is reported too, and then counts toward its rod's peak, but isn't its latest reading.

@@ -81,7 +81,7 @@ A real hub keeps only its latest frames, and goes on sampling while it's being a
 ### What a watch gets past
 With rounds of any size, a watch gets past each of these, if the hub has a later frame and any deadline leaves time for it:
 - 15 frames in a row that the link swallows. That looks like an outage at first, so a few rounds may stop.
-- 300 stray bytes at the start of each connection, such as a gateway's greeting, which cost no frame.
+- 300 stray bytes at the start of each connection, such as a gateway's greeting, which cost no frame. `live_sequence()` doesn't get past those.
 - 100 damaged frames in a row, or half a round's worth if that's more.
 
 Beyond those limits it may keep stopping, with a reason. To get a later frame, it may ask for frames past the end of its round, and waiting for those delays alarms. So a round's first request is for at most 16 frames, or the round's size if that's more. If a run of damaged frames is too long for that, a deadline has to leave time for two requests: one of up to 25 frames, and one for the run and the frame after it.
@@ -178,7 +178,7 @@ test "the dashboard says why a batch was rejected" with tensiometer {
 | `Hub.drop_frame(sequence, times: 1)` | Leaves that frame out, that many times. |
 | `Hub.corrupt_checksum(sequence, times: 1)` | Sends that frame with a bad checksum, that many times. |
 
-It takes samples for any rod, even one that `Rods.new` would refuse. It times out at once when it runs out of samples, and panics if the rod's gauge has no such count. To start at another number, write `with Hub = tensiometer.FakeHub.new(first: 500)`.
+It takes samples for any rod, even one that `Rods.new` would refuse. It times out at once when it runs out of samples, and panics if the rod's gauge has no such count. A watch loses a spoiled frame only once the fake has a later sample. To start at another number, write `with Hub = tensiometer.FakeHub.new(first: 500)`.
 
 ## The protocol
 It runs over TCP. Numbers are big-endian, and each record ends with the CRC-32 of its earlier bytes.

@@ -1,4 +1,5 @@
 # Reviews
+Bugs 1 to 3 below are fixed, as are questions 2 and 9. For bug 4, NOTES.md now gives the real time limit. The owner has let the other questions stand as built.
 
 ## 2027-01-07, at f5f1ab6
 I ran the demo and README.md's program, and drove a watch and a `TcpHub` against scripted hubs over a real socket. These showed nothing wrong:
