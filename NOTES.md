@@ -1,9 +1,5 @@
 # Notes
 
-## Open questions
-1. **May a round that gets no intact frame give a loss that earlier rounds' replies showed?** It does. The ticket says that such a round loses nothing, and none of its own replies count. But three earlier ones may already have lacked the frame, if the third was canceled, or if a run of damaged frames went past that round's end. Asking again would cost three long replies in every round of the run.
-2. **Should `live_sequence()` get past a greeting?** It doesn't, as the ticket names only watches. Behind a gateway that greets each connection it fails as garbled, so a program has to choose its watch's first frame some other way.
-
 ## Rules that must always hold
 1. An accepted batch has no gaps, and begins right after the last accepted batch.
 2. No accepted batch has a reading above its rod's proof load.
@@ -27,32 +23,33 @@
 20. Within the limits in README.md, no spoiled or missing frame stops a watch for good, with or without deadlines.
 
 ## Other rules
+### Rods and connections
 - A scale is above 0 and at most 2,000,000,000 newtons a count, with up to six decimal places. A proof load is above 0.
-- A frame from a rod with no calibration rejects its batch, since its proof load isn't known.
-- A count below a rod's offset gives a negative tension, which is accepted.
 - Connecting to a hub gives up after 10 seconds, and a TLS handshake after 25, whatever the `patience`.
-- A client's request that fails isn't sent again unless the program asks. So a hub that closes an idle connection costs one rejection, or stops one round of a watch.
-- A damaged frame is taken to have used one sequence number, for its report and for `resume_at`.
+- A hub that closes an idle connection costs one rejection, or stops one round of a watch.
+
+### What a rejection says
 - Sequence numbers wrap, so a rejection says "missing" or "went back" by the shorter way around.
-- A client reads only as many bytes as it asked for. A frame that stray bytes push past the end of those hasn't arrived, so an overload in it is named only when a retry brings it whole. It's reported as cut off, or as damaged if it and the stray bytes just before it fill 20 bytes.
-- `resume_at` passes frames that look damaged, since the reply can't show whether they really were. If 40 stray bytes follow frame 0 in a batch of three, frames 1 and 2 are called damaged and `resume_at` is 3, even if both are overloads. A retry gets them, unless the stray bytes come every time.
-- A reply whose frames have shifted is rejected as garbled, unless the link gave a reason of its own. Each whole 20 bytes between its intact frames, or at either end, counts as one damaged frame. So a frame that has lost a byte is reported as missing, and 20 stray bytes before a frame as a damaged frame and a sequence that went back.
-- A cut-off names the frame after the last one that arrived, even if that's past the end of the batch. A reply that has lost a byte is cut off too, once the `patience` has run out.
-- A watch counts a reply against the frame that its request began at, and each later one before its first intact frame. The count carries over to the next round and the next stretch, so frames that three replies have already lacked aren't asked for again. A reply that has the frame at the place, or only earlier frames, clears it.
-- A stretch ends at the first frame that has arrived.
-- A reply can't show where in a stretch its damaged frames were, so they're taken to be its last. A round goes past its last frame only for those that some reply left out, and leaves the damaged ones for the next.
-- Each request is for at least a quarter of a round, so a round may wait for frames past its end, which it keeps for the next. That drops to two frames for the rest of a round once a reply is shifted, or has a damaged frame or a gap inside it, as the link then isn't sound.
-- After a reply with no intact frame, even an empty one from a hub that could be reached, a watch asks for twice as many frames, even past the end of its round. That goes up to 116, or half a round and 16 more, and carries over to the next round, so the first round after an outage may wait for 16 frames, or a whole round's worth. From the third such reply for a frame, the round stops if the reply was cut off, or as garbled if the request can't grow.
-- After stray bytes before the frame that's due, the next request has room for as many frames again, within those limits.
-- If a whole round's worth at the place is known to be spoiled, a round's first request is for just 16 frames, or a quarter of the round if that's more.
-- A reply that ends before its first 20 bytes stops the round at once, unless it's a lone frame that timed out partway, since that may be a lost byte. A call to the `Hub` that breaks stops the round as garbled.
+- A cut-off names the frame after the last one that arrived, even if that's past the end of the batch. A damaged frame is taken to have used one sequence number, for its report and for `resume_at`.
+- Lost or stray bytes that shift a reply's frames get it rejected as garbled, unless the link gave a reason of its own, as it does when a lost byte runs out the `patience`. Each whole 20 bytes between its intact frames, or at either end, counts as one damaged frame. So a frame that has lost a byte is reported as missing, and 20 stray bytes before a frame as a damaged frame and a sequence that went back. A frame that's pushed past the end of the reply is reported as cut off, or as damaged if it and the stray bytes just before it fill 20 bytes. `resume_at` then passes it, even if it's an overload, though a retry gets it unless the stray bytes come every time.
+
+### When a frame is lost
+- A reply counts against the frame that its request began at, and each later one before its first intact frame. A reply that has the frame at the place, or only earlier frames, clears the count. Otherwise it carries over to the next stretch and the next round, and frames that three replies have lacked aren't asked for again. So a round may give a loss that earlier rounds' replies showed, even if it gets no intact frame itself.
+- A stretch ends at the first frame that has arrived. A reply can't show where in a stretch its damaged frames were, so they're taken to be its last, and those past a round's last frame are left for the next round. A stretch that spans two rounds is given in two parts.
+
+### How much is asked for
+- A request is for at least a quarter of a round, and any frames past the round's end are kept for the next. That drops to two frames for the rest of a round once a reply is shifted, or has a damaged frame or a gap inside it.
+- A request grows to get past what's in its way, up to 116 frames, or half a round and 16 more. After stray bytes before the frame that's due, it has room for as many frames again. After a reply with no intact frame, even an empty one from a hub that could be reached, it doubles. That carries over, so the first round after an outage may wait for 16 frames, or a whole round's worth. But if a whole round's worth at the place is known to be spoiled, a round's first request is for just 16 frames, or a quarter of the round if that's more.
+
+### When a round stops
+- A reply that ends before its first 20 bytes stops the round at once, unless it's a lone frame that timed out partway, since that may be a lost byte. Other replies with no intact frame stop it from the third for a frame, if the reply was cut off, or as garbled if the request can't grow. A call to the `Hub` that breaks stops it as garbled.
 - A reply whose intact frames are all earlier than the place stops the round, even if it has damaged ones too.
-- If intact frames share a number before it's settled, the first sound one is accepted. An overload among them is reported too, and then counts toward its rod's peak, but isn't its latest reading.
-- An overload from before a watch's place is reported by every round in which it arrives. It counts toward its rod's peak, and isn't its latest reading.
+
+### Overloads, levels and re-zeros
+- If intact frames share a number before it's settled, the first sound one is accepted, and a re-zero doesn't bring back one that has given way. An overload among them is reported too, and one from before the place is reported by every round in which it arrives. Either counts toward its rod's peak, but isn't its latest reading.
 - An overload takes effect in frame order within the round that reports it, so its rod's earlier readings in that round still change its level.
 - The warning share, and half of the proof load below zero, are compared with a reading's tension, which is rounded up to a whole newton.
-- A stretch that spans two rounds is given in two parts.
-- A rod can be re-zeroed at any level, and even if it's silent.
-- A waiting overload that's still one after a re-zero isn't reported again. Its new tension reaches the board when it's settled.
-- If waiting frames share a number, a re-zero doesn't bring back one that had already given way.
+- A rod can be re-zeroed at any level, and even if it's silent. A waiting overload that's still one afterward isn't reported again, and its new tension reaches the board when it's settled.
+
+### The demo
 - When a hub's numbering has gone back for three rounds in a row, the demo starts a new watch at the hub's frame, and still shows the old one's overloaded rods as overloaded.

@@ -74,14 +74,16 @@ A watch's `place()` is its first unsettled frame. `next_round(size)` settles the
 | `:cut_off(place, cause)` | The hub was unreachable, slow or hung up, its replies had no intact frame, or your task was canceled. That loses nothing, so wait and run another round. |
 | `:went_back(place, found)` | The hub answered only with earlier frames. A watch never goes back, so **it settles nothing until the hub catches up**. To follow the hub, start a new watch at `found`, as the demo does. That one won't know which rods were overloaded. |
 
-A round reports only when it ends, so a smaller one warns sooner. To redraw on time, give it a deadline, as in `tasks.limit_waits(1s, () => watch.next_round(200))`. It then stops at once, and says that it was canceled. What had arrived counts as it would in any other reply: that round reports its overloads, and the next settles its frames.
+A round reports only when it ends, so a smaller one warns sooner. **Without a deadline, an overload that has arrived waits for its round's retries, and each can take the whole `patience`.** To warn and redraw on time, give it a deadline, as in `tasks.limit_waits(1s, () => watch.next_round(200))`. It then stops at once, and says that it was canceled. What had arrived counts as it would in any other reply: that round reports its overloads, and the next settles its frames.
 
 A real hub keeps only its latest frames, and goes on sampling while it's being asked. On a sound link, a watch loses only the frames that were gone when it first asked, or when an outage ended, whatever the rods read. That holds while **the hub keeps at least ten rounds' worth of frames, and takes at most a quarter of a round's worth between requests**. So rounds of 100 suit a hub that keeps 1,000 frames, and takes up to 25 samples between requests, counting the time that your program spends between rounds. Beyond that limit, use larger rounds. Otherwise the watch still accepts what arrives, but may lose the frames in between.
+
+**On a link that damages frames, a watch can fall behind its hub and lose sound ones, even within that limit.**
 
 ### What a watch gets past
 With rounds of any size, a watch gets past each of these, if the hub has a later frame and any deadline leaves time for it:
 - 15 frames in a row that the link swallows. That looks like an outage at first, so a few rounds may stop.
-- 300 stray bytes at the start of each connection, such as a gateway's greeting, which cost no frame. `live_sequence()` doesn't get past those.
+- 300 stray bytes at the start of each connection, such as a gateway's greeting, which cost no frame. `live_sequence()` doesn't get past a greeting, and fails as garbled, so choose the watch's first frame some other way.
 - 100 damaged frames in a row, or half a round's worth if that's more.
 
 Beyond those limits it may keep stopping, with a reason. To get a later frame, it may ask for frames past the end of its round, and waiting for those delays alarms. So a round's first request is for at most 16 frames, or the round's size if that's more. If a run of damaged frames is too long for that, a deadline has to leave time for two requests: one of up to 25 frames, and one for the run and the frame after it.
