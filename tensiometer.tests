@@ -1,4 +1,5 @@
 import tasks
+import ./tests/helpers { sequences }
 
 with tensiometer
 
@@ -6,8 +7,6 @@ const fore = Rod { id: 1, offset: 1000, scale: 2.5, proof_load: 375 }
 const aft = Rod { id: 2, offset: -40, scale: 0.125, proof_load: 245 }
 
 fn client_from(start: u64) -> Client { Client.new(Rods.new([fore, aft]), start) }
-
-fn sequences(accepted: Batch) -> List<u64> { accepted.readings.map(reading => reading.sequence) }
 
 fn Client.rejection(edit self, size: BatchSize) -> Rejection {
   _ = @next_batch(size) catch rejection { return rejection }
@@ -22,7 +21,7 @@ test "each batch continues from the one before" {
   var client = client_from(0)
   expect client.next_batch(2).readings.map(reading => (reading.rod, reading.newtons()))
     == [(1, 100_000), (2, 101_000)]
-  expect sequences(client.next_batch(3)) == [2, 3, 4]
+  expect sequences(client.next_batch(3).readings) == [2, 3, 4]
   expect client.next_sequence == 5
   expect Hub.hang_up never called
 }
@@ -35,7 +34,7 @@ test "a batch that's cut short is rejected, and later comes whole" {
   expect Hub.hang_up.calls.size == 1
 
   Hub.measure(fore, 101)
-  expect sequences(client.next_batch(2)) == [0, 1]
+  expect sequences(client.next_batch(2).readings) == [0, 1]
 }
 
 test "an overload is reported even if the link then fails partway through a frame" {
@@ -91,7 +90,7 @@ test "a client that starts live gets only new samples" {
   for _ in 0..3 { Hub.report_overload(fore) }
   var client = client_from(live_sequence())
   Hub.measure(fore, 100)
-  expect sequences(client.next_batch(1)) == [3]
+  expect sequences(client.next_batch(1).readings) == [3]
 }
 
 test "a bad answer isn't taken for the hub's position" {
@@ -106,11 +105,11 @@ test "a dropped frame rejects the batch, which comes whole when it's asked for a
   for _ in 0..6 { Hub.measure(fore, 100) }
   Hub.drop_frame(2)
   var client = client_from(0)
-  expect sequences(client.next_batch(2)) == [0, 1]
+  expect sequences(client.next_batch(2).readings) == [0, 1]
 
   rejection = client.rejection(2)
   expect rejection.problems == [:out_of_sequence(2, 3)] and rejection.is_worth_retrying()
-  expect sequences(client.next_batch(2)) == [2, 3]
+  expect sequences(client.next_batch(2).readings) == [2, 3]
 }
 
 test "a bad checksum rejects the batch each time that it's sent" {
@@ -119,7 +118,7 @@ test "a bad checksum rejects the batch each time that it's sent" {
   var client = client_from(0)
   for _ in 0..2 { expect client.rejection(3).problems == [:damaged(1)] }
   expect Hub.hang_up.calls.size == 2
-  expect sequences(client.next_batch(3)) == [0, 1, 2]
+  expect sequences(client.next_batch(3).readings) == [0, 1, 2]
 }
 
 test "only a new client gets past an overload" {
@@ -135,7 +134,7 @@ test "only a new client gets past an overload" {
   expect client.rejection(2) == rejection
 
   client = client_from(rejection.resume_at)
-  expect sequences(client.next_batch(2)) == [2, 3]
+  expect sequences(client.next_batch(2).readings) == [2, 3]
 }
 
 test "a program can tell why its rods were refused, and gets the figures" {
@@ -185,7 +184,7 @@ test "retrying gets each whole batch before the first overload, once and in orde
   // Each call gets a batch or uses up a fault, until there's no more to get.
   var client = client_from(first), accepted = List<u64>()
   for _ in 0..2 * samples.size {
-    accepted.append(sequences(client.next_batch(size)) catch _ { [] })
+    accepted.append(sequences(client.next_batch(size).readings) catch _ { [] })
   }
 
   safe_count = samples.find_where(sample => sample.is_overload) else samples.size
@@ -197,7 +196,7 @@ test "clients in different tasks each get their own run from one fake hub" {
   starts: List<u64> = [0, 1, 2]
   runs = simulate(only: [], () => tasks.map(starts, start => {
     var client = client_from(start)
-    sequences(client.next_batch(2)) + sequences(client.next_batch(2))
+    sequences(client.next_batch(2).readings) + sequences(client.next_batch(2).readings)
   }))
 
   expect runs == [[0, 1, 2, 3], [1, 2, 3, 4], [2, 3, 4, 5]]

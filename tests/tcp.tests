@@ -3,14 +3,14 @@
 import fake_net
 import grants
 import tasks
-import tensiometer { Client, Frame, Hub, Message, Rejection, Rod, Rods, TcpHub, Watch }
+import tensiometer { Client, Hub, Message, Rejection, Rods, TcpHub }
 import test_peers { Step, with_peers }
 import tls
+import ./helpers { encoded, new_watch, one, sequences, span }
 
 with fake_net
 
 const hub_port = 7411
-const rod = Rod { id: 1, offset: 0, scale: 1, proof_load: 100 }
 
 fn hub_peer() -> grants.Peer {
   grants.local_peer("127.0.0.1", hub_port) else panic("that's local")
@@ -19,18 +19,14 @@ fn hub_peer() -> grants.Peer {
 fn tcp_hub() -> TcpHub { TcpHub.new(hub_peer(), patience: 5s) }
 
 fn frames(first: u64, count: Int) -> List<u8> {
-  List
-    .filled_by(count, i => Frame { rod: 1, sequence: first + u64(i), counts: 90_000 }.encode())
-    .join([])
+  List.filled_by(count, i => encoded(first + u64(i), 90_000)).join([])
 }
 
 fn send(after_ms: Int, bytes: [u8]) -> Step { Step { after_ms, action: :send(copy bytes) } }
 
 // Describes the outcome of asking for two frames.
 fn next_pair(edit client: Client) -> Text {
-  "{client.next_batch(2).readings.map(reading => reading.sequence)}" catch rejection {
-    "{rejection}"
-  }
+  "{sequences(client.next_batch(2).readings)}" catch rejection { "{rejection}" }
 }
 
 data Run { outcomes: List<Text>, connections: Int }
@@ -51,7 +47,7 @@ fn run(replies: [List<Step>], extra_calls: Size = 0, pause: Duration = 0s) -> Ru
       copy replies[answered - 1]
     },
     () => with Hub = tcp_hub() {
-      var client = Client.new(Rods.new([rod]) catch _ { panic("there's one rod") }, 0)
+      var client = Client.new(Rods.new([one]) catch _ { panic("there's one rod") }, 0)
       List.filled_by(replies.size + extra_calls, _ => {
         _ = tasks.sleep(pause)
         next_pair(edit client)
@@ -88,7 +84,7 @@ fn hub_with(patience: Duration?) -> TcpHub {
 fn wait_for_silent_hub(patience: Duration?, dials: List<fake_net.ConnectOutcome> = []) -> Duration {
   // A slow write of the request would add a few milliseconds before the wait began.
   fake_net.Network.set_faults(fake_net.Faults { slow_writes_per_1000: 0 })
-  rods = Rods.new([rod])
+  rods = Rods.new([one])
   outcome = with_peers(
     1h,
     [test_peers.Server { port: hub_port, dials }],
@@ -136,10 +132,10 @@ test "a reply that ends early, after a stray byte or not, still names each whole
   stray = each("", "x")
   size = each(0..200)
   hangs_up = each(false, true)
-  overloads = List.filled_by(10, i => Frame { rod: 1, sequence: u64(i), counts: 100_001 }.encode())
+  overloads = List.filled_by(10, i => encoded(u64(i), 100_001))
   var reply: List<Step> = [send(0, concat([stray, overloads.join([])[..size]]))]
   if hangs_up { reply.push(Step { after_ms: 50, action: :close }) }
-  rods = Rods.new([rod])
+  rods = Rods.new([one])
   outcome = with_peers(
     10m,
     [test_peers.Server { port: hub_port }],
@@ -153,8 +149,7 @@ test "a reply that ends early, after a stray byte or not, still names each whole
   )
 
   rejection = outcome.result else panic("the client never finished")
-  expect rejection.overloads().map(reading => Int(reading.sequence))
-    == List.filled_by(size / 20, i => i)
+  expect sequences(rejection.overloads()) == span(0, size / 20 - 1)
 
   // A stray byte and 19 bytes of a frame, with nothing after them, look like one damaged frame.
   damaged = if stray == "x" and size == 19 { 1 } else { 0 }
@@ -176,8 +171,8 @@ test "a hub that isn't listening is unreachable" {
 }
 
 test "a caller's deadline ends the wait, and doesn't hide an overload" {
-  overload = Frame { rod: 1, sequence: 0, counts: 100_001 }.encode()
-  rods = Rods.new([rod])
+  overload = encoded(0, 100_001)
+  rods = Rods.new([one])
   outcome = with_peers(
     10m,
     [test_peers.Server { port: hub_port }],
@@ -193,7 +188,7 @@ test "a caller's deadline ends the wait, and doesn't hide an overload" {
 }
 
 test "whatever the network does, accepted frames come once and in order" {
-  rods = Rods.new([rod])
+  rods = Rods.new([one])
   outcome = simulate(
     () => with_peers(
       1h,
@@ -208,7 +203,7 @@ test "whatever the network does, accepted frames come once and in order" {
         var client = Client.new(rods, 0), accepted = List<u64>()
         while accepted.size < 6 {
           batch = client.next_batch(2) catch _ { continue }
-          accepted.extend(batch.readings.map(reading => reading.sequence))
+          accepted.extend(sequences(batch.readings))
         }
 
         accepted
@@ -218,14 +213,10 @@ test "whatever the network does, accepted frames come once and in order" {
   expect outcome.result == [0, 1, 2, 3, 4, 5]
 }
 
-fn new_watch() -> Watch {
-  Watch.new(Rods.new([rod]), 0, warning_share: 80, calm_count: 2, silence_limit: 4)
-}
-
 // Frame 2 is an overload, and the others are sound.
 fn frames_with_overload(first: u64, count: Int) -> List<u8> {
   List.filled_by(count, i => first + u64(i)).flat_map(sequence => {
-    Frame { rod: 1, sequence, counts: if sequence == 2 { 100_001 } else { 90_000 } }.encode()
+    encoded(sequence, if sequence == 2 { 100_001 } else { 90_000 })
   })
 }
 
@@ -245,8 +236,8 @@ test "whatever the network does, a watch loses nothing, and reports an overload 
         while watch.place() < 6 {
           round = watch.next_round(6 - Int(watch.place()))
           expect round.lost.is_empty()
-          accepted.extend(round.readings.map(reading => reading.sequence))
-          overloads.extend(round.overloads.map(reading => reading.sequence))
+          accepted.extend(sequences(round.readings))
+          overloads.extend(sequences(round.overloads))
         }
 
         (accepted, overloads)
@@ -268,7 +259,7 @@ test "a caller's deadline ends a round, which still reports the overload that it
     },
   )
   round = outcome.result else panic("the round never ended")
-  expect round.overloads.map(reading => reading.sequence) == [2]
+  expect sequences(round.overloads) == [2]
   expect round.stopped == :cut_off(0, :canceled)
 }
 
@@ -295,8 +286,8 @@ test "rounds of a second each get past the frames that are gone, on a slow link"
   rounds = outcome.result else panic("the rounds never ended")
   expect rounds.flat_map(round => round.lost) == [tensiometer.Stretch { first: 0, last: 4 }]
 
-  accepted = rounds.flat_map(round => round.readings).map(reading => Int(reading.sequence))
-  expect accepted.size > 80 and accepted == List.filled_by(accepted.size, i => 5 + i)
+  accepted = sequences(rounds.flat_map(round => round.readings))
+  expect accepted.size > 80 and accepted == span(5, 4 + accepted.size)
 }
 
 test "a round stops at a hub that isn't listening" {
@@ -312,7 +303,7 @@ data TlsRun { outcomes: List<Text>, next_sequence: u64, requests: Int }
 
 // Asks for `pairs` pairs of frames over TLS, from a hub on another machine.
 fn run_over_tls(pairs: Size) -> TlsRun {
-  rods = Rods.new([rod])
+  rods = Rods.new([one])
   var requests = 0
   outcome = with_peers(
     10m,

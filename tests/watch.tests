@@ -1,27 +1,15 @@
 // Tests a watch against the fake hub, on cases that were worked out by hand.
 
-import tensiometer { FakeHub, Hub, Kilonewtons, Level, Reading, Rod, RodStatus, Rods, Round }
-import tensiometer { Client, Stretch, Uncalibrated, Watch }
+import tensiometer { Client, FakeHub, Hub, Kilonewtons, Level, Rod, RodStatus, Rods, Round }
+import tensiometer { Stretch, Uncalibrated, Watch }
+import ./helpers { changes, every_time, new_watch, one, sequences, two }
 
 with tensiometer
 
-const one = Rod { id: 1, offset: 0, scale: 1, proof_load: 100 }
-const two = Rod { id: 2, offset: 0, scale: 1, proof_load: 200 }
 const unlisted = Rod { ..one, id: 9 }
-const every_time = 1_000_000
-
-fn watch_from(start: u64) -> Watch {
-  Watch.new(Rods.new([two, one]), start, warning_share: 80, calm_count: 2, silence_limit: 4)
-}
 
 fn measure(samples: [(Rod, Kilonewtons)]) {
   for (rod, tension) in samples { Hub.measure(rod, tension) }
-}
-
-fn sequences(readings: [Reading]) -> List<u64> { readings.map(reading => reading.sequence) }
-
-fn changes(round: Round) -> List<(u16, Level, u64)> {
-  round.changes.map(change => (change.rod, change.level, change.sequence))
 }
 
 fn describe(tension: Kilonewtons?) -> Text {
@@ -39,14 +27,14 @@ fn lines(board: [RodStatus]) -> List<Text> {
 
 test "a warning doesn't flicker, in one round or in six" {
   measure([(one, 79.999), (one, 80), (one, 79), (one, 85), (one, 79), (one, 79)])
-  var watch = watch_from(0)
+  var watch = new_watch()
   round = watch.next_round(6)
   expect sequences(round.readings) == [0, 1, 2, 3, 4, 5] and round.stopped is none
   expect changes(round) == [(1, :normal, 0), (1, :warning, 1), (1, :normal, 5)]
   expect lines(watch.board()) == ["1 normal 79.000 85.000", "2 unseen - - silent"]
   expect Hub.exchange.calls.size == 1
 
-  var stepped = watch_from(0), stepped_changes = List<(u16, Level, u64)>()
+  var stepped = new_watch(), stepped_changes = List<(u16, Level, u64)>()
   for rounds in 1..=6 {
     stepped_changes.append(changes(stepped.next_round(1)))
     expect stepped.board()[1].is_silent == (rounds >= 4)
@@ -80,7 +68,7 @@ fn changes_after(edit watch: Watch, rod: Rod, tensions: [Kilonewtons]) -> List<(
 }
 
 test "a gauge that breaks doesn't end its rod's warning" {
-  var watch = watch_from(0)
+  var watch = new_watch()
   expect changes_after(edit watch, one, [95, -2_147_483.648, -2_147_483.648, 50, 50])
     == [(1, :warning, 0), (1, :normal, 4)]
   expect lines(watch.board())[0] == "1 normal 50.000 95.000"
@@ -88,7 +76,7 @@ test "a gauge that breaks doesn't end its rod's warning" {
 
 test "a reading more than half of its proof load below zero is a warning" {
   (rod, half) = each((one, Kilonewtons(-50)), (two, Kilonewtons(-100)))
-  var watch = watch_from(0)
+  var watch = new_watch()
   expect changes_after(edit watch, rod, [half, half - 0.001, half, half])
     == [(rod.id, :normal, 0), (rod.id, :warning, 1), (rod.id, :normal, 3)]
 }
@@ -105,7 +93,7 @@ test "a rod is silent from the limit that the watch was given" {
 
 test "an overload costs no sound reading, and its rod stays overloaded" {
   measure([(one, 50), (two, 200.001), (one, 100), (two, 10), (two, 10)])
-  var watch = watch_from(0)
+  var watch = new_watch()
   round = watch.next_round(5)
   expect sequences(round.readings) == [0, 2, 3, 4] and sequences(round.overloads) == [1]
   expect changes(round) == [(1, :normal, 0), (2, :overloaded, 1), (1, :warning, 2)]
@@ -117,7 +105,7 @@ test "frames that are dropped or damaged for a while aren't lost" {
   measure([(one, 50), (one, 50), (two, 250), (one, 50)])
   Hub.drop_frame(0)
   Hub.corrupt_checksum(1, times: 2)
-  var watch = watch_from(0)
+  var watch = new_watch()
   round = watch.next_round(4)
   expect sequences(round.readings) == [0, 1, 3] and sequences(round.overloads) == [2]
   expect round.lost.is_empty() and round.stopped is none
@@ -126,7 +114,7 @@ test "frames that are dropped or damaged for a while aren't lost" {
 test "a lost frame restarts the calm count, and an uncalibrated one doesn't" {
   measure([(one, 90), (one, 50), (two, 50), (one, 50), (unlisted, 50), (one, 50)])
   Hub.corrupt_checksum(2, every_time)
-  var watch = watch_from(0)
+  var watch = new_watch()
   round = watch.next_round(6)
   expect sequences(round.readings) == [0, 1, 3, 5]
   expect round.lost == [Stretch { first: 2, last: 2 }]
@@ -137,7 +125,7 @@ test "a lost frame restarts the calm count, and an uncalibrated one doesn't" {
 
 test "an outage stops a round, and loses nothing" {
   measure([(one, 50), (one, 50)])
-  var watch = watch_from(0)
+  var watch = new_watch()
   round = watch.next_round(4)
   expect sequences(round.readings) == [0, 1] and round.stopped == :cut_off(2, :timed_out)
   expect round.stopped.map(why => "{why}")
@@ -157,7 +145,7 @@ test "an outage stops a round, and loses nothing" {
 test "an overload past a round's end is reported at once, and not again" {
   measure([(one, 50), (one, 50), (two, 250)])
   Hub.drop_frame(1, every_time)
-  var watch = watch_from(0)
+  var watch = new_watch()
   round = watch.next_round(2)
   expect sequences(round.readings) == [0] and sequences(round.overloads) == [2]
   expect round.lost == [Stretch { first: 1, last: 1 }]
@@ -169,7 +157,7 @@ test "an overload past a round's end is reported at once, and not again" {
 
 test "a long stretch is lost in one round" with Hub = FakeHub.new(first: 1_000_000) {
   for _ in 0..4 { Hub.measure(one, 50) }
-  var watch = watch_from(0)
+  var watch = new_watch()
   expect watch.next_round(4) == Round { lost: [Stretch { first: 0, last: 999_999 }] }
   expect watch.place() == 1_000_000 and Hub.exchange.calls.size == 3
   expect sequences(watch.next_round(4).readings) == [1_000_000, 1_000_001, 1_000_002, 1_000_003]
@@ -177,7 +165,7 @@ test "a long stretch is lost in one round" with Hub = FakeHub.new(first: 1_000_0
 
 test "a watch never goes back" {
   for _ in 0..4 { Hub.measure(one, 50) }
-  var watch = watch_from(500)
+  var watch = new_watch(500)
   round = watch.next_round(4)
   expect round == Round { stopped: :went_back(500, 0) } and watch.place() == 500
   expect round.stopped.map(why => "{why}")
@@ -191,7 +179,7 @@ test "the largest round crosses the wrap, with many overloads" with Hub = FakeHu
     if i % 4 == 0 { Hub.measure(two, 250) } else { Hub.measure(one, 50) }
   }
 
-  var watch = watch_from(near_wrap)
+  var watch = new_watch(near_wrap)
   round = watch.next_round(65_535)
   expect round.readings.size == 49_152 and watch.place() == 65_525
   expect sequences(round.overloads) == List.filled_by(16_383, i => near_wrap +% u64(4 * i + 3))

@@ -1,27 +1,16 @@
 // Tests a watch on links and hubs that misbehave for good, and in a task that's canceled.
 
 import tasks
-import tensiometer { FakeHub, Frame, Hub, Message, Reading, Reply, Rod, Rods, Round, Stretch }
-import tensiometer { Watch, frame_size }
+import tensiometer { FakeHub, Hub, Message, Reply, Round, Stretch, frame_size }
+import ./helpers { encoded, every_time, new_watch, one, sequences }
 
 with tensiometer
 
-const rod = Rod { id: 1, offset: 0, scale: 1, proof_load: 100 }
-const every_time = 1_000_000
-
-fn watch_from(start: u64) -> Watch {
-  Watch.new(Rods.new([rod]), start, warning_share: 80, calm_count: 2, silence_limit: 4)
-}
-
 fn measure(count: Int) {
-  for _ in 0..count { Hub.measure(rod, 50) }
+  for _ in 0..count { Hub.measure(one, 50) }
 }
 
-fn sequences(readings: [Reading]) -> List<u64> { readings.map(reading => reading.sequence) }
-
-fn sound(sequence: u64) -> List<u8> { Frame { rod: 1, sequence, counts: 50_000 }.encode() }
-
-fn overload(sequence: u64) -> List<u8> { Frame { rod: 1, sequence, counts: 120_000 }.encode() }
+fn overload(sequence: u64) -> List<u8> { encoded(sequence, 120_000) }
 
 type Flaw = stray_bytes(Size) | short_frame(u64) | last_frame_damaged
 
@@ -34,7 +23,7 @@ FlawedLink is Hub {
     var bytes = copy reply.bytes
     match @flaw {
       :stray_bytes(size) => bytes = List.filled(size, u8('x')) + bytes
-      :short_frame(sequence) => if bytes.find_bytes(sound(sequence)) is some(at) {
+      :short_frame(sequence) => if bytes.find_bytes(encoded(sequence)) is some(at) {
         _ = bytes.remove(at + 3)
       }
       :last_frame_damaged => if bytes.size > frame_size { bytes[bytes.size - 1] ^= 1 }
@@ -50,9 +39,9 @@ FlawedLink is Hub {
 test "stray bytes before every reply don't hide an overload in a round's last frame" {
   size = each(1..=4)
   measure(size - 1)
-  Hub.report_overload(rod)
+  Hub.report_overload(one)
   measure(3)
-  var watch = watch_from(0)
+  var watch = new_watch()
   round = with Hub = FlawedLink { flaw: :stray_bytes(each(1, 20, 40, 60)) } {
     watch.next_round(size)
   }
@@ -63,7 +52,7 @@ test "stray bytes before every reply don't hide an overload in a round's last fr
 
 test "a stray byte before every reply loses nothing" {
   measure(8)
-  var watch = watch_from(0)
+  var watch = new_watch()
   round = with Hub = FlawedLink { flaw: :stray_bytes(1) } { watch.next_round(4) }
   expect sequences(round.readings) == [0, 1, 2, 3] and round.lost.is_empty()
 }
@@ -73,7 +62,7 @@ test "frames from an earlier round are accepted, though the hub no longer has th
   Hub.corrupt_checksum(1)
   Hub.exchange.answer_next(Hub.exchange(Message.ask_frames(0, 4).encode(), 4 * frame_size))
   Hub.exchange.answer_next(:ok(Reply { bytes: [], cut_off: :unreachable("refused") }))
-  var watch = watch_from(0)
+  var watch = new_watch()
   before = watch.next_round(4)
   expect sequences(before.readings) == [0] and before.lost.is_empty()
   expect before.stopped == :cut_off(1, :unreachable("refused")) and watch.place() == 1
@@ -88,10 +77,10 @@ test "frames from an earlier round are accepted, though the hub no longer has th
 }
 
 test "an overload is reported whether it comes before or after a sound frame with its number" {
-  pair = each([sound(1), overload(1)], [overload(1), sound(1)])
-  Hub.exchange.answer_next(:ok(Reply { bytes: concat([sound(0), pair[0], pair[1]]) }))
+  pair = each([encoded(1), overload(1)], [overload(1), encoded(1)])
+  Hub.exchange.answer_next(:ok(Reply { bytes: concat([encoded(0), pair[0], pair[1]]) }))
   measure(3)
-  var watch = watch_from(0)
+  var watch = new_watch()
   round = watch.next_round(3)
   expect sequences(round.overloads) == [1] and watch.board()[0].level == :overloaded
   expect sequences(round.readings) == [0, 1, 2] and round.readings.all(each => each.tension == 50)
@@ -100,7 +89,7 @@ test "an overload is reported whether it comes before or after a sound frame wit
 test "a frame that always loses a byte is lost, and isn't taken for an outage" {
   size = each(2..=4)
   measure(8)
-  var watch = watch_from(0)
+  var watch = new_watch()
   round = with Hub = FlawedLink { flaw: :short_frame(1) } { watch.next_round(size) }
   expect round.lost == [Stretch { first: 1, last: 1 }] and round.readings.size == size - 1
   expect round.stopped is none
@@ -109,7 +98,7 @@ test "a frame that always loses a byte is lost, and isn't taken for an outage" {
 // A test's limit on its work stops these two if each fault costs the whole round again.
 test "a link that spoils the end of each long reply is still quick" {
   measure(20_000)
-  var watch = watch_from(0)
+  var watch = new_watch()
   round = with Hub = FlawedLink { flaw: :last_frame_damaged } { watch.next_round(20_000) }
   expect round.readings.size == 20_000
 }
@@ -117,7 +106,7 @@ test "a link that spoils the end of each long reply is still quick" {
 test "a long round with many lost frames is still quick" {
   measure(20_000)
   for i in 0..20_000 by 4 { Hub.corrupt_checksum(u64(i), every_time) }
-  var watch = watch_from(0)
+  var watch = new_watch()
   round = watch.next_round(20_000)
   expect round.readings.size == 15_000 and round.lost.size == 5000
 }
@@ -125,7 +114,7 @@ test "a long round with many lost frames is still quick" {
 test "a long stretch is finished before a damaged frame" with Hub = FakeHub.new(first: 1_000_000) {
   measure(4)
   Hub.corrupt_checksum(1_000_000, every_time)
-  var watch = watch_from(0)
+  var watch = new_watch()
   expect watch.next_round(each(1, 4)).lost == [Stretch { first: 0, last: 999_999 }]
   round = watch.next_round(2)
   expect round.lost == [Stretch { first: 1_000_000, last: 1_000_000 }]
@@ -134,7 +123,7 @@ test "a long stretch is finished before a damaged frame" with Hub = FakeHub.new(
 
 test "the longest stretches don't wrap a rod's silence" {
   longest = u64(Int.max_value())
-  var watch = watch_from(0)
+  var watch = new_watch()
   for _ in 0..5 {
     first = watch.place()
     with Hub = FakeHub.new(first +% longest) {
@@ -149,15 +138,15 @@ test "the longest stretches don't wrap a rod's silence" {
 test "an earlier frame that's damaged doesn't lose the frame at the place" {
   measure(4)
   Hub.corrupt_checksum(0, every_time)
-  var watch = watch_from(500)
+  var watch = new_watch(500)
   for _ in 0..5 {
     expect watch.next_round(1) == Round { stopped: :went_back(500, 1) }
   }
 }
 
 test "an overload among earlier frames is reported, and isn't the latest reading" {
-  Hub.report_overload(rod)
-  var watch = watch_from(500)
+  Hub.report_overload(one)
+  var watch = new_watch(500)
   round = watch.next_round(4)
   expect sequences(round.overloads) == [0] and round.stopped == :went_back(500, 0)
   status = watch.board()[0]
@@ -169,14 +158,14 @@ test "overloads that arrive in any order are reported in frame order, across the
   bytes = concat([overload(2), overload(last - 1), overload(0), overload(2)])
   Hub.exchange.answer_next(:ok(Reply { bytes }))
   Hub.exchange.answer_next(:timed_out)
-  var watch = watch_from(last)
+  var watch = new_watch(last)
   round = watch.next_round(4)
   expect sequences(round.overloads) == [last - 1, 0, 2] and watch.place() == last
   expect round.changes.map(change => change.sequence) == [last - 1]
 }
 
 test "a call that breaks stops the round, and loses nothing" {
-  var watch = watch_from(0)
+  var watch = new_watch()
   for _ in 0..5 {
     Hub.exchange.answer_next(:malformed)
     expect watch.next_round(1) == Round { stopped: :cut_off(0, :garbled) }
@@ -197,10 +186,10 @@ SlowLink is Hub {
 
 test "a round that's canceled keeps what it has settled, and the next goes on from there" {
   measure(2)
-  Hub.report_overload(rod)
+  Hub.report_overload(one)
   measure(1)
   Hub.corrupt_checksum(3, times: 2)
-  var watch = watch_from(0)
+  var watch = new_watch()
   round = with Hub = SlowLink {} { tasks.limit_waits(2500ms, () => watch.next_round(4)) }
   expect sequences(round.readings) == [0, 1] and sequences(round.overloads) == [2]
   expect round.stopped == :cut_off(3, :canceled)
@@ -211,7 +200,7 @@ test "a round that's canceled keeps what it has settled, and the next goes on fr
 
 test "a round in a canceled task asks for nothing" {
   measure(1)
-  var watch = watch_from(0)
+  var watch = new_watch()
   round = tasks.limit_waits(1s, () => {
     _ = tasks.sleep(2s)
     watch.next_round(1)
@@ -222,12 +211,12 @@ test "a round in a canceled task asks for nothing" {
 
 test "watches in different tasks each get their own rounds from one fake hub" {
   measure(2)
-  Hub.report_overload(rod)
+  Hub.report_overload(one)
   measure(3)
   Hub.corrupt_checksum(3, times: 2)
   starts: List<u64> = [0, 1, 2]
   rounds = simulate(only: [], () => tasks.map(starts, start => {
-    var watch = watch_from(start)
+    var watch = new_watch(start)
     watch.next_round(4)
   }))
 

@@ -1,10 +1,7 @@
 // Tests a watch on a hub that keeps only its latest frames, and goes on sampling while it's asked.
 
-import tensiometer { Frame, Hub, Level, LevelChange, Message, Reading, Reply, Rod, Rods, Round }
-import tensiometer { Stretch, Watch, frame_size }
-
-const one = Rod { id: 1, offset: 0, scale: 1, proof_load: 100 }
-const two = Rod { id: 2, offset: 0, scale: 1, proof_load: 200 }
+import tensiometer { Frame, Hub, LevelChange, Message, Reply, Round, Stretch, Watch, frame_size }
+import ./helpers { new_watch, sequences, span }
 
 // Rod 9 isn't listed.
 table Sample | rod: u16 | counts: i32 {
@@ -70,10 +67,6 @@ MovingHub is Hub {
 
 fn in_turn(sequence: Int, samples: List<Sample>) -> Sample { samples[sequence % samples.size] }
 
-fn new_watch() -> Watch {
-  Watch.new(Rods.new([one, two]), 0, warning_share: 80, calm_count: 2, silence_limit: 4)
-}
-
 // Runs rounds that mustn't stop early, and joins their lists.
 fn run_rounds(edit watch: Watch, edit hub: MovingHub, rounds: Size, size: Int) -> Round {
   var all = Round {}
@@ -90,8 +83,6 @@ fn run_rounds(edit watch: Watch, edit hub: MovingHub, rounds: Size, size: Int) -
   all
 }
 
-fn sequences(readings: [Reading]) -> List<Int> { readings.map(reading => Int(reading.sequence)) }
-
 fn is_lost(sequence: Int, round: Round) -> Bool {
   round.lost.any(stretch => stretch.first <= u64(sequence) <= stretch.last)
 }
@@ -104,7 +95,7 @@ test "a watch that has fallen behind loses only the frames that were gone" {
   expect watch.place() == 4000
 
   rest = run_rounds(edit watch, edit hub, 49, 4)
-  expect sequences(rest.readings) == List.filled_by(196, i => 4000 + i) and rest.lost.is_empty()
+  expect sequences(rest.readings) == span(4000, 4195) and rest.lost.is_empty()
   expect rest.changes == [LevelChange { rod: 1, level: :warning, sequence: 4000 }]
 }
 
@@ -117,7 +108,7 @@ test "a watch that has fallen behind reports every overload that the hub still h
   var hub = MovingHub { sample_at: late_overloads, oldest: 4000, next: 5000, step: 25 }
   all = run_rounds(edit watch, edit hub, 20, 100)
   expect all.lost == [Stretch { first: 0, last: 3999 }] and all.readings.size == 1860
-  expect sequences(all.overloads) == List.filled_by(40, i => 4600 + 10 * i)
+  expect sequences(all.overloads) == List.filled_by(40, i => u64(4600 + 10 * i))
   expect watch.place() == 5900
 }
 
@@ -128,9 +119,9 @@ test "an overloaded or unlisted rod doesn't make a watch fall behind" {
   all = run_rounds(edit watch, edit hub, 20, 100)
   expect all.readings.size == 1500 and all.lost.is_empty() and watch.place() == 2000
 
-  fourths = List.filled_by(500, i => 4 * i + 3)
+  fourths = List.filled_by(500, i => u64(4 * i + 3))
   expect sequences(all.overloads) == if fourth == :overload { fourths } else { [] }
-  expect all.uncalibrated.map(frame => Int(frame.sequence))
+  expect all.uncalibrated.map(frame => frame.sequence)
     == if fourth == :unlisted { fourths } else { [] }
   expect watch.board()[0].level == :normal and not watch.board()[0].is_silent
 }
@@ -143,7 +134,8 @@ test "beyond the limit, a watch accepts what arrives, and its readings don't get
     round = run_rounds(edit watch, edit hub, 1, 4)
     accepted = sequences(round.readings)
     for at in first..Int(watch.place()) {
-      expect accepted.has(at) == hub.arrived.has(at) and is_lost(at, round) != hub.arrived.has(at)
+      expect accepted.has(u64(at)) == hub.arrived.has(at)
+      expect is_lost(at, round) != hub.arrived.has(at)
     }
 
     // The place is never behind the last three replies.
@@ -232,10 +224,10 @@ fn losses(voyage: Voyage, samples: Samples, step: Int) -> List<(Stretch, Int)> {
     round = with Hub = edit hub { watch.next_round(size) }
     expect round.stopped is none | some(:cut_off(_, :closed))
 
-    var accepted = List<Int>()
+    var accepted = List<u64>()
     for at in first..Int(watch.place()) {
       expect is_lost(at, round) != hub.arrived.has(at)
-      if hub.arrived.has(at) and in_turn(at, samples).rod == 1 { accepted.push(at) }
+      if hub.arrived.has(at) and in_turn(at, samples).rod == 1 { accepted.push(u64(at)) }
     }
 
     expect sequences(round.readings) == accepted

@@ -1,7 +1,7 @@
 // Tests that a watch gets past what a link or a gateway puts in its way, and no further.
 
-import tensiometer { Frame, Hub, LinkError, Message, Reading, Reply, Rod, Rods, Round, Stop }
-import tensiometer { Stretch, Watch, frame_size }
+import tensiometer { Hub, LinkError, Message, Reply, Stop, Watch, frame_size }
+import ./helpers { encoded, new_watch, sequences, span }
 
 type Spoil = damaged | swallowed | byte_short
 
@@ -9,8 +9,8 @@ type Spoil = damaged | swallowed | byte_short
 type Route {
   oldest: Int = 0,
   next: Int = 10_000,
-  overload: Int? = none,
-  spoiled: Set<Int> = Set(),  // every time that they're sent
+  overload: u64? = none,
+  spoiled: Set<u64> = Set(),  // every time that they're sent
   spoil: Spoil = :damaged,
   ending: LinkError = :timed_out,  // of a reply that's short
   greeting: Size = 0,  // how many stray bytes begin each connection
@@ -21,13 +21,9 @@ type Route {
   requests: List<Int> = [],  // the sizes of this round's
 }
 
-fn encoded(sequence: Int, counts: i32 = 50_000) -> List<u8> {
-  Frame { rod: 1, sequence: u64(sequence), counts }.encode()
-}
+fn damaged(sequence: u64) -> List<u8> { concat(["x", encoded(sequence)[1..]]) }
 
-fn damaged(sequence: Int) -> List<u8> { concat(["x", encoded(sequence)[1..]]) }
-
-fn Route.carry(self, sequence: Int) -> List<u8> {
+fn Route.carry(self, sequence: u64) -> List<u8> {
   if sequence == @overload { return encoded(sequence, 150_000) }
   if not @spoiled.has(sequence) { return encoded(sequence) }
   match @spoil {
@@ -42,7 +38,7 @@ fn Route.reply(edit self, first: Int, count: Int) -> Reply {
 
   var bytes = List.filled(if @is_connected { 0 } else { @greeting }, u8('x'))
   @is_connected = true
-  for sequence in first..min(first + count, @next) { bytes.extend(@carry(sequence)) }
+  for sequence in first..min(first + count, @next) { bytes.extend(@carry(u64(sequence))) }
   Reply { bytes, cut_off: @ending }
 }
 
@@ -65,21 +61,11 @@ Route is Hub {
   fn hang_up(edit self) { @is_connected = false }
 }
 
-fn new_watch() -> Watch {
-  rods = Rods.new([Rod { id: 1, offset: 0, scale: 1, proof_load: 100 }])
-  Watch.new(rods, 0, warning_share: 80, calm_count: 2, silence_limit: 4)
-}
-
-// The frames from `first` to `last`, inclusive.
-fn span(first: Int, last: Int) -> List<Int> { List.filled_by(last + 1 - first, i => first + i) }
-
-fn sequences(readings: [Reading]) -> List<Int> { readings.map(reading => Int(reading.sequence)) }
-
 // What some rounds gave, by frame.
 data Tally {
-  accepted: List<Int> = [],
-  overloads: List<Int> = [],
-  lost: List<Int> = [],
+  accepted: List<u64> = [],
+  overloads: List<u64> = [],
+  lost: List<u64> = [],
   stops: List<Stop> = [],
 }
 
@@ -154,7 +140,7 @@ test "nor does a frame that's a byte short, whether the hub hangs up or a deadli
 }
 
 test "rounds that are all canceled get past frames that are gone or damaged" {
-  (oldest, spoiled) = each((5, List<Int>()), (0, span(1, 1)))
+  (oldest, spoiled) = each((5, List<u64>()), (0, span(1, 1)))
   var watch = new_watch()
   var route = Route { oldest, overload: 150, spoiled: Set.of(spoiled), deadline: 40 }
   tally = route.run(edit watch, 10, 200)
@@ -203,7 +189,7 @@ test "within the limits, a watch loses just the spoiled frames, and gets past th
   first = gone + before
   overload = first + length
   route.spoiled = Set.of(span(first, overload - 1))
-  route.overload = overload
+  route.overload = u64(overload)
   route.next = overload + 1 + after
 
   // A reply that's left empty looks like an outage, and may stop a few rounds.
@@ -222,5 +208,5 @@ test "within the limits, a watch loses just the spoiled frames, and gets past th
   tally = route.run(edit watch, route.next.ceil_div(size) + stops, size)
   expect tally.lost == span(0, gone - 1) + span(first, overload - 1)
   expect tally.accepted == span(gone, first - 1) + span(overload + 1, overload + after)
-  expect tally.overloads == [overload]
+  expect tally.overloads == [u64(overload)]
 }

@@ -1,16 +1,10 @@
 // Tests re-zeroing a watch's rods, on cases that were worked out by hand.
 
 import tensiometer { FakeHub, Hub, Kilonewtons, Level, Message, Reading, Reply, Rod, RodStatus }
-import tensiometer { Rods, Round, Stretch, Watch, frame_size }
+import tensiometer { Round, Stretch, Watch, frame_size }
+import ./helpers { changes, new_watch, one, two }
 
 with tensiometer
-
-const one = Rod { id: 1, offset: 0, scale: 1, proof_load: 100 }
-const two = Rod { id: 2, offset: 0, scale: 1, proof_load: 200 }
-
-fn new_watch(rods: [Rod] = [one, two]) -> Watch {
-  Watch.new(Rods.new(rods), 0, warning_share: 80, calm_count: 2, silence_limit: 4)
-}
 
 fn sample(all_counts: [i32], rod: u16 = 1) {
   for counts in all_counts { Hub.sample(rod, counts) }
@@ -20,10 +14,6 @@ fn tensions(readings: [Reading]) -> List<Kilonewtons> { readings.map(reading => 
 
 fn frames(readings: [Reading]) -> List<(u64, Kilonewtons)> {
   readings.map(reading => (reading.sequence, reading.tension))
-}
-
-fn changes(round: Round) -> List<(u16, Level, u64)> {
-  round.changes.map(change => (change.rod, change.level, change.sequence))
 }
 
 // A rod's level, latest tension and peak.
@@ -59,7 +49,7 @@ test "the warning share and the proof load are measured from the new zero" {
 
 test "a re-zero keeps the scale and the proof load" {
   sample([400, 150_400, 150_401], rod: 3)
-  var watch = new_watch([one, two, Rod { id: 3, offset: 1200, scale: 2.5, proof_load: 375 }])
+  var watch = new_watch(rods: [one, two, Rod { id: 3, offset: 1200, scale: 2.5, proof_load: 375 }])
   expect tensions(watch.next_round(1).readings) == [-2]
   expect watch.rezero(3) == 400
   round = watch.next_round(2)
@@ -112,7 +102,7 @@ test "one re-zero after another can't walk the zero away from the listed one" {
 
 test "a rod that a re-zero would leave unwatchable still shows an overload" {
   sample([2_147_383_647, i32.max_value()])
-  var watch = new_watch([Rod { ..one, offset: 2_147_383_646 }])
+  var watch = new_watch(rods: [Rod { ..one, offset: 2_147_383_646 }])
   _ = watch.next_round(1)
   expect watch.rezero(1) fails :unwatchable(1)
   expect frames(watch.next_round(1).overloads) == [(1, 100.001)]
