@@ -1,6 +1,7 @@
 import system { FakeStdout }
 import tasks
-import tensiometer { FakeHub, LinkError, Reply, frame_size }
+import tensiometer { FakeHub, LinkError, frame_size }
+import /tests/link { Link }
 
 with tensiometer
 
@@ -148,47 +149,20 @@ test "outages never cost a frame, wherever they fall" (outages: List<Outage>) {
   expect lines[lines.size - 1] == late(outages.size)
 }
 
-// A link to the fake hub that never carries more than `most` bytes of a reply.
-type ShortLink { most: Size, cause: LinkError }
-
-ShortLink is Hub {
-  fn exchange(self, request: [u8], reply_size: Size) -> Hub.exchange {
-    answer = Hub.exchange(request, reply_size)
-    :ok(reply) = answer else return answer
-    if reply.bytes.size <= @most { return answer }
-    :ok(Reply { bytes: copy reply.bytes[..@most], cut_off: @cause })
-  }
-
-  fn hang_up(self) {}
-}
-
 test "a link that cuts every batch short doesn't hide a later overload" {
   for _ in 0..2 { sample_every_rod(150) }
   Hub.report_overload(ship.rods[0])
-  most = each(frame_size..round_size * frame_size)
-  with Hub = ShortLink { most, cause: each(LinkError.timed_out, :closed) } {
+  most_bytes = each(frame_size..round_size * frame_size)
+  with Hub = Link { most_bytes, ending: each(LinkError.timed_out, :closed) } {
     expect printed_by_watch(3).any(line => line.contains("in frame 8, above its proof load"))
   }
-}
-
-// A link to the fake hub that puts a stray byte before each reply.
-type NoisyLink {}
-
-NoisyLink is Hub {
-  fn exchange(self, request: [u8], reply_size: Size) -> Hub.exchange {
-    answer = Hub.exchange(request, reply_size)
-    :ok(reply) = answer else return answer
-    :ok(Reply { ..reply, bytes: copy concat(["x", reply.bytes]).first_items(reply_size) })
-  }
-
-  fn hang_up(self) {}
 }
 
 test "a link that shifts every reply doesn't hide a later overload" {
   at = each(8..12)
   for _ in 0..at { Hub.measure(ship.rods[0], 150) }
   Hub.report_overload(ship.rods[0])
-  with Hub = NoisyLink {} {
+  with Hub = Link { stray_bytes: 1 } {
     expect printed_by_watch(3).any(line => line.contains("in frame {at}, above its proof load"))
   }
 }

@@ -2,63 +2,34 @@
 
 import tasks
 import tensiometer { FakeHub, Hub, Message, Reply, Round, Stretch, frame_size }
-import ./helpers { encoded, every_time, new_watch, one, sequences }
+import ./helpers { encoded, every_time, new_watch, one, sequences, take_samples }
+import ./link { Link }
 
 with tensiometer
 
-fn measure(count: Int) {
-  for _ in 0..count { Hub.measure(one, 50) }
-}
-
 fn overload(sequence: u64) -> List<u8> { encoded(sequence, 120_000) }
-
-type Flaw = stray_bytes(Size) | short_frame(u64) | last_frame_damaged
-
-// A link to the fake hub that spoils every reply in the same way.
-type FlawedLink { flaw: Flaw }
-
-FlawedLink is Hub {
-  fn exchange(self, request: [u8], reply_size: Size) -> Hub.exchange {
-    :ok(reply) = Hub.exchange(request, reply_size) else panic("the fake answers")
-    var bytes = copy reply.bytes
-    match @flaw {
-      :stray_bytes(size) => bytes = List.filled(size, u8('x')) + bytes
-      :short_frame(sequence) => if bytes.find_bytes(encoded(sequence)) is some(at) {
-        _ = bytes.remove(at + 3)
-      }
-      :last_frame_damaged => if bytes.size > frame_size { bytes[bytes.size - 1] ^= 1 }
-    }
-
-    bytes.truncate(reply_size)
-    :ok(Reply { bytes, cut_off: if bytes.size < reply_size { :timed_out } else { none } })
-  }
-
-  fn hang_up(self) {}
-}
 
 test "stray bytes before every reply don't hide an overload in a round's last frame" {
   size = each(1..=4)
-  measure(size - 1)
+  take_samples(size - 1)
   Hub.report_overload(one)
-  measure(3)
+  take_samples(3)
   var watch = new_watch()
-  round = with Hub = FlawedLink { flaw: :stray_bytes(each(1, 20, 40, 60)) } {
-    watch.next_round(size)
-  }
+  round = with Hub = Link { stray_bytes: each(1, 20, 40, 60) } { watch.next_round(size) }
 
   expect sequences(round.overloads) == [u64(size - 1)] and watch.place() == u64(size)
   expect round.lost.is_empty() and round.readings.size == size - 1
 }
 
 test "a stray byte before every reply loses nothing" {
-  measure(8)
+  take_samples(8)
   var watch = new_watch()
-  round = with Hub = FlawedLink { flaw: :stray_bytes(1) } { watch.next_round(4) }
+  round = with Hub = Link { stray_bytes: 1 } { watch.next_round(4) }
   expect sequences(round.readings) == [0, 1, 2, 3] and round.lost.is_empty()
 }
 
 test "frames from an earlier round are accepted, though the hub no longer has them" {
-  measure(4)
+  take_samples(4)
   Hub.corrupt_checksum(1)
   Hub.exchange.answer_next(Hub.exchange(Message.ask_frames(0, 4).encode(), 4 * frame_size))
   Hub.exchange.answer_next(:ok(Reply { bytes: [], cut_off: :unreachable("refused") }))
@@ -68,7 +39,7 @@ test "frames from an earlier round are accepted, though the hub no longer has th
   expect before.stopped == :cut_off(1, :unreachable("refused")) and watch.place() == 1
 
   after = with Hub = FakeHub.new(first: 4) {
-    measure(4)
+    take_samples(4)
     watch.next_round(3)
   }
 
@@ -79,7 +50,7 @@ test "frames from an earlier round are accepted, though the hub no longer has th
 test "an overload is reported whether it comes before or after a sound frame with its number" {
   pair = each([encoded(1), overload(1)], [overload(1), encoded(1)])
   Hub.exchange.answer_next(:ok(Reply { bytes: concat([encoded(0), pair[0], pair[1]]) }))
-  measure(3)
+  take_samples(3)
   var watch = new_watch()
   round = watch.next_round(3)
   expect sequences(round.overloads) == [1] and watch.board()[0].level == :overloaded
@@ -88,23 +59,25 @@ test "an overload is reported whether it comes before or after a sound frame wit
 
 test "a frame that always loses a byte is lost, and isn't taken for an outage" {
   size = each(2..=4)
-  measure(8)
+  take_samples(8)
   var watch = new_watch()
-  round = with Hub = FlawedLink { flaw: :short_frame(1) } { watch.next_round(size) }
+  link = Link { target: :numbered([1]), spoil: :lost_byte(3) }
+  round = with Hub = take link { watch.next_round(size) }
   expect round.lost == [Stretch { first: 1, last: 1 }] and round.readings.size == size - 1
   expect round.stopped is none
 }
 
 // A test's limit on its work stops these two if each fault costs the whole round again.
 test "a link that spoils the end of each long reply is still quick" {
-  measure(20_000)
+  take_samples(20_000)
   var watch = new_watch()
-  round = with Hub = FlawedLink { flaw: :last_frame_damaged } { watch.next_round(20_000) }
+  link = Link { target: :last_of_several, spoil: :bad_checksum }
+  round = with Hub = take link { watch.next_round(20_000) }
   expect round.readings.size == 20_000
 }
 
 test "a long round with many lost frames is still quick" {
-  measure(20_000)
+  take_samples(20_000)
   for i in 0..20_000 by 4 { Hub.corrupt_checksum(u64(i), every_time) }
   var watch = new_watch()
   round = watch.next_round(20_000)
@@ -112,7 +85,7 @@ test "a long round with many lost frames is still quick" {
 }
 
 test "a long stretch is finished before a damaged frame" with Hub = FakeHub.new(first: 1_000_000) {
-  measure(4)
+  take_samples(4)
   Hub.corrupt_checksum(1_000_000, every_time)
   var watch = new_watch()
   expect watch.next_round(each(1, 4)).lost == [Stretch { first: 0, last: 999_999 }]
@@ -127,7 +100,7 @@ test "the longest stretches don't wrap a rod's silence" {
   for _ in 0..5 {
     first = watch.place()
     with Hub = FakeHub.new(first +% longest) {
-      measure(1)
+      take_samples(1)
       expect watch.next_round(1).lost == [Stretch { first, last: first +% longest -% 1 }]
       expect watch.board()[0].is_silent
       expect watch.next_round(1).readings.size == 1 and not watch.board()[0].is_silent
@@ -136,7 +109,7 @@ test "the longest stretches don't wrap a rod's silence" {
 }
 
 test "an earlier frame that's damaged doesn't lose the frame at the place" {
-  measure(4)
+  take_samples(4)
   Hub.corrupt_checksum(0, every_time)
   var watch = new_watch(500)
   for _ in 0..5 {
@@ -185,9 +158,9 @@ SlowLink is Hub {
 }
 
 test "a round that's canceled keeps what it has settled, and the next goes on from there" {
-  measure(2)
+  take_samples(2)
   Hub.report_overload(one)
-  measure(1)
+  take_samples(1)
   Hub.corrupt_checksum(3, times: 2)
   var watch = new_watch()
   round = with Hub = SlowLink {} { tasks.limit_waits(2500ms, () => watch.next_round(4)) }
@@ -199,7 +172,7 @@ test "a round that's canceled keeps what it has settled, and the next goes on fr
 }
 
 test "a round in a canceled task asks for nothing" {
-  measure(1)
+  take_samples(1)
   var watch = new_watch()
   round = tasks.limit_waits(1s, () => {
     _ = tasks.sleep(2s)
@@ -210,9 +183,9 @@ test "a round in a canceled task asks for nothing" {
 }
 
 test "watches in different tasks each get their own rounds from one fake hub" {
-  measure(2)
+  take_samples(2)
   Hub.report_overload(one)
-  measure(3)
+  take_samples(3)
   Hub.corrupt_checksum(3, times: 2)
   starts: List<u64> = [0, 1, 2]
   rounds = simulate(only: [], () => tasks.map(starts, start => {

@@ -1,7 +1,8 @@
 // Tests a watch on a hub that keeps only its latest frames, and goes on sampling while it's asked.
 
-import tensiometer { Frame, Hub, LevelChange, Message, Reply, Round, Stretch, Watch, frame_size }
+import tensiometer { Frame, Hub, LevelChange, Message, Reply, Round, Stretch, Watch }
 import ./helpers { new_watch, sequences, span }
+import ./link { Link }
 
 // Rod 9 isn't listed.
 table Sample | rod: u16 | counts: i32 {
@@ -143,50 +144,17 @@ test "beyond the limit, a watch accepts what arrives, and its readings don't get
   }
 }
 
-// A link to a hub that damages every twentieth frame of each reply.
-type NoisyLink {}
-
-NoisyLink is Hub {
-  fn exchange(self, request: [u8], reply_size: Size) -> Hub.exchange {
-    :ok(reply) = Hub.exchange(request, reply_size) else panic("the hub answers")
-    var bytes = copy reply.bytes
-    for at in 19 * frame_size..bytes.size by 20 * frame_size { bytes[at] ^= 1 }
-    :ok(Reply { ..reply, bytes })
-  }
-
-  fn hang_up(self) {}
-}
-
 test "damaged frames don't make the readings get ever older either" {
   step = each(40, 150)
   var watch = new_watch()
   var hub = MovingHub { sample_at: in_turn(_, [:calm]), oldest: 4000, next: 5000, step }
   for _ in 0..100 {
     round = with Hub = edit hub {
-      with Hub = NoisyLink {} { watch.next_round(100) }
+      with Hub = Link { target: :every_twentieth_of_reply } { watch.next_round(100) }
     }
 
     expect round.stopped is none and Int(watch.place()) >= hub.oldest - 5 * step
   }
-}
-
-// A link to a hub that always damages frames 99, 199 and so on.
-type HundredthLink {}
-
-HundredthLink is Hub {
-  fn exchange(self, request: [u8], reply_size: Size) -> Hub.exchange {
-    :ok(reply) = Hub.exchange(request, reply_size) else panic("the hub answers")
-    var bytes = copy reply.bytes
-    for at in 0..bytes.size by frame_size {
-      if Frame.decode(bytes[at..at + frame_size]) is some(sent) and sent.sequence % 100 == 99 {
-        bytes[at] ^= 1
-      }
-    }
-
-    :ok(Reply { ..reply, bytes })
-  }
-
-  fn hang_up(self) {}
 }
 
 test "a watch keeps up with a hub at the limit, though each round's last frame is damaged" {
@@ -194,7 +162,7 @@ test "a watch keeps up with a hub at the limit, though each round's last frame i
   var hub = MovingHub { sample_at: in_turn(_, [:calm]), oldest: 0, next: 0, step: 25 }
   for last in 99..20_000 by 100 {
     round = with Hub = edit hub {
-      with Hub = HundredthLink {} { watch.next_round(100) }
+      with Hub = Link { target: :every_hundredth } { watch.next_round(100) }
     }
 
     expect round.lost == [Stretch { first: u64(last), last: u64(last) }]
