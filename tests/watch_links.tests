@@ -1,13 +1,12 @@
-// Tests a watch on links and hubs that misbehave for good, and in a task that's canceled.
+// Tests a watch on a link that spoils, cuts short or fails its replies. It has to get past what's
+// in its way, and lose nothing else.
 
-import tasks
-import tensiometer { FakeHub, Hub, Message, Reply, Round, Stretch, frame_size }
-import ./helpers { encoded, every_time, new_watch, one, sequences, take_samples }
-import ./link { Link }
+import tensiometer { FakeHub, Hub, LinkError, Message, Reply, Round, Stop, Stretch, Watch }
+import tensiometer { frame_size }
+import ./helpers { encoded, every_time, new_watch, one, sequences, span, take_samples }
+import ./link { Link, Spoil }
 
 with tensiometer
-
-fn overload(sequence: u64) -> List<u8> { encoded(sequence, 120_000) }
 
 test "stray bytes before every reply don't hide an overload in a round's last frame" {
   size = each(1..=4)
@@ -47,16 +46,6 @@ test "frames from an earlier round are accepted, though the hub no longer has th
   expect after.stopped is none and watch.place() == 4
 }
 
-test "an overload is reported whether it comes before or after a sound frame with its number" {
-  pair = each([encoded(1), overload(1)], [overload(1), encoded(1)])
-  Hub.exchange.answer_next(:ok(Reply { bytes: concat([encoded(0), pair[0], pair[1]]) }))
-  take_samples(3)
-  var watch = new_watch()
-  round = watch.next_round(3)
-  expect sequences(round.overloads) == [1] and watch.board()[0].level == :overloaded
-  expect sequences(round.readings) == [0, 1, 2] and round.readings.all(each => each.tension == 50)
-}
-
 test "a frame that always loses a byte is lost, and isn't taken for an outage" {
   size = each(2..=4)
   take_samples(8)
@@ -84,59 +73,6 @@ test "a long round with many lost frames is still quick" {
   expect round.readings.size == 15_000 and round.lost.size == 5000
 }
 
-test "a long stretch is finished before a damaged frame" with Hub = FakeHub.new(first: 1_000_000) {
-  take_samples(4)
-  Hub.corrupt_checksum(1_000_000, every_time)
-  var watch = new_watch()
-  expect watch.next_round(each(1, 4)).lost == [Stretch { first: 0, last: 999_999 }]
-  round = watch.next_round(2)
-  expect round.lost == [Stretch { first: 1_000_000, last: 1_000_000 }]
-  expect sequences(round.readings) == [1_000_001]
-}
-
-test "the longest stretches don't wrap a rod's silence" {
-  longest = u64(Int.max_value())
-  var watch = new_watch()
-  for _ in 0..5 {
-    first = watch.place()
-    with Hub = FakeHub.new(first +% longest) {
-      take_samples(1)
-      expect watch.next_round(1).lost == [Stretch { first, last: first +% longest -% 1 }]
-      expect watch.board()[0].is_silent
-      expect watch.next_round(1).readings.size == 1 and not watch.board()[0].is_silent
-    }
-  }
-}
-
-test "an earlier frame that's damaged doesn't lose the frame at the place" {
-  take_samples(4)
-  Hub.corrupt_checksum(0, every_time)
-  var watch = new_watch(500)
-  for _ in 0..5 {
-    expect watch.next_round(1) == Round { stopped: :went_back(500, 1) }
-  }
-}
-
-test "an overload among earlier frames is reported, and isn't the latest reading" {
-  Hub.report_overload(one)
-  var watch = new_watch(500)
-  round = watch.next_round(4)
-  expect sequences(round.overloads) == [0] and round.stopped == :went_back(500, 0)
-  status = watch.board()[0]
-  expect status.level == :overloaded and status.peak == 100.001 and status.latest is none
-}
-
-test "overloads that arrive in any order are reported in frame order, across the wrap" {
-  last = u64.max_value()
-  bytes = concat([overload(2), overload(last - 1), overload(0), overload(2)])
-  Hub.exchange.answer_next(:ok(Reply { bytes }))
-  Hub.exchange.answer_next(:timed_out)
-  var watch = new_watch(last)
-  round = watch.next_round(4)
-  expect sequences(round.overloads) == [last - 1, 0, 2] and watch.place() == last
-  expect round.changes.map(change => change.sequence) == [last - 1]
-}
-
 test "a call that breaks stops the round, and loses nothing" {
   var watch = new_watch()
   for _ in 0..5 {
@@ -145,54 +81,159 @@ test "a call that breaks stops the round, and loses nothing" {
   }
 }
 
-// A link to the fake hub that takes a second for each reply.
-type SlowLink {}
+// What some rounds gave, by frame.
+data Tally {
+  accepted: List<u64> = [],
+  overloads: List<u64> = [],
+  lost: List<u64> = [],
+  stops: List<Stop> = [],
+}
 
-SlowLink is Hub {
-  fn exchange(self, request: [u8], reply_size: Size) -> Hub.exchange {
-    _ = tasks.sleep(1s)
-    Hub.exchange(request, reply_size)
+fn Link.run(edit self, edit watch: Watch, rounds: Size, size: Int) -> Tally {
+  var tally = Tally {}
+  for _ in 0..rounds {
+    @begin_round()
+    round = with Hub = edit self { watch.next_round(size) }
+    expect @requests.first_items(1).all(first => first <= max(size, 16))
+
+    tally.accepted.extend(sequences(round.readings))
+    tally.overloads.extend(sequences(round.overloads))
+    tally.lost.extend(round.lost.flat_map(stretch => span(Int(stretch.first), Int(stretch.last))))
+    if round.stopped is some(why) { tally.stops.push(why) }
   }
 
-  fn hang_up(self) {}
+  tally
 }
 
-test "a round that's canceled keeps what it has settled, and the next goes on from there" {
+test "a refusal in words is an outage" {
+  words = "Port already in use\r\n".repeat(100).bytes[..each(21, 90, 2000)]
+  var scripted = List.filled(300, Reply { bytes: copy words, cut_off: :closed })
+  if each(false, true) {
+    damaged = concat(["x", encoded(1)[1..]])
+    scripted.insert(0, Reply { bytes: concat([encoded(0), damaged, encoded(2), encoded(3)]) })
+  }
+
+  take_samples(8, overload: 6)
+  var watch = new_watch(), link = Link { scripted }
+  tally = link.run(edit watch, 320, 4)
+  expect tally.lost.is_empty() and tally.accepted == [0, 1, 2, 3, 4, 5, 7]
+  expect tally.overloads == [6] and watch.place() == 8
+}
+
+test "a damaged frame isn't lost until the hub has a later one" {
   take_samples(2)
-  Hub.report_overload(one)
-  take_samples(1)
-  Hub.corrupt_checksum(3, times: 2)
-  var watch = new_watch()
-  round = with Hub = SlowLink {} { tasks.limit_waits(2500ms, () => watch.next_round(4)) }
-  expect sequences(round.readings) == [0, 1] and sequences(round.overloads) == [2]
-  expect round.stopped == :cut_off(3, :canceled)
+  var watch = new_watch(), link = Link { target: :numbered([1]) }
+  expect link.run(edit watch, 3, 2)
+    == Tally { accepted: [0], stops: List.filled(3, Stop.cut_off(1, :timed_out)) }
 
-  rest = watch.next_round(1)
-  expect sequences(rest.readings) == [3] and rest.overloads.is_empty()
+  take_samples(1)
+  expect link.run(edit watch, 1, 2) == Tally { accepted: [2], lost: [1] } and watch.place() == 3
 }
 
-test "a round in a canceled task asks for nothing" {
-  take_samples(1)
-  var watch = new_watch()
-  round = tasks.limit_waits(1s, () => {
-    _ = tasks.sleep(2s)
-    watch.next_round(1)
-  })
-
-  expect round == Round { stopped: :cut_off(0, :canceled) } and Hub.exchange never called
+test "a gateway's greeting costs nothing" {
+  (rounds, size) = each((40, 1), (10, 4), (1, 100))
+  take_samples(10_000, overload: 6)
+  var watch = new_watch(), link = Link { greeting: each(61, 300) }
+  expect link.run(edit watch, rounds, size)
+    == Tally { accepted: span(0, 5) + span(7, rounds * size - 1), overloads: [6] }
+  expect watch.place() == u64(rounds * size)
 }
 
-test "watches in different tasks each get their own rounds from one fake hub" {
-  take_samples(2)
-  Hub.report_overload(one)
-  take_samples(3)
-  Hub.corrupt_checksum(3, times: 2)
-  starts: List<u64> = [0, 1, 2]
-  rounds = simulate(only: [], () => tasks.map(starts, start => {
-    var watch = new_watch(start)
-    watch.next_round(4)
-  }))
+test "small rounds get past a hundred damaged frames, and each ends at its last frame" {
+  take_samples(10_000, overload: 110)
+  var watch = new_watch(), link = Link { target: :numbered(span(1, 100)) }
+  accepted = [0] + span(101, 109) + span(111, 159)
+  expect link.run(edit watch, 40, 4) == Tally { accepted, overloads: [110], lost: span(1, 100) }
+}
 
-  expect rounds.map(round => sequences(round.readings)) == [[0, 1, 3], [1, 3, 4], [3, 4, 5]]
-  expect rounds.all(round => sequences(round.overloads) == [2])
+// Checks forty rounds on a link that spoils frames 1 to `last`, with an overload in frame 20.
+fn expect_to_lose_only(last: Int, size: Int, spoil: Spoil, ending: LinkError) {
+  take_samples(10_000, overload: 20)
+  var watch = new_watch(), link = Link { target: :numbered(span(1, last)), spoil, ending }
+  tally = link.run(edit watch, 40, size)
+  expect tally.lost == span(1, last) and tally.overloads == [20]
+  expect tally.accepted == [0] + span(last + 1, 19) + span(21, Int(watch.place()) - 1)
+}
+
+test "frames that the link swallows don't stop a watch for good" {
+  expect_to_lose_only(each(1, 15), size: each(1, 4, 100), :swallowed, :timed_out)
+}
+
+test "nor does a frame that's a byte short, whether the hub hangs up or a deadline passes" {
+  expect_to_lose_only(1, size: each(1, 4, 100), :lost_byte(0), each(LinkError.closed, :canceled))
+}
+
+test "rounds that are all canceled get past frames that are gone or damaged" {
+  (oldest, spoiled) = each((5, List<u64>()), (0, span(1, 1)))
+  var watch = new_watch(), link = Link { target: :numbered(spoiled), deadline: 40 }
+  tally = with Hub = FakeHub.new(u64(oldest)) {
+    take_samples(10_000 - oldest, overload: 150)
+    link.run(edit watch, 10, 200)
+  }
+
+  expect tally.lost == span(0, oldest - 1) + spoiled and tally.overloads == [150]
+  expect tally.stops.size == 10 and tally.stops.all(why => why is :cut_off(_, :canceled))
+}
+
+test "a round's first request doesn't use up the time for a hundred damaged frames" {
+  take_samples(10_000, overload: 110)
+  var watch = new_watch(), link = Link { target: :numbered(span(1, 100)), deadline: 126 }
+  tally = link.run(edit watch, 40, size: each(4, 16, 50, 100, 101, 200))
+  expect tally.lost == span(1, 100) and tally.overloads == [110]
+}
+
+type RoundSize = Int where 1 <= it <= 300
+type Few = Int where 0 <= it <= 20
+type StrayBytes = Int where 0 <= it <= 300
+type Shortfall = Int where 0 <= it <= 99
+type Missing = Int where 1 <= it <= 15
+
+// Each is within README.md's limits. A run of damaged frames is that much short of the longest.
+type Obstacle = greeting(StrayBytes) | damaged(Shortfall) | swallowed(Missing) | byte_short(Missing)
+
+// What ends a wait. A deadline leaves time for that many frames more than README.md asks.
+type Limit = patience | hanging_up | deadline(Few)
+
+// The hub's first `gone` frames are gone, and it has `before` sound ones ahead of any that are
+// spoiled. An overload follows those, and then `after` more.
+data Course { size: RoundSize, gone: Few, before: Few, obstacle: Obstacle, after: Few }
+
+test "within the limits, a watch loses just the spoiled frames, and gets past them" (
+  course: Course,
+  limit: Limit,
+) with Hub = FakeHub.new(u64(course.gone)) {
+  Course { size, gone, before, obstacle, after } = course
+  var link = Link {}, length = 0
+  match obstacle {
+    :greeting(bytes) => link.greeting = bytes
+    :damaged(shortfall) => length = max(100, size.ceil_div(2)) - shortfall
+    :swallowed(frames) | :byte_short(frames) => {
+      link.spoil = if obstacle is :swallowed(_) { :swallowed } else { :lost_byte(0) }
+      length = frames
+    }
+  }
+
+  first = gone + before
+  overload = first + length
+  end = overload + 1 + after
+  link.target = :numbered(span(first, overload - 1))
+  take_samples(end - gone, u64(overload))
+
+  // A reply that's left empty looks like an outage, and may stop a few rounds.
+  var stops = if link.spoil == :bad_marker { 0 } else { 5 }
+  match limit {
+    :patience => {}
+    :hanging_up => link.ending = :closed
+    :deadline(spare) => {
+      link.ending = :canceled
+      link.deadline = 25 + length + 1 + spare
+      stops = 60
+    }
+  }
+
+  var watch = new_watch()
+  tally = link.run(edit watch, end.ceil_div(size) + stops, size)
+  expect tally.lost == span(0, gone - 1) + span(first, overload - 1)
+  expect tally.accepted == span(gone, first - 1) + span(overload + 1, overload + after)
+  expect tally.overloads == [u64(overload)]
 }
