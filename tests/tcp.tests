@@ -4,7 +4,7 @@ import fake_net
 import grants
 import tasks
 import tensiometer { Client, Hub, Message, Rejection, Rods, TcpHub }
-import test_peers { Step, with_peers }
+import test_peers { PeerEvent, Step, with_peers }
 import tls
 import ./helpers { encoded, new_watch, one, sequences, span }
 
@@ -24,6 +24,25 @@ fn frames(first: u64, count: Int) -> List<u8> {
 
 fn send(after_ms: Int, bytes: [u8]) -> Step { Step { after_ms, action: :send(copy bytes) } }
 
+// Runs `program`, which has to finish in time, beside a hub whose steps come from `hears`.
+fn beside_hub<R: Owned + Copy>(
+  hears: fn(PeerEvent, edit List<u8>) -> List<Step>,
+  program: concurrent fn() -> R,
+  time_limit: Duration = 10m,
+  dials: List<fake_net.ConnectOutcome> = [],
+) -> R {
+  outcome =
+    with_peers(time_limit, [test_peers.Server { port: hub_port, dials }], [], hears, program)
+  outcome.result else panic("the program never finished")
+}
+
+// Answers a request for frames, once all of it has been `received`.
+fn answer(edit received: List<u8>, reply: fn(u64, Int) -> List<Step>) -> List<Step> {
+  some(:ask_frames(first, count)) = Message.decode(received) else return []
+  received.clear()
+  reply(first, count)
+}
+
 // Describes the outcome of asking for two frames.
 fn next_pair(edit client: Client) -> Text {
   "{sequences(client.next_batch(2).readings)}" catch rejection { "{rejection}" }
@@ -35,16 +54,13 @@ data Run { outcomes: List<Text>, connections: Int }
 // `extra_calls` is for requests that never reach the hub, and `pause` comes before each call.
 fn run(replies: [List<Step>], extra_calls: Size = 0, pause: Duration = 0s) -> Run {
   var answered = 0, connections = 0
-  outcome = with_peers(
-    10m,
-    [test_peers.Server { port: hub_port }],
-    [],
+  outcomes = beside_hub(
     (event, received) => {
       if event.kind == :opened { connections += 1 }
-      if Message.decode(received) is none { return [] }
-      received.clear()
-      answered += 1
-      copy replies[answered - 1]
+      answer(edit received, (_, _) => {
+        answered += 1
+        copy replies[answered - 1]
+      })
     },
     () => with Hub = tcp_hub() {
       var client = Client.new(Rods.new([one]) catch _ { panic("there's one rod") }, 0)
@@ -54,7 +70,7 @@ fn run(replies: [List<Step>], extra_calls: Size = 0, pause: Duration = 0s) -> Ru
       })
     },
   )
-  Run { outcomes: outcome.result else panic("the client never finished"), connections }
+  Run { outcomes, connections }
 }
 
 const late = "batch rejected: frame 1 didn't arrive, as the hub didn't answer in time"
@@ -85,10 +101,7 @@ fn wait_for_silent_hub(patience: Duration?, dials: List<fake_net.ConnectOutcome>
   // A slow write of the request would add a few milliseconds before the wait began.
   fake_net.Network.set_faults(fake_net.Faults { slow_writes_per_1000: 0 })
   rods = Rods.new([one])
-  outcome = with_peers(
-    1h,
-    [test_peers.Server { port: hub_port, dials }],
-    [],
+  beside_hub(
     (_, _) => [],
     () => with Hub = hub_with(patience) {
       var client = Client.new(rods, 0)
@@ -96,8 +109,9 @@ fn wait_for_silent_hub(patience: Duration?, dials: List<fake_net.ConnectOutcome>
       expect client.next_batch(2) fails Rejection { problems: [:cut_off(0, _)], .. }
       Clock.monotonic() - began
     },
+    time_limit: 1h,
+    dials,
   )
-  outcome.result else panic("the client never gave up")
 }
 
 test "a silent hub gets 10 seconds, unless the program chooses another patience" {
@@ -136,11 +150,8 @@ test "a reply that ends early, after a stray byte or not, still names each whole
   var reply: List<Step> = [send(0, concat([stray, overloads.join([])[..size]]))]
   if hangs_up { reply.push(Step { after_ms: 50, action: :close }) }
   rods = Rods.new([one])
-  outcome = with_peers(
-    10m,
-    [test_peers.Server { port: hub_port }],
-    [],
-    (_, received) => if Message.decode(received) is none { [] } else { copy reply },
+  rejection = beside_hub(
+    (_, received) => answer(edit received, (_, _) => copy reply),
     () => with Hub = tcp_hub() {
       var client = Client.new(rods, 0)
       _ = client.next_batch(10) catch rejection { return rejection }
@@ -148,7 +159,6 @@ test "a reply that ends early, after a stray byte or not, still names each whole
     },
   )
 
-  rejection = outcome.result else panic("the client never finished")
   expect sequences(rejection.overloads()) == span(0, size / 20 - 1)
 
   // A stray byte and 19 bytes of a frame, with nothing after them, look like one damaged frame.
@@ -173,32 +183,24 @@ test "a hub that isn't listening is unreachable" {
 test "a caller's deadline ends the wait, and doesn't hide an overload" {
   overload = encoded(0, 100_001)
   rods = Rods.new([one])
-  outcome = with_peers(
-    10m,
-    [test_peers.Server { port: hub_port }],
-    [],
+  outcome = beside_hub(
     (event, _) => if event.kind == :opened { [send(0, overload)] } else { [] },
     () => with Hub = tcp_hub() {
       var client = Client.new(rods, 0)
       tasks.limit_waits(1s, () => next_pair(edit client))
     },
   )
-  expect outcome.result
+  expect outcome
     == "batch rejected: rod 1 reads 100.001 kN in frame 0, above its proof load of 100.000 kN; frame 1 didn't arrive, as the wait for the hub was canceled"
 }
 
 test "whatever the network does, accepted frames come once and in order" {
   rods = Rods.new([one])
   outcome = simulate(
-    () => with_peers(
-      1h,
-      [test_peers.Server { port: hub_port }],
-      [],
-      (_, received) => {
-        some(:ask_frames(first, count)) = Message.decode(received) else return []
-        received.clear()
+    () => beside_hub(
+      (_, received) => answer(edit received, (first, count) => {
         frames(first, count).chunks(13).map(piece => send(10, piece))
-      },
+      }),
       () => with Hub = tcp_hub() {
         var client = Client.new(rods, 0), accepted = List<u64>()
         while accepted.size < 6 {
@@ -208,9 +210,10 @@ test "whatever the network does, accepted frames come once and in order" {
 
         accepted
       },
+      time_limit: 1h,
     )
   )
-  expect outcome.result == [0, 1, 2, 3, 4, 5]
+  expect outcome == [0, 1, 2, 3, 4, 5]
 }
 
 // Frame 2 is an overload, and the others are sound.
@@ -222,15 +225,10 @@ fn frames_with_overload(first: u64, count: Int) -> List<u8> {
 
 test "whatever the network does, a watch loses nothing, and reports an overload once" {
   outcome = simulate(
-    () => with_peers(
-      1h,
-      [test_peers.Server { port: hub_port }],
-      [],
-      (_, received) => {
-        some(:ask_frames(first, count)) = Message.decode(received) else return []
-        received.clear()
+    () => beside_hub(
+      (_, received) => answer(edit received, (first, count) => {
         frames_with_overload(first, count).chunks(13).map(piece => send(10, piece))
-      },
+      }),
       () => with Hub = tcp_hub() {
         var watch = new_watch(), accepted = List<u64>(), overloads = List<u64>()
         while watch.place() < 6 {
@@ -242,37 +240,29 @@ test "whatever the network does, a watch loses nothing, and reports an overload 
 
         (accepted, overloads)
       },
+      time_limit: 1h,
     )
   )
-  expect outcome.result == ([0, 1, 3, 4, 5], [2])
+  expect outcome == ([0, 1, 3, 4, 5], [2])
 }
 
 test "a caller's deadline ends a round, which still reports the overload that it read" {
-  outcome = with_peers(
-    10m,
-    [test_peers.Server { port: hub_port }],
-    [],
+  round = beside_hub(
     (event, _) => if event.kind == :opened { [send(0, frames_with_overload(0, 3))] } else { [] },
     () => with Hub = tcp_hub() {
       var watch = new_watch()
       tasks.limit_waits(1s, () => watch.next_round(4))
     },
   )
-  round = outcome.result else panic("the round never ended")
   expect sequences(round.overloads) == [2]
   expect round.stopped == :cut_off(0, :canceled)
 }
 
 test "rounds of a second each get past the frames that are gone, on a slow link" {
-  outcome = with_peers(
-    10m,
-    [test_peers.Server { port: hub_port }],
-    [],
-    (_, received) => {
-      some(:ask_frames(first, count)) = Message.decode(received) else return []
-      received.clear()
+  rounds = beside_hub(
+    (_, received) => answer(edit received, (first, count) => {
       frames(max(first, 5), count).chunks(20).map(piece => send(21, piece))
-    },
+    }),
     () => with Hub = tcp_hub() {
       var watch = new_watch()
       List.filled_by(5, _ => {
@@ -283,7 +273,6 @@ test "rounds of a second each get past the frames that are gone, on a slow link"
       })
     },
   )
-  rounds = outcome.result else panic("the rounds never ended")
   expect rounds.flat_map(round => round.lost) == [tensiometer.Stretch { first: 0, last: 4 }]
 
   accepted = sequences(rounds.flat_map(round => round.readings))
@@ -305,23 +294,17 @@ data TlsRun { outcomes: List<Text>, next_sequence: u64, requests: Int }
 fn run_over_tls(pairs: Size) -> TlsRun {
   rods = Rods.new([one])
   var requests = 0
-  outcome = with_peers(
-    10m,
-    [test_peers.Server { port: hub_port }],
-    [],
-    (_, received) => {
-      some(:ask_frames(first, count)) = Message.decode(received) else return []
-      received.clear()
+  (outcomes, next_sequence) = beside_hub(
+    (_, received) => answer(edit received, (first, count) => {
       requests += 1
       [send(0, frames(first, count))]
-    },
+    }),
     () => with Hub = TcpHub.new(grants.peer(hub_host, hub_port)) {
       var client = Client.new(rods, 0)
-      outcomes = List.filled_by(pairs, _ => next_pair(edit client))
-      (outcomes, client.next_sequence)
+      described = List.filled_by(pairs, _ => next_pair(edit client))
+      (described, client.next_sequence)
     },
   )
-  (outcomes, next_sequence) = outcome.result else panic("the client never finished")
   TlsRun { outcomes, next_sequence, requests }
 }
 
