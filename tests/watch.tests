@@ -81,6 +81,26 @@ test "a reading more than half of its proof load below zero is a warning" {
     == [(rod.id, :normal, 0), (rod.id, :warning, 1), (rod.id, :normal, 3)]
 }
 
+test "half of the proof load below zero goes by the rounded tension" {
+  Hub.sample(1, -100_001)
+  Hub.sample(1, -100_002)
+  var watch = new_watch(rods: [Rod { ..one, scale: 0.5 }])
+  round = watch.next_round(2)
+  expect round.readings.map(reading => reading.tension) == [-50, -50.001]
+  expect changes(round) == [(1, :normal, 0), (1, :warning, 1)]
+}
+
+test "a gauge that breaks after an overload leaves its rod overloaded, and can't be re-zeroed" {
+  Hub.measure(one, 150)
+  Hub.sample(1, i32.min_value())
+  var watch = new_watch(rods: [one])
+  round = watch.next_round(2)
+  expect sequences(round.overloads) == [0] and sequences(round.readings) == [1]
+  expect changes(round) == [(1, :overloaded, 0)]
+  expect lines(watch.board()) == ["1 overloaded -2147483.648 150.000"]
+  expect watch.rezero(1) fails :not_slack(1, _)
+}
+
 test "a rod is silent from the limit that the watch was given" {
   silence_limit = each(1, 3, 9)
   var watch = Watch.new(Rods.new([one, two]), 0, warning_share: 80, calm_count: 2, silence_limit)

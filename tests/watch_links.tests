@@ -139,6 +139,46 @@ test "a gateway's greeting costs nothing" {
   expect watch.place() == u64(rounds * size)
 }
 
+test "a greeting does stop live_sequence, each time" {
+  take_samples(10_000)
+  with Hub = Link { greeting: 61 } {
+    for _ in 0..2 { expect tensiometer.live_sequence() fails :garbled }
+  }
+}
+
+test "a round gives a loss that earlier replies showed, without asking again" {
+  take_samples(10_000)
+  var watch = new_watch(), link = Link { target: :numbered(span(1, 100)) }
+  expect link.run(edit watch, 1, 4) == Tally { accepted: [0], lost: span(1, 3) }
+  expect link.run(edit watch, 1, 4) == Tally { lost: span(4, 7) }
+  expect link.requests.is_empty() and watch.place() == 8
+}
+
+test "a damaged frame costs three short requests" {
+  take_samples(10_000)
+  var watch = new_watch(), link = Link { target: :numbered([50]) }
+  expect link.run(edit watch, 2, 100) == Tally { accepted: span(0, 49) + span(51, 199), lost: [50] }
+  expect Hub.exchange.calls.filter_map(call => Message.decode(call.args.request)) == [
+    :ask_frames(0, 100),
+    :ask_frames(50, 2),
+    :ask_frames(50, 2),
+    :ask_frames(50, 2),
+    :ask_frames(100, 100),
+  ]
+}
+
+const largest: u64 = 18_446_744_073_709_551_615
+
+test "a stretch crosses the wrap, behind a greeting" with Hub = FakeHub.new(largest - 2) {
+  take_samples(10_000, overload: 3)
+  var watch = new_watch(largest - 2)
+  link = Link { target: :numbered([largest, 0, 1]), greeting: 300 }
+  round = with Hub = take link { watch.next_round(8) }
+  expect round.lost == [Stretch { first: largest, last: 1 }] and sequences(round.overloads) == [3]
+  expect sequences(round.readings) == [largest - 2, largest - 1, 2, 4]
+  expect round.stopped is none and watch.place() == 5
+}
+
 test "small rounds get past a hundred damaged frames, and each ends at its last frame" {
   take_samples(10_000, overload: 110)
   var watch = new_watch(), link = Link { target: :numbered(span(1, 100)) }
@@ -161,6 +201,18 @@ test "frames that the link swallows don't stop a watch for good" {
 
 test "nor does a frame that's a byte short, whether the hub hangs up or a deadline passes" {
   expect_to_lose_only(1, size: each(1, 4, 100), :lost_byte(0), each(LinkError.closed, :canceled))
+}
+
+test "16 swallowed frames stop rounds of four for good, but not rounds of 17" {
+  take_samples(10_000)
+  var link = Link { target: :numbered(span(1, 16)), spoil: :swallowed }
+  var small = new_watch(), large = new_watch()
+  stuck = link.run(edit small, 10, 4)
+  expect stuck.accepted == [0] and stuck.lost.is_empty()
+  expect stuck.stops.map(why => "{why}")
+    == List<Text>.filled(10, "frame 1 didn't arrive, as the hub didn't answer in time")
+
+  expect link.run(edit large, 10, 17).lost == span(1, 16)
 }
 
 test "rounds that are all canceled get past frames that are gone or damaged" {

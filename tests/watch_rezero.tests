@@ -47,6 +47,15 @@ test "the warning share and the proof load are measured from the new zero" {
   expect changes(round) == [(1, :warning, 2), (1, :overloaded, 4)]
 }
 
+test "half of the proof load below zero is measured from the new zero too" {
+  sample([10_000, -40_000, -40_001])
+  var watch = new_watch(rods: [one])
+  _ = watch.next_round(1)
+  _ = watch.rezero(1)
+  round = watch.next_round(2)
+  expect tensions(round.readings) == [-50, -50.001] and changes(round) == [(1, :warning, 2)]
+}
+
 test "a re-zero keeps the scale and the proof load" {
   sample([400, 150_400, 150_401], rod: 3)
   var watch = new_watch(rods: [one, two, Rod { id: 3, offset: 1200, scale: 2.5, proof_load: 375 }])
