@@ -31,7 +31,7 @@ pub type UnwatchableRod = rod.UnwatchableRod
 
 pub type Reading = batch.Reading
 pub type Batch = batch.Batch
-pub type BatchSize = pace.BatchSize
+pub type BatchSize = batch.BatchSize
 pub type Problem = batch.Problem
 pub type Rejection = batch.Rejection
 pub type LinkError = link.LinkError
@@ -240,7 +240,7 @@ pub fn Watch.new(
 pub fn Watch.place(self) -> u64 { @ledger.place }
 
 // Lists the rods by id, without asking the hub.
-pub fn Watch.board(self) -> List<RodStatus> { @board.list(@ledger.position) }
+pub fn Watch.board(self) -> List<RodStatus> { @board.list(@ledger.place_index) }
 
 // Makes the counts of a slack rod's latest reading its offset, and returns that. Each of its frames
 // that's settled from now on is read with it. This doesn't ask the hub, or change the board.
@@ -265,7 +265,7 @@ pub fn Watch.rezero(edit self, id: u16) -> i32 fails RezeroRefusal uses nothing 
   claim if fails { identical(self, old self) }
   claim every other: u16 { other == id or @rods.get(other) == (old @rods).get(other) }
   claim identical(@board, old @board) and identical(@tries, old @tries)
-  claim @place() == (old self).place() and @ledger.position == old @ledger.position
+  claim @place() == (old self).place() and @ledger.place_index == old @ledger.place_index
 
   zeroed = zero.rezero(edit @rods, @listed, id, @board.latest(id)?.counts)
   @ledger.reread(zeroed)
@@ -313,7 +313,7 @@ spec fn is_flawed(answer: Hub.exchange) -> Bool {
 
 // Settles the next `size` frames, or as many as it can.
 pub fn Watch.next_round(edit self, size: BatchSize) -> Round uses Hub, tasks {
-  claim (result.stopped is none) == (@ledger.position >= old @ledger.position + size)
+  claim (result.stopped is none) == (@ledger.place_index >= old @ledger.place_index + size)
   claim every reading in result.readings { reading.tension <= reading.proof_load }
 
   // The round is made from outcomes that run end to end, from the old place to the new one.
@@ -386,7 +386,7 @@ pub fn Watch.next_round(edit self, size: BatchSize) -> Round uses Hub, tasks {
 }
 
 fn Watch.settle(edit self, size: BatchSize) -> Stop? {
-  claim (result is none) == (@ledger.position >= old @ledger.position + size)
+  claim (result is none) == (@ledger.place_index >= old @ledger.place_index + size)
   claim @continues(old self)
   claim every Hub.exchange returned answer { hides_nothing(answer, @ledger, old self) }
   claim every Hub.exchange(request, _) returned answer {
@@ -402,12 +402,12 @@ fn Watch.settle(edit self, size: BatchSize) -> Stop? {
     frames_asked(request) <= max(size, 16) or Hub.exchange called
   }
 
-  end = @ledger.position + size
+  end = @ledger.place_index + size
   @tries.begin_round()
 
   var requests = pace.Pace.new(size)
-  while @ledger.position < end {
-    invariant @continues(old self) and @ledger.position >= old @ledger.position
+  while @ledger.place_index < end {
+    invariant @continues(old self) and @ledger.place_index >= old @ledger.place_index
     invariant every Hub.exchange returned answer { hides_nothing(answer, @ledger, old self) }
     invariant every Hub.exchange(request, _) returned answer {
       Message.decode(request) is some(:ask_frames(first, _))
@@ -416,7 +416,7 @@ fn Watch.settle(edit self, size: BatchSize) -> Stop? {
 
     invariant 4 * requests.least >= size or any Hub.exchange returned answer { is_flawed(answer) }
     invariant requests.is_held_to(max(size, 16)) or Hub.exchange called
-    decreases (end - @ledger.position, @ledger.room(1), @tries.left())
+    decreases (end - @ledger.place_index, @ledger.room(1), @tries.left())
 
     if tasks.is_canceled() { return :cut_off(@place(), :canceled) }
     if @ledger.settle_waiting() {
@@ -424,7 +424,7 @@ fn Watch.settle(edit self, size: BatchSize) -> Stop? {
       continue
     }
 
-    needed = Int(min(end - @ledger.position, @ledger.room(u64.max_value())))
+    needed = Int(min(end - @ledger.place_index, @ledger.room(u64.max_value())))
     if @tries.loss(needed) is some(stretch) {
       @give_up(stretch)
     } else {
@@ -438,7 +438,8 @@ fn Watch.settle(edit self, size: BatchSize) -> Stop? {
 // Loses `size` frames, or those before the next one that has arrived.
 fn Watch.give_up(edit self, size: ledger.StretchSize) {
   proved require @tries.show_lost(@ledger.place, size)
-  claim @continues(old self) and @ledger.position == old @ledger.position + (old @ledger).room(size)
+  claim @continues(old self)
+    and @ledger.place_index == old @ledger.place_index + (old @ledger).room(size)
 
   lost = @ledger.room(size)
   @ledger.lose(size)
@@ -448,7 +449,7 @@ fn Watch.give_up(edit self, size: ledger.StretchSize) {
 // Asks the hub once for the frames at the place, of which the round lacks the first `needed`.
 fn Watch.try_batch(edit self, needed: BatchSize, edit requests: pace.Pace) fails Stop {
   proved require @ledger.room(u64(needed)) == u64(needed) and @tries.has_tries_left()
-  claim @continues(old self) and @ledger.position >= old @ledger.position
+  claim @continues(old self) and @ledger.place_index >= old @ledger.place_index
   claim every Hub.exchange returned answer { hides_nothing(answer, @ledger, old self) }
   claim every Hub.exchange(request, _) returned answer {
     Message.decode(request) is some(:ask_frames(first, _))
@@ -456,7 +457,7 @@ fn Watch.try_batch(edit self, needed: BatchSize, edit requests: pace.Pace) fails
       and loses_nothing(answer, first, @ledger, @rods)
   }
 
-  claim if fails { @ledger.position == old @ledger.position }
+  claim if fails { @ledger.place_index == old @ledger.place_index }
   claim before Hub.exchange(request, reply_size) {
     frames_asked(request) >= old requests.least and reply_size == frames_asked(request) * frame_size
   }
@@ -480,7 +481,7 @@ fn Watch.try_batch(edit self, needed: BatchSize, edit requests: pace.Pace) fails
 
   // Every try gets somewhere, so a round ends.
   claim if succeeds {
-    @ledger.position > old @ledger.position
+    @ledger.place_index > old @ledger.place_index
       or @ledger.room(1) == 0
       or @tries.left() < (old @tries).left()
   }
@@ -524,7 +525,7 @@ fn Watch.salvage(edit self, frames: [Frame?], problems: [Problem]) {
   proved require batch.names_every_overload(problems, frames, @rods)
   proved require batch.names_every_unknown_rod(problems, frames, @rods)
   claim @continues(old self) and identical(@tries, old @tries)
-  claim @ledger.place == old @ledger.place and @ledger.position == old @ledger.position
+  claim @ledger.place == old @ledger.place and @ledger.place_index == old @ledger.place_index
   claim every slot in frames {
     if slot is some(sent) and batch.overload_in(sent, @rods) is some(reading) {
       @ledger.reports(reading) or (old @ledger).holds(reading)

@@ -10,7 +10,7 @@ import tls
 import ./ship
 
 const round_size = 4
-const max_tries = 3
+const most_rounds_behind = 3
 
 // Watches the lashing rods on a gauge hub.
 data Options is cli.Cli {
@@ -46,13 +46,13 @@ fn show_events(round: Round, edit overloaded: Set<u16>) {
 }
 
 fn keep_watch(start: u64, rounds: Size) {
-  var watch = new_watch(start), overloaded = Set<u16>(), times_behind = 0
+  var watch = new_watch(start), overloaded = Set<u16>(), rounds_behind = 0
   for _ in 0..rounds {
     first = watch.place()
     round = watch.next_round(round_size)
     show_events(round, edit overloaded)
     if watch.place() != first {
-      times_behind = 0
+      rounds_behind = 0
       rods = watch.board().map(status => describe_rod(status, overloaded))
       Console.print("{"{first}".pad_start(5)} | {rods.join(" | ")}")
     }
@@ -62,11 +62,11 @@ fn keep_watch(start: u64, rounds: Size) {
 
     // A watch never goes back, so it would miss a restarted hub's overloads until that caught up.
     if stop is :went_back(_, found) {
-      times_behind += 1
-      if times_behind == max_tries {
+      rounds_behind += 1
+      if rounds_behind == most_rounds_behind {
         Console.print("starting a new watch at frame {found}")
         watch = new_watch(found)
-        times_behind = 0
+        rounds_behind = 0
       }
     }
 

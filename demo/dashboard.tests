@@ -129,10 +129,10 @@ test "a rod that was overloaded shows no other level after a new watch starts" {
   expect lines[lines.size - 1].contains("rod 3 150.000 kN  61% overloaded")
 }
 
-type FewTries = Int where 0 <= it <= 5
+type Few = Int where 0 <= it <= 5
 
-// What comes before a sample: a wait, in the dashboard's tries, and then calls that get no answer.
-data Outage { pause: FewTries, lost_calls: FewTries }
+// What comes before a sample: a wait, in the dashboard's rounds, and then calls that get no answer.
+data Outage { pause: Few, lost_calls: Few }
 
 fn sample_after_each(outages: [Outage]) {
   for outage in outages {
@@ -143,8 +143,9 @@ fn sample_after_each(outages: [Outage]) {
 }
 
 test "outages never cost a frame, wherever they fall" (outages: List<Outage>) {
-  enough_tries = outages.sum(outage => outage.pause + outage.lost_calls + 1)
-  (lines, _) = tasks.all(() => printed_by_watch(enough_tries + 2), () => sample_after_each(outages))
+  enough_rounds = outages.sum(outage => outage.pause + outage.lost_calls + 1)
+  (lines, _) =
+    tasks.all(() => printed_by_watch(enough_rounds + 2), () => sample_after_each(outages))
   expect not lines.any(line => line.ends_with("lost") or line.starts_with("starting"))
   expect lines[lines.size - 1] == late(outages.size)
 }

@@ -6,6 +6,9 @@ import ./frame { Frame }
 import ./link { LinkError }
 import ./rod { Kilonewtons, ProofLoad, Rod, Rods }
 
+// A request has 16 bits for its count of frames.
+pub type BatchSize = Int where 1 <= it <= 65_535
+
 // A frame's sample, converted with its rod's calibration.
 pub data Reading {
   rod: u16,

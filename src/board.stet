@@ -137,8 +137,8 @@ pub fn Board.list(self, settled: FrameCount) -> List<RodStatus> {
   })
 }
 
-// Takes in a reading that has just been settled, after `position` other frames.
-pub fn Board.record(edit self, reading: Reading, position: FrameCount) -> LevelChange? {
+// Takes in a reading that has just been settled, after `index` other frames.
+pub fn Board.record(edit self, reading: Reading, index: FrameCount) -> LevelChange? {
   spec rod = reading.rod
   spec was = (old self).level(rod)
   spec is_calm = not is_at_share(reading, old @warning_share) and not is_far_below_zero(reading)
@@ -157,7 +157,7 @@ pub fn Board.record(edit self, reading: Reading, position: FrameCount) -> LevelC
     @calm_run(rod) == if is_calm { run } else { 0 }
   }
 
-  claim @state(rod).latest == reading and @state(rod).heard_at == position + 1
+  claim @state(rod).latest == reading and @state(rod).heard_at == index + 1
   claim @has_noted(reading, result, old self) and @differs_only_in(rod, old self)
 
   before = @state(reading.rod)
@@ -179,7 +179,7 @@ pub fn Board.record(edit self, reading: Reading, position: FrameCount) -> LevelC
     level,
     latest: reading,
     peak: before.peak_with(reading),
-    heard_at: position + 1,
+    heard_at: index + 1,
     calm_readings,
     losses_seen: @losses,
   }

@@ -71,7 +71,7 @@ test "a slack rod's peak is negative" {
 
 test "a rod is silent from the limit after its latest reading, or after the start" {
   var board = new_board()
-  _ = board.record(reading(50), position: 1)
+  _ = board.record(reading(50), index: 1)
   expect board.list(3).map(status => status.is_silent) == [false, false]
   expect board.list(5).map(status => status.is_silent) == [false, true]
   expect board.list(6).map(status => (status.is_silent, status.level))

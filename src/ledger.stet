@@ -44,11 +44,11 @@ spec fn Outcome.last(self) -> u64 {
   if self is :lost(stretch) { stretch.last } else { @first() }
 }
 
-// A frame's position is how far it is past the watch's first, so it never wraps.
-pub data Settled { position: FrameCount, outcome: Outcome }
+// A frame's index is how far it is past the watch's first, so it never wraps.
+pub data Settled { index: FrameCount, outcome: Outcome }
 
-// An overload to report. Its position is negative if it's from before the watch's first frame.
-pub data Alarm { position: i128, overload: Reading }
+// An overload to report. Its index is negative if it's from before the watch's first frame.
+pub data Alarm { index: i128, overload: Reading }
 
 // What a round has settled, in order, and the overloads that it has to report, in any order.
 pub data Page { settled: List<Settled> = [], alarms: Set<Alarm> = Set() }
@@ -82,10 +82,10 @@ pub spec fn Page.keeps(self, sequence: u64, is_sound: Bool) -> Bool {
 }
 
 // A frame that has arrived intact, and so is settled without asking for it again. If frames share a
-// number, a sound one comes first, and then an overload. `twin` is an overload that gave way, or
-// this very frame if it was reported before a re-zero made it sound.
+// number, a sound one comes first, and then an overload. `reported` is the overload that has been
+// reported under that number, as it reads now. It's kept only so that it isn't reported again.
 type Waiting =
-  | sound(reading: Reading, twin: Reading?)
+  | sound(reading: Reading, reported: Reading?)
   | overload(Reading)
   | uncalibrated(Uncalibrated)
 
@@ -99,7 +99,7 @@ spec fn Waiting.sequence(self) -> u64 {
 // The overload that has been reported for this frame's number, as it reads now.
 fn Waiting.reported(self) -> Reading? {
   match self {
-    :sound(_, twin) => twin
+    :sound(_, reported) => reported
     :overload(reading) => reading
     :uncalibrated(_) => none
   }
@@ -117,19 +117,20 @@ fn Waiting.involves(self, rod: u16) -> Bool { @reading()?.rod == rod or @reporte
 
 pub type Ledger {
   pub readonly place: u64,
-  pub readonly position: FrameCount = 0,
+  pub readonly place_index: FrameCount = 0,  // which is how many frames are settled
   waiting: SortedMap<i128, Waiting> = SortedMap.new(),
   page: Page = Page {},
 }
   claim @waiting.is_valid()
   claim every entry in @waiting.entries() {
-    @position <= entry.key <= @position + Int.max_value()
-      and entry.value.sequence() == @place +% u64(entry.key - @position)
+    @place_index <= entry.key <= @place_index + Int.max_value()
+      and entry.value.sequence() == @place +% u64(entry.key - @place_index)
   }
 
   claim every entry in @waiting.entries() {
-    if entry.value is :sound(reading, twin) {
-      reading.tension <= reading.proof_load and (twin is none or twin?.sequence == reading.sequence)
+    if entry.value is :sound(reading, reported) {
+      reading.tension <= reading.proof_load
+        and (reported is none or reported?.sequence == reading.sequence)
     }
   }
 
@@ -183,12 +184,12 @@ pub fn Ledger.new(start: u64) -> Ledger {
 }
 
 // Sequence numbers wrap, so this goes by the shorter way around.
-fn Ledger.position_of(self, sequence: u64) -> i128 { @position + Int.wrap(sequence -% @place) }
+fn Ledger.index_of(self, sequence: u64) -> i128 { @place_index + Int.wrap(sequence -% @place) }
 
 // Keeps sound readings until their turn, apart from those whose frames are already settled.
 pub fn Ledger.keep(edit self, readings: [Reading]) {
   proved require every reading in readings { reading.tension <= reading.proof_load }
-  claim @continues(old self) and @place == old @place and @position == old @position
+  claim @continues(old self) and @place == old @place and @place_index == old @place_index
   claim every reading in readings {
     if is_unsettled(reading.sequence, @place) { @awaits(reading.sequence, is_sound: true) }
   }
@@ -198,17 +199,17 @@ pub fn Ledger.keep(edit self, readings: [Reading]) {
   }
 
   for reading in readings {
-    position = @position_of(reading.sequence)
-    before = @waiting.get(position)
-    if position >= @position and before is not some(:sound(_, _)) {
-      _ = @waiting.put(position, :sound(reading, before?.reported()))
+    index = @index_of(reading.sequence)
+    before = @waiting.get(index)
+    if index >= @place_index and before is not some(:sound(_, _)) {
+      _ = @waiting.put(index, :sound(reading, before?.reported()))
     }
   }
 }
 
 // Takes note of the overloads and uncalibrated frames in a rejected batch.
 pub fn Ledger.note(edit self, problems: [Problem]) {
-  claim @continues(old self) and @place == old @place and @position == old @position
+  claim @continues(old self) and @place == old @place and @place_index == old @place_index
   claim every problem in problems {
     if problem is :overload(reading) { @reports(reading) or (old self).holds(reading) }
   }
@@ -223,9 +224,9 @@ pub fn Ledger.note(edit self, problems: [Problem]) {
     match problem {
       :overload(reading) => @note_overload(reading)
       :unknown_rod(rod, sequence) => {
-        position = @position_of(sequence)
-        if position >= @position and not @waiting.has(position) {
-          _ = @waiting.put(position, :uncalibrated(Uncalibrated { rod, sequence }))
+        index = @index_of(sequence)
+        if index >= @place_index and not @waiting.has(index) {
+          _ = @waiting.put(index, :uncalibrated(Uncalibrated { rod, sequence }))
         }
       }
       :out_of_sequence(_, _) | :damaged(_) | :cut_off(_, _) => {}
@@ -236,7 +237,7 @@ pub fn Ledger.note(edit self, problems: [Problem]) {
 // An overload that's waiting has been reported already. One from before the place always counts as
 // new, since a hub whose numbering went back may have used its number again.
 fn Ledger.note_overload(edit self, overload: Reading) {
-  claim @continues(old self) and @place == old @place and @position == old @position
+  claim @continues(old self) and @place == old @place and @place_index == old @place_index
 
   // An overload is reported unless it's waiting, and one that's waiting isn't reported again.
   claim @reports(overload) or (old self).holds(overload)
@@ -246,24 +247,24 @@ fn Ledger.note_overload(edit self, overload: Reading) {
     if (old self).awaits(sequence, is_sound: false) { @awaits(sequence, is_sound: false) }
   }
 
-  position = @position_of(overload.sequence)
-  if position >= @position {
-    before = @waiting.get(position)
+  index = @index_of(overload.sequence)
+  if index >= @place_index {
+    before = @waiting.get(index)
     if before?.reported() == overload { return }
-    _ = @waiting.put(position, match before {
-      some(:sound(reading, _)) => :sound(reading, twin: overload)
+    _ = @waiting.put(index, match before {
+      some(:sound(reading, _)) => :sound(reading, reported: overload)
       else => :overload(overload)
     })
   }
 
-  @page.alarms.add(Alarm { position, overload })
+  @page.alarms.add(Alarm { index, overload })
 }
 
-// Whether what waits at `position` is what did in `before`, as it reads by `rod`'s calibration. It
+// Whether what waits at `index` is what did in `before`, as it reads by `rod`'s calibration. It
 // will be accepted exactly if it's within its proof load, and otherwise has an alarm or had one.
-spec fn Ledger.has_reread_at(self, position: i128, before: Ledger, rod: Rod) -> Bool {
-  now = @waiting.get(position)
-  was = before.waiting.get(position) else return now is none
+spec fn Ledger.has_reread_at(self, index: i128, before: Ledger, rod: Rod) -> Bool {
+  now = @waiting.get(index)
+  was = before.waiting.get(index) else return now is none
   :sound(stale, _) | :overload(stale) = was else return now == was
   if stale.rod != rod.id and was.reported()?.rod != rod.id { return now == was }
 
@@ -277,13 +278,13 @@ spec fn Ledger.has_reread_at(self, position: i128, before: Ledger, rod: Rod) -> 
 }
 
 pub spec fn Ledger.has_reread(self, before: Ledger, rod: Rod) -> Bool {
-  every position: i128 { @has_reread_at(position, before, rod) }
+  every index: i128 { @has_reread_at(index, before, rod) }
 }
 
 // Whether nothing has been settled since `before`, and no alarm has been dropped.
 spec fn Ledger.stands_at(self, before: Ledger) -> Bool {
   @place == before.place
-    and @position == before.position
+    and @place_index == before.place_index
     and identical(@page.settled, before.page.settled)
     and every alarm in before.page.alarms { @page.alarms.has(alarm) }
 }
@@ -293,77 +294,77 @@ spec fn Ledger.stands_at(self, before: Ledger) -> Bool {
 pub fn Ledger.reread(edit self, rod: Rod) {
   claim @stands_at(old self) and @has_reread(old self, rod)
 
-  positions = @waiting.iter()
-    .filter_map((position, frame) => if frame.involves(rod.id) { position } else { none })
+  indexes =
+    @waiting.iter().filter_map((index, frame) => if frame.involves(rod.id) { index } else { none })
 
   // Those are all of the rod's frames, and each comes once.
-  prove positions == @waiting.entries()
+  prove indexes == @waiting.entries()
     .filter_map(entry => if entry.value.involves(rod.id) { entry.key } else { none })
 
-  prove every position: i128 {
-    positions.has(position) == (@waiting.get(position) is some(frame) and frame.involves(rod.id))
+  prove every index: i128 {
+    indexes.has(index) == (@waiting.get(index) is some(frame) and frame.involves(rod.id))
   }
 
-  prove every j in 0..positions.size {
-    every i in 0..j { positions[i] < positions[j] }
+  prove every j in 0..indexes.size {
+    every i in 0..j { indexes[i] < indexes[j] }
   }
 
-  for at, position in positions {
+  for at, index in indexes {
     invariant @stands_at(old self)
-    invariant every i in 0..at { @has_reread_at(positions[i], old self, rod) }
+    invariant every i in 0..at { @has_reread_at(indexes[i], old self, rod) }
     invariant every other: i128 {
-      positions[..at].has(other) or @waiting.get(other) == (old @waiting).get(other)
+      indexes[..at].has(other) or @waiting.get(other) == (old @waiting).get(other)
     }
 
     spec so_far = self
-    @reread_at(position, rod)
+    @reread_at(index, rod)
     prove every overload: Reading {
       if so_far.reports(overload) { @reports(overload) }
     }
 
-    prove @has_reread_at(position, old self, rod)
+    prove @has_reread_at(index, old self, rod)
   }
 }
 
-fn Ledger.reread_at(edit self, position: i128, rod: Rod) {
+fn Ledger.reread_at(edit self, index: i128, rod: Rod) {
   claim @stands_at(old self)
-  claim if (old @waiting).get(position) is some(was) and was.involves(rod.id) {
-    @has_reread_at(position, old self, rod)
+  claim if (old @waiting).get(index) is some(was) and was.involves(rod.id) {
+    @has_reread_at(index, old self, rod)
   }
 
   claim every other: i128 {
-    other == position or @waiting.get(other) == (old @waiting).get(other)
+    other == index or @waiting.get(other) == (old @waiting).get(other)
   }
 
-  before = @waiting.get(position) else return
+  before = @waiting.get(index) else return
   stale = before.reading() else return
   reading = stale.reread(rod)
   reported = before.reported().map(overload => overload.reread(rod))
   if reading.tension <= reading.proof_load {
-    _ = @waiting.put(position, :sound(reading, twin: reported))
+    _ = @waiting.put(index, :sound(reading, reported))
   } else {
-    _ = @waiting.put(position, :overload(reading))
-    if reported != reading { @page.alarms.add(Alarm { position, overload: reading }) }
+    _ = @waiting.put(index, :overload(reading))
+    if reported != reading { @page.alarms.add(Alarm { index, overload: reading }) }
   }
 }
 
 // How many frames come before the next one that's waiting, up to `most`.
 pub fn Ledger.room(self, most: u64) -> u64 {
   claim result <= most
-  claim every entry in @waiting.entries() { entry.key >= @position + result }
-  claim result == most or any entry in @waiting.entries() { entry.key == @position + result }
+  claim every entry in @waiting.entries() { entry.key >= @place_index + result }
+  claim result == most or any entry in @waiting.entries() { entry.key == @place_index + result }
 
   next = @waiting.first() else return most
-  u64(min(next.key - @position, most))
+  u64(min(next.key - @place_index, most))
 }
 
 // Settles the frame at the place, if it's waiting.
 pub fn Ledger.settle_waiting(edit self) -> Bool {
   claim @continues(old self) and result == ((old self).room(1) == 0)
-  claim @position == old @position + if result { 1 } else { 0 }
+  claim @place_index == old @place_index + if result { 1 } else { 0 }
   claim @place == if result { old @place +% 1 } else { old @place }
 
-  next = @waiting.remove(@position) else return false
+  next = @waiting.remove(@place_index) else return false
   match next {
     :sound(reading, _) => @settle(:accepted(reading), 1)
     :overload(reading) => @settle(:overload(reading), 1)
@@ -377,7 +378,7 @@ pub fn Ledger.accept(edit self, readings: [Reading]) {
   proved require @room(u64(readings.size)) == u64(readings.size)
   proved require every i, reading in readings { reading.sequence == @place +% u64(i) }
   proved require every reading in readings { reading.tension <= reading.proof_load }
-  claim @continues(old self) and @position == old @position + readings.size
+  claim @continues(old self) and @place_index == old @place_index + readings.size
   claim @place == old @place +% u64(readings.size)
   claim every reading in readings { @keeps(reading.sequence, is_sound: true) }
 
@@ -386,7 +387,7 @@ pub fn Ledger.accept(edit self, readings: [Reading]) {
 
 // Loses `size` frames, but stops at one that's waiting, since that did arrive.
 pub fn Ledger.lose(edit self, size: StretchSize) {
-  claim @continues(old self) and @position == old @position + (old self).room(size)
+  claim @continues(old self) and @place_index == old @place_index + (old self).room(size)
   claim @place == old @place +% (old self).room(size) and identical(@page.alarms, old @page.alarms)
 
   lost = @room(size)
@@ -397,20 +398,20 @@ pub fn Ledger.lose(edit self, size: StretchSize) {
 
 fn Ledger.settle(edit self, outcome: Outcome, size: u64) {
   proved require outcome.first() == @place and outcome.last() +% 1 == @place +% size
-  proved require every entry in @waiting.entries() { entry.key >= @position + size }
+  proved require every entry in @waiting.entries() { entry.key >= @place_index + size }
   proved require if outcome is :accepted(reading) { reading.tension <= reading.proof_load }
   claim @continues(old self) and identical(@waiting, old @waiting)
-  claim @position == old @position + size and @place == old @place +% size
+  claim @place_index == old @place_index + size and @place == old @place +% size
 
-  @page.settled.push(Settled { position: @position, outcome })
+  @page.settled.push(Settled { index: @place_index, outcome })
   @place = @place +% size
-  @position = FrameCount.of(@position + size) else panic("no watch settles 2^120 frames")
+  @place_index = FrameCount.of(@place_index + size) else panic("no watch settles 2^120 frames")
 }
 
 // Hands over all that has happened since the last call.
 pub fn Ledger.turn_page(edit self) -> Page {
   claim result.covers((old self).page_start(), @place) and @page_start() == @place
-  claim result.accepts_no_overload() and @place == old @place and @position == old @position
+  claim result.accepts_no_overload() and @place == old @place and @place_index == old @place_index
   claim every overload: Reading {
     result.reports(overload) == (old self).reports(overload)
       and @holds(overload) == (old self).holds(overload)

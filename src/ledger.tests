@@ -8,7 +8,7 @@ fn overload(sequence: u64, tension: Int = 120) -> Problem { :overload(reading(se
 
 fn Page.outcomes(self) -> List<Outcome> { @settled.map(each => each.outcome) }
 
-fn Page.alarm_positions(self) -> List<i128> { @alarms.map(alarm => alarm.position) }
+fn Page.alarm_indexes(self) -> List<i128> { @alarms.map(alarm => alarm.index) }
 
 test "frames that arrive early are settled in their turn, even across the wrap" {
   start = u64.max_value()
@@ -18,7 +18,7 @@ test "frames that arrive early are settled in their turn, even across the wrap" 
 
   ledger.accept([reading(start)])
   expect ledger.settle_waiting() and ledger.settle_waiting() and not ledger.settle_waiting()
-  expect ledger.place == 2 and ledger.position == 3 and ledger.room(10) == 10
+  expect ledger.place == 2 and ledger.place_index == 3 and ledger.room(10) == 10
   expect ledger.turn_page().outcomes() == [
     :accepted(reading(start)),
     :overload(reading(0, 120)),
@@ -29,7 +29,7 @@ test "frames that arrive early are settled in their turn, even across the wrap" 
 test "an overload raises one alarm, however often it arrives before its turn" {
   var ledger = Ledger.new(0)
   ledger.note([overload(3), overload(3)])
-  expect ledger.turn_page().alarm_positions() == [3]
+  expect ledger.turn_page().alarm_indexes() == [3]
   ledger.note([:unknown_rod(9, 3), overload(3)])
   expect ledger.turn_page().alarms.is_empty()
 }
@@ -37,7 +37,7 @@ test "an overload raises one alarm, however often it arrives before its turn" {
 test "another overload with the same number raises its own alarm" {
   var ledger = Ledger.new(0)
   ledger.note([overload(3), overload(3, tension: 130)])
-  expect ledger.turn_page().alarm_positions() == [3, 3]
+  expect ledger.turn_page().alarm_indexes() == [3, 3]
 }
 
 test "an overload that shares a sound frame's number raises one alarm, and costs no reading" {
@@ -46,7 +46,7 @@ test "an overload that shares a sound frame's number raises one alarm, and costs
   if is_sound_first { ledger.keep([reading(0)]) }
   ledger.note([overload(0)])
   if not is_sound_first { ledger.keep([reading(0)]) }
-  expect ledger.turn_page().alarm_positions() == [0]
+  expect ledger.turn_page().alarm_indexes() == [0]
 
   ledger.keep([reading(0, tension: 60)])
   ledger.note([overload(0), :unknown_rod(9, 0)])
@@ -59,7 +59,7 @@ test "a frame from before the place raises an alarm, and is never settled" {
   var ledger = Ledger.new(500)
   ledger.note([overload(2), overload(2), :unknown_rod(9, 3)])
   ledger.keep([reading(499)])
-  expect ledger.turn_page().alarm_positions() == [-498]
+  expect ledger.turn_page().alarm_indexes() == [-498]
   expect ledger.room(10) == 10 and not ledger.settle_waiting()
 }
 
@@ -94,7 +94,7 @@ test "a waiting frame that becomes an overload raises one alarm, and isn't accep
   var ledger = Ledger.new(0)
   ledger.keep([reading(0, 95), reading(1, 96)])
   ledger.reread(zeroed_at(-5))
-  expect ledger.turn_page().alarms.keys() == [Alarm { position: 1, overload: over }]
+  expect ledger.turn_page().alarms.keys() == [Alarm { index: 1, overload: over }]
 
   ledger.note([:overload(over)])
   page = ledger.settle_all()
@@ -133,7 +133,7 @@ test "an overload that gave way to another rod's frame raises no second alarm af
   expect page.alarms.is_empty() and page.outcomes() == [:accepted(other)]
 }
 
-test "a frame that becomes an overload raises an alarm, even if its twin has raised one" {
+test "a frame that becomes an overload raises an alarm, even if another with its number has" {
   var ledger = Ledger.new(0)
   ledger.keep([reading(0, 96)])
   ledger.note([overload(0)])

@@ -3,9 +3,7 @@
 must only panic explicitly
 
 import ./arrival { Arrival }
-
-// A request has 16 bits for its count of frames.
-pub type BatchSize = Int where 1 <= it <= 65_535
+import ./batch { BatchSize }
 
 // README.md's limits: the frames' worth that a link may swallow or put before a reply, and the run
 // of damaged frames that even the smallest round gets past.

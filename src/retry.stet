@@ -3,11 +3,11 @@
 must only panic explicitly
 
 import ./arrival { Arrival }
-import ./batch { Problem }
+import ./batch { BatchSize, Problem }
 import ./frame { Frame, frame_size }
 import ./ledger { StretchSize }
 import ./link { LinkError }
-import ./pace { Ahead, BatchSize }
+import ./pace { Ahead }
 
 // Why a round ended early. Each case begins with the watch's place.
 pub type Stop = cut_off(sequence: u64, cause: LinkError) | went_back(expected: u64, found: u64)

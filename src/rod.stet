@@ -71,7 +71,7 @@ spec fn is_repeat(rods: [Rod], at: Int) -> Bool {
   0 <= at < rods.size and any i in 0..at { rods[i].id == rods[at].id }
 }
 
-// Whether nothing is wrong with any rod that comes before position `at`.
+// Whether nothing is wrong with any rod that comes before index `at`.
 spec fn are_sound_before(rods: [Rod], at: Int) -> Bool {
   at <= rods.size and every i in 0..at { rods[i].can_be_overloaded() and not is_repeat(rods, i) }
 }

@@ -46,13 +46,13 @@ pub fn close(page: Page, edit board: Board, take stopped: Stop?) -> Round {
   claim board.settings() == (old board).settings()
 
   var round = Round { stopped }, raised = 0
-  alarms = page.alarms.keys().sorted_by(alarm => alarm.position)
+  alarms = page.alarms.keys().sorted_by(alarm => alarm.index)
 
   for each in page.settled {
     invariant round.stopped == old stopped and has_raised(board, old board, round.overloads)
     invariant round.overloads == alarms[..raised].map(alarm => alarm.overload)
 
-    while raised < alarms.size and alarms[raised].position <= each.position {
+    while raised < alarms.size and alarms[raised].index <= each.index {
       round.report(alarms[raised].overload, edit board)
       raised += 1
     }
@@ -60,9 +60,9 @@ pub fn close(page: Page, edit board: Board, take stopped: Stop?) -> Round {
     match each.outcome {
       :accepted(reading) => {
         round.readings.push(reading)
-        round.add_change(board.record(reading, each.position))
+        round.add_change(board.record(reading, each.index))
       }
-      :overload(reading) => round.add_change(board.record(reading, each.position))
+      :overload(reading) => round.add_change(board.record(reading, each.index))
       :uncalibrated(frame) => round.uncalibrated.push(frame)
       :lost(stretch) => {
         round.add_loss(stretch)
