@@ -2,7 +2,7 @@
 
 must only panic explicitly
 
-import ./frame { Frame }
+import ./frame { Frame, later_by }
 import ./link { LinkError }
 import ./rod { Kilonewtons, ProofLoad, Rod, Rods }
 
@@ -52,7 +52,7 @@ pub Problem is Shown {
     match self {
       :overload(Reading { rod, sequence, tension, proof_load, .. }) =>
         "rod {rod} reads {tension} kN in frame {sequence}, above its proof load of {proof_load} kN"
-      :out_of_sequence(expected, found) => if not is_ahead(found, expected) {
+      :out_of_sequence(expected, found) => if later_by(found, expected) <= 0 {
         "the sequence went back to frame {found} when frame {expected} was due"
       } else if found -% expected == 1 {
         "frame {expected} is missing"
@@ -65,9 +65,6 @@ pub Problem is Shown {
     }
   }
 }
-
-// Sequence numbers wrap, so this goes by the shorter way around.
-fn is_ahead(found: u64, expected: u64) -> Bool { Int.wrap(found -% expected) > 0 }
 
 // Everything that was wrong with a batch, in the order that it arrived. `resume_at` is the sequence
 // number that follows what arrived.

@@ -12,6 +12,10 @@ const checksum_at = 16
 // One sample from one rod's strain gauge.
 pub data Frame { rod: u16, sequence: u64, counts: i32 }
 
+// How many frames `sequence` is later than `other`, which is negative if it's earlier. Sequence
+// numbers wrap, so this goes by the shorter way around.
+pub fn later_by(sequence: u64, other: u64) -> Int { Int.wrap(sequence -% other) }
+
 // Whether `bytes` is `frame` as README.md lays it out. This shares no constant with the code.
 spec fn is_laid_out(bytes: [u8], frame: Frame) -> Bool {
   bytes.size == 20

@@ -35,3 +35,12 @@ test "any two flipped bits are caught" {
     }
   }
 }
+
+test later_by {
+  7, 5                         => 2
+  5, 7                         => -2
+  1, u64.max_value()           => 2
+  u64.max_value(), 1           => -2
+  9_223_372_036_854_775_807, 0 => Int.max_value()
+  9_223_372_036_854_775_808, 0 => Int.min_value()
+}

@@ -6,6 +6,7 @@ must only panic explicitly
 import sorted { SortedMap }
 import ./batch { Problem, Reading }
 import ./board { FrameCount }
+import ./frame { later_by }
 import ./rod { Rod }
 
 // A frame from a rod that isn't listed.
@@ -183,8 +184,7 @@ pub fn Ledger.new(start: u64) -> Ledger {
   Ledger { place: start }
 }
 
-// Sequence numbers wrap, so this goes by the shorter way around.
-fn Ledger.index_of(self, sequence: u64) -> i128 { @place_index + Int.wrap(sequence -% @place) }
+fn Ledger.index_of(self, sequence: u64) -> i128 { @place_index + later_by(sequence, @place) }
 
 // Keeps sound readings until their turn, apart from those whose frames are already settled.
 pub fn Ledger.keep(edit self, readings: [Reading]) {

@@ -4,7 +4,7 @@ must only panic explicitly
 
 import ./arrival { Arrival }
 import ./batch { BatchSize, Problem }
-import ./frame { Frame, frame_size }
+import ./frame { Frame, frame_size, later_by }
 import ./ledger { StretchSize }
 import ./link { LinkError }
 import ./pace { Ahead }
@@ -202,10 +202,11 @@ fn find(frames: [Frame?], place: u64) -> Finding {
   claim (result is :intact) == any slot in frames { slot?.sequence == place }
   claim if result is :missed(size) { lacks(frames, place, size) }
 
-  // The numbers wrap, so this is an earlier frame only if there's no other.
-  nearest =
-    frames.filter_map(slot => slot.map(frame => frame.sequence -% place)).min() else return :nothing
-  if nearest == 0 { return :intact }
-  if Int.wrap(nearest) < 0 { return :only_earlier(place +% nearest) }
-  :missed(nearest)
+  // The first frame of a sound reply decides it, so the rest needn't be looked at.
+  if frames.any(slot => slot?.sequence == place) { return :intact }
+
+  distances = frames.filter_map(slot => slot.map(frame => later_by(frame.sequence, place)))
+  if distances.filter(distance => distance > 0).min() is some(next) { return :missed(u64(next)) }
+  earliest = distances.min() else return :nothing
+  :only_earlier(place +% u64.wrap(earliest))
 }

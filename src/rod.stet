@@ -42,6 +42,12 @@ pub fn Rod.tension(self, counts: i32) -> Kilonewtons {
   Kilonewtons.units(strain * whole + (strain * fraction).ceil_div(micronewtons_per_newton))
 }
 
+// What the gauge's largest count reads.
+fn Rod.highest_tension(self) -> Kilonewtons { @tension(i32.max_value()) }
+
+// Whether the rod can ever show an overload.
+internal fn Rod.is_watchable(self) -> Bool { @highest_tension() > @proof_load }
+
 pub proof fn a_larger_count_is_never_less_tension(rod: Rod, smaller: i32, larger: i32) {
   require smaller <= larger
   claim rod.tension(smaller) <= rod.tension(larger)
@@ -118,8 +124,8 @@ pub fn Rods.new(rods: [Rod]) -> Rods fails DuplicateRod | UnwatchableRod {
 
     if by_id.has(rod.id) { fail DuplicateRod { id: rod.id } }
 
-    highest_tension = rod.tension(i32.max_value())
-    if highest_tension <= rod.proof_load {
+    if not rod.is_watchable() {
+      highest_tension = rod.highest_tension()
       fail UnwatchableRod { id: rod.id, highest_tension, proof_load: rod.proof_load }
     }
 

@@ -75,7 +75,7 @@ pub fn rezero(edit rods: Rods, listed: Rods, id: u16, latest: i32?) -> Rod fails
   if not is_slack(original, counts) { fail :not_slack(id, original.tension(counts)) }
 
   zeroed = Rod { ..original, offset: counts }
-  if zeroed.tension(i32.max_value()) <= zeroed.proof_load { fail :unwatchable(id) }
+  if not zeroed.is_watchable() { fail :unwatchable(id) }
   rods.recalibrate(zeroed)
   zeroed
 }
