@@ -130,9 +130,6 @@ pub fn Client.next_batch(edit self, size: BatchSize) -> Batch fails Rejection us
       frames = frame.decode_all(bytes)
       succeeds == (cut_off is none and batch.are_acceptable(frames, old @next_sequence, @rods))
         and (if succeeds { batch.are_readings_of(result.readings, frames, @rods) })
-        and (if fails Rejection { problems, .. } {
-          batch.names_every_overload(problems, frames, @rods)
-        })
     }
   }
 

@@ -49,10 +49,6 @@ pub fn unpack(reply: Reply) -> Arrival {
   }
 
   // No frame is overlooked, and none is made up.
-  claim every slot in frame.decode_all(reply.bytes) {
-    if slot is not none { result.frames.has(slot) }
-  }
-
   claim has_every_intact_frame(result.frames, reply.bytes)
   claim has_only_intact_frames(result.frames, reply.bytes)
 

@@ -77,11 +77,6 @@ pub Rejection is Shown {
 }
 
 pub fn Rejection.overloads(self) -> List<Reading> {
-  claim every problem in @problems {
-    if problem is :overload(reading) { result.has(reading) }
-  }
-
-  claim every reading in result { @problems.has(:overload(reading)) }
   claim result.map(reading => Problem.overload(reading))
     == @problems.filter(problem => problem is :overload(_))
 

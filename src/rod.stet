@@ -86,7 +86,6 @@ spec fn are_sound_before(rods: [Rod], at: Int) -> Bool {
 // that no count could overload, since it would always look healthy.
 pub fn Rods.new(rods: [Rod]) -> Rods fails DuplicateRod | UnwatchableRod {
   claim succeeds == are_sound_before(rods, rods.size)
-  claim if fails DuplicateRod { id } { rods.count(rod => rod.id == id) >= 2 }
   claim if fails DuplicateRod { id } {
     any at, rod in rods {
       are_sound_before(rods, at) and is_repeat(rods, at) and rod.id == id
