@@ -8,12 +8,14 @@ import grants
 import net
 import tasks
 import ./src/arrival
+import ./src/attempt { Attempt, lacks }
 import ./src/batch
 import ./src/board
 import ./src/frame
 import ./src/ledger
 import ./src/link
 import ./src/message
+import ./src/misses
 import ./src/pace
 import ./src/retry
 import ./src/rod
@@ -184,7 +186,8 @@ pub type Watch {
   listed: Rods,  // as they were given
   rods: Rods,    // with the offsets that they have now
   ledger: ledger.Ledger,
-  tries: retry.Tries,
+  misses: misses.Misses,
+  ahead: pace.Ahead,
   board: board.Board,
 }
   claim every pub method {
@@ -192,7 +195,7 @@ pub type Watch {
   }
 
   // What's held against the frames at the place is true of those very frames.
-  claim @tries.are_at(@ledger.place)
+  claim @misses.are_at(@ledger.place)
 
   // However often a rod is re-zeroed, its zero stays near the one that it was listed with.
   claim zero.stay_near(@rods, @listed)
@@ -229,7 +232,8 @@ pub fn Watch.new(
     listed: rods,
     rods,
     ledger: ledger.Ledger.new(start),
-    tries: retry.Tries.new(),
+    misses: misses.Misses.new(),
+    ahead: pace.Ahead {},
   }
 }
 
@@ -261,7 +265,7 @@ pub fn Watch.rezero(edit self, id: u16) -> i32 fails RezeroRefusal uses nothing 
   // What it leaves alone.
   claim if fails { identical(self, old self) }
   claim every other: u16 { other == id or @rods.get(other) == (old @rods).get(other) }
-  claim identical(@board, old @board) and identical(@tries, old @tries)
+  claim identical(@board, old @board) and identical(@misses, old @misses) and @ahead == old @ahead
   claim @place() == (old self).place() and @ledger.place_index == old @ledger.place_index
 
   zeroed = zero.rezero(edit @rods, @listed, id, @board.latest(id)?.counts)
@@ -306,6 +310,12 @@ spec fn is_flawed(answer: Hub.exchange) -> Bool {
   } else {
     answer is :malformed
   }
+}
+
+// An upper limit on the tries that are left for the frame at the place. The reach only grows
+// between one miss and the next.
+spec fn Watch.tries_left(self, retries: retry.Retries) -> Int {
+  max(3 - @misses.count(), 0) * 65_535 + (65_535 - @ahead.reach) + retries.left(@ledger.place)
 }
 
 // Settles the next `size` frames, or as many as it can.
@@ -400,9 +410,7 @@ fn Watch.settle(edit self, size: BatchSize) -> Stop? {
   }
 
   end = @ledger.place_index + size
-  @tries.begin_round()
-
-  var requests = pace.Pace.new(size)
+  var requests = pace.Pace.new(size), retries = retry.Retries.new()
   while @ledger.place_index < end {
     invariant @continues(old self) and @ledger.place_index >= old @ledger.place_index
     invariant every Hub.exchange returned answer { hides_nothing(answer, @ledger, old self) }
@@ -413,19 +421,19 @@ fn Watch.settle(edit self, size: BatchSize) -> Stop? {
 
     invariant 4 * requests.least >= size or any Hub.exchange returned answer { is_flawed(answer) }
     invariant requests.is_held_to(max(size, 16)) or Hub.exchange called
-    decreases (end - @ledger.place_index, @ledger.room(1), @tries.left())
+    decreases (end - @ledger.place_index, @ledger.room(1), @tries_left(retries))
 
     if tasks.is_canceled() { return :cut_off(@place(), :canceled) }
     if @ledger.settle_waiting() {
-      @tries.move_on(1)
+      @misses.move_on(1)
       continue
     }
 
     needed = Int(min(end - @ledger.place_index, @ledger.room(u64.max_value())))
-    if @tries.loss(needed) is some(stretch) {
+    if @misses.loss(needed) is some(stretch) {
       @give_up(stretch)
     } else {
-      @try_batch(needed, edit requests) catch stop { return stop }
+      @try_batch(needed, edit requests, edit retries) catch stop { return stop }
     }
   }
 
@@ -434,18 +442,24 @@ fn Watch.settle(edit self, size: BatchSize) -> Stop? {
 
 // Loses `size` frames, or those before the next one that has arrived.
 fn Watch.give_up(edit self, size: ledger.StretchSize) {
-  proved require @tries.show_lost(@ledger.place, size)
+  proved require @misses.show_lost(@ledger.place, size)
   claim @continues(old self)
     and @ledger.place_index == old @ledger.place_index + (old @ledger).room(size)
 
   lost = @ledger.room(size)
   @ledger.lose(size)
-  @tries.move_on(lost)
+  @misses.move_on(lost)
+  @ahead.after_loss()
 }
 
 // Asks the hub once for the frames at the place, of which the round lacks the first `needed`.
-fn Watch.try_batch(edit self, needed: BatchSize, edit requests: pace.Pace) fails Stop {
-  proved require @ledger.room(u64(needed)) == u64(needed) and @tries.has_tries_left()
+fn Watch.try_batch(
+  edit self,
+  needed: BatchSize,
+  edit requests: pace.Pace,
+  edit retries: retry.Retries,
+) fails Stop {
+  proved require @ledger.room(u64(needed)) == u64(needed) and @misses.are_too_few()
   claim @continues(old self) and @ledger.place_index >= old @ledger.place_index
   claim every Hub.exchange returned answer { hides_nothing(answer, @ledger, old self) }
   claim every Hub.exchange(request, _) returned answer {
@@ -461,7 +475,7 @@ fn Watch.try_batch(edit self, needed: BatchSize, edit requests: pace.Pace) fails
 
   claim Hub.exchange.calls.size == 1
   claim before Hub.exchange(request, _) {
-    frames_asked(request) == (old requests).size(needed, old @tries.ahead)
+    frames_asked(request) == (old requests).size(needed, old @ahead)
   }
 
   claim requests.least == old requests.least
@@ -469,10 +483,10 @@ fn Watch.try_batch(edit self, needed: BatchSize, edit requests: pace.Pace) fails
 
   // A reply counts against the frame at the place exactly if it has a later one, however it ended.
   claim every Hub.exchange returned answer {
-    if answer is :ok(reply) and retry.lacks(arrival.unpack(reply).frames, old @ledger.place, 1) {
-      @tries.miss_count() == (old @tries).miss_count() + 1
+    if answer is :ok(reply) and lacks(arrival.unpack(reply).frames, old @ledger.place, 1) {
+      @misses.count() == (old @misses).count() + 1
     } else {
-      @tries.miss_count() <= (old @tries).miss_count()
+      @misses.count() <= (old @misses).count()
     }
   }
 
@@ -480,13 +494,17 @@ fn Watch.try_batch(edit self, needed: BatchSize, edit requests: pace.Pace) fails
   claim if succeeds {
     @ledger.place_index > old @ledger.place_index
       or @ledger.room(1) == 0
-      or @tries.left() < (old @tries).left()
+      or @tries_left(retries) < (old self).tries_left(old retries)
   }
 
   place = @place()
-  asked = requests.size(needed, @tries.ahead)
+  asked = requests.size(needed, @ahead)
   reply = ask(:ask_frames(place, u16(asked)), asked * frame_size)
   arrived = arrival.unpack(reply)
+  tried = Attempt { first: place, asked, received: reply.bytes.size, arrived }
+  finding = tried.finding()
+  @misses.after(tried, finding)
+  can_reach_further = @ahead.after(tried, finding, requests)
 
   accepted = batch.judge(arrived.frames, arrived.cut_off, place, @rods) catch rejection {
     // The connection may be partway through a frame, or have more of this reply still to come.
@@ -495,9 +513,8 @@ fn Watch.try_batch(edit self, needed: BatchSize, edit requests: pace.Pace) fails
     @salvage(arrived.frames, rejection.problems)
     prove hides_nothing(:ok(reply), @ledger, old self)
     prove loses_nothing(:ok(reply), place, @ledger, @rods)
-    step = @tries.after(arrived, place, asked, reply.bytes.size, requests.longest)
     if tasks.is_canceled() or arrived.cut_off == :canceled { fail :cut_off(place, :canceled) }
-    if step is :stop(why) { fail why }
+    if retries.after(tried, finding, can_reach_further) is some(why) { fail why }
     return
   }
 
@@ -513,7 +530,6 @@ fn Watch.try_batch(edit self, needed: BatchSize, edit requests: pace.Pace) fails
 
   prove hides_nothing(:ok(reply), @ledger, old self)
   prove loses_nothing(:ok(reply), place, @ledger, @rods)
-  @tries = retry.Tries.new()
   requests.after(arrived, asked, is_whole: true)
 }
 
@@ -521,7 +537,7 @@ fn Watch.try_batch(edit self, needed: BatchSize, edit requests: pace.Pace) fails
 fn Watch.salvage(edit self, frames: [Frame?], problems: [Problem]) {
   proved require batch.names_every_overload(problems, frames, @rods)
   proved require batch.names_every_unknown_rod(problems, frames, @rods)
-  claim @continues(old self) and identical(@tries, old @tries)
+  claim @continues(old self) and identical(@misses, old @misses) and @ahead == old @ahead
   claim @ledger.place == old @ledger.place and @ledger.place_index == old @ledger.place_index
   claim every slot in frames {
     if slot is some(sent) and batch.overload_in(sent, @rods) is some(reading) {

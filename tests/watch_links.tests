@@ -130,6 +130,21 @@ test "a damaged frame isn't lost until the hub has a later one" {
   expect link.run(edit watch, 1, 2) == Tally { accepted: [2], lost: [1] } and watch.place() == 3
 }
 
+test "a damaged frame with nothing after it gets three tries in each round" {
+  take_samples(1)
+  var watch = new_watch(), link = Link { target: :numbered([0]) }
+  for _ in 0..3 {
+    expect link.run(edit watch, 1, 4).stops == [:cut_off(0, :timed_out)] and link.requests.size == 3
+  }
+}
+
+test "the room that stray bytes call for carries over to the next frame and round" {
+  take_samples(100)
+  var watch = new_watch(), link = Link { stray_bytes: 60 }
+  expect link.run(edit watch, 1, 1).accepted == [0] and link.requests == [1, 2, 4]
+  expect link.run(edit watch, 1, 1).accepted == [1] and link.requests == [7]
+}
+
 test "a gateway's greeting costs nothing" {
   (rounds, size) = each((40, 1), (10, 4), (1, 100))
   take_samples(10_000, overload: 6)
