@@ -1,0 +1,50 @@
+// The port to a hub, and the requests that are made through it.
+
+part of tensiometer
+
+// Carries bytes to and from one gauge hub. A program provides a TcpHub, and a test a FakeHub.
+pub port Hub {
+  // Connects if need be, sends `request`, and reads a reply of `reply_size` bytes. A provider sets
+  // its own time limit, since that depends on how often its hub takes samples.
+  exchange(request: [u8], reply_size: Size) within forever -> Reply
+    guarded claim if result is :ok(reply) {
+      reply.bytes.size <= reply_size
+        and (reply.bytes.size == reply_size or reply.cut_off is not none)
+    }
+
+  // Drops the connection, and whatever is unread on it.
+  hang_up()
+}
+
+// Asks the hub for the sequence number of its next sample. A client that starts there reads live.
+pub fn live_sequence() -> u64 fails LinkError uses Hub {
+  claim before Hub.exchange(request, reply_size) {
+    Message.decode(request) == :ask_position and reply_size == message_size
+  }
+
+  claim Hub.exchange.calls.size == 1
+  claim every Hub.exchange returned answer {
+    if answer is :ok(reply) and Message.decode(reply.bytes) is some(:position(next)) {
+      succeeds and result == next
+    } else {
+      fails
+    }
+  }
+
+  claim fails == (Hub.hang_up called)
+
+  reply = ask(:ask_position, message_size)
+  if Message.decode(reply.bytes) is some(:position(next)) { return next }
+
+  Hub.hang_up()
+  fail reply.cut_off else LinkError.garbled
+}
+
+fn ask(request: Message, reply_size: Size) -> Reply {
+  match Hub.exchange(request.encode(), reply_size) {
+    :ok(reply) => reply
+    :timed_out => Reply { bytes: [], cut_off: :timed_out }
+    :canceled => Reply { bytes: [], cut_off: :canceled }
+    :malformed => Reply { bytes: [], cut_off: :garbled }
+  }
+}
