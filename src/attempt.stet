@@ -43,7 +43,13 @@ pub fn Attempt.finding(self) -> Finding {
   if @arrived.frames.any(slot => slot?.sequence == @first) { return :intact }
 
   var next: StretchSize? = none, earliest = 0
-  for slot in @arrived.frames {
+  for at, slot in @arrived.frames {
+    invariant (next is none and earliest == 0) == @arrived.frames[..at].all(seen => seen is none)
+    invariant (next is not none) == lacks(@arrived.frames[..at], @first, 1)
+    invariant if next is some(size) {
+      size < 1 << 63 and lacks(@arrived.frames[..at], @first, size)
+    }
+
     frame = slot else continue
     distance = later_by(frame.sequence, @first)
     if distance > 0 { next = min(u64(distance), next else u64.max_value()) }

@@ -96,18 +96,12 @@ pub fn Client.next_batch(edit self, size: BatchSize) -> Batch fails Rejection us
     }
   }
 
-  reply = ask(:ask_frames(@next_sequence, u16(size)), size * frame_size)
-  arrived = arrival.unpack(reply)
-
-  // A reply that's neither cut off nor shifted has exactly the frames that were asked for.
-  prove if arrived.cut_off is none { arrived.frames.size == size }
-
-  accepted = batch.judge(arrived.frames, arrived.cut_off, @next_sequence, @rods) catch rejection {
-    // The connection may be partway through a frame, or have more of this reply still to come.
-    if rejection.is_worth_retrying() { Hub.hang_up() }
-    fail rejection
+  (_, verdict) = ask_for_batch(@next_sequence, size, @rods)
+  match take verdict {
+    :accepted(accepted) => {
+      @next_sequence = @next_sequence +% u64(size)
+      accepted
+    }
+    :rejected(rejection) => fail rejection
   }
-
-  @next_sequence = @next_sequence +% u64(size)
-  accepted
 }

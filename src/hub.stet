@@ -40,6 +40,32 @@ pub fn live_sequence() -> u64 fails LinkError uses Hub {
   fail reply.cut_off else LinkError.garbled
 }
 
+type Verdict = accepted(Batch) | rejected(Rejection)
+
+// Whether every frame came intact and in order, whatever the rods read.
+fn Verdict.is_whole(self) -> Bool {
+  self is not :rejected(rejection) or not rejection.is_worth_retrying()
+}
+
+// Asks the hub once for `size` frames from `first`, and judges what arrives.
+fn ask_for_batch(first: u64, size: BatchSize, rods: Rods) -> (Attempt, Verdict) {
+  // A reply that's neither cut off nor shifted has exactly the frames that were asked for.
+  claim if result.0.arrived.cut_off is none { result.0.arrived.frames.size == size }
+
+  reply = ask(:ask_frames(first, u16(size)), size * frame_size)
+  arrived = arrival.unpack(reply)
+
+  verdict = {
+    Verdict.accepted(batch.judge(arrived.frames, arrived.cut_off, first, rods))
+  } catch rejection {
+    Verdict.rejected(rejection)
+  }
+
+  // The connection may be partway through a frame, or have more of this reply still to come.
+  if not verdict.is_whole() { Hub.hang_up() }
+  (Attempt { first, asked: size, received: reply.bytes.size, arrived }, verdict)
+}
+
 fn ask(request: Message, reply_size: Size) -> Reply {
   match Hub.exchange(request.encode(), reply_size) {
     :ok(reply) => reply

@@ -74,6 +74,7 @@ fn Pace.first_reach(self) -> BatchSize { max(@round_size, short_request) }
 
 // Takes in the reply to a request for `asked` frames, and whether it had them all in order.
 pub fn Pace.after(edit self, arrived: Arrival, asked: BatchSize, is_whole: Bool) {
+  proved require not is_whole or is_flawless(arrived)
   claim @least == if is_flawless(arrived) { old @least } else { 2 }
 
   @most = if is_whole { min(2 * asked, 65_535) } else { max(asked / 2, 1) }
@@ -81,7 +82,7 @@ pub fn Pace.after(edit self, arrived: Arrival, asked: BatchSize, is_whole: Bool)
 
   // A link that spoils frames can leave many small gaps, and long requests for each would be slow.
   // But a reply counts against a frame only if it has a later one too.
-  if shows_a_flaw(arrived) { @least = 2 }
+  if not is_whole and shows_a_flaw(arrived) { @least = 2 }
 }
 
 fn shows_a_flaw(arrived: Arrival) -> Bool {

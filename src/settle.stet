@@ -137,39 +137,51 @@ fn Watch.try_batch(
   }
 
   place = @place()
-  asked = requests.size(needed, @ahead)
-  reply = ask(:ask_frames(place, u16(asked)), asked * frame_size)
-  arrived = arrival.unpack(reply)
-  tried = Attempt { first: place, asked, received: reply.bytes.size, arrived }
+  (tried, verdict) = ask_for_batch(place, requests.size(needed, @ahead), @rods)
   finding = tried.finding()
   @misses.after(tried, finding)
+  requests.after(tried.arrived, tried.asked, verdict.is_whole())
   can_reach_further = @ahead.after(tried, finding, requests)
 
-  accepted = batch.judge(arrived.frames, arrived.cut_off, place, @rods) catch rejection {
-    // The connection may be partway through a frame, or have more of this reply still to come.
-    if rejection.is_worth_retrying() { Hub.hang_up() }
-    requests.after(arrived, asked, is_whole: not rejection.is_worth_retrying())
-    @salvage(arrived.frames, rejection.problems)
-    prove hides_nothing(:ok(reply), @ledger, old self)
-    prove loses_nothing(:ok(reply), place, @ledger, @rods)
-    if tasks.is_canceled() or arrived.cut_off == :canceled { fail :cut_off(place, :canceled) }
-    if retries.after(tried, finding, can_reach_further) is some(why) { fail why }
-    return
+  match verdict {
+    :accepted(accepted) => {
+      @accept(accepted, due: min(tried.asked, needed))
+      prove every slot in tried.arrived.frames {
+        slot is some(sent)
+          and batch.is_sound(sent, @rods)
+          and @ledger.keeps(sent.sequence, is_sound: true)
+      }
+
+      prove every Hub.exchange returned answer { loses_nothing(answer, place, @ledger, @rods) }
+    }
+    :rejected(rejection) => {
+      @salvage(tried.arrived.frames, rejection.problems)
+      prove every Hub.exchange returned answer { loses_nothing(answer, place, @ledger, @rods) }
+      if tasks.is_canceled() or tried.arrived.cut_off == :canceled {
+        fail :cut_off(place, :canceled)
+      }
+
+      if retries.after(tried, finding, can_reach_further) is some(why) { fail why }
+    }
+  }
+}
+
+// Takes an accepted batch into the ledger, and settles its first `due` frames at once. `salvage`
+// would have each of them wait its turn first, which takes nearly three times as long, and would
+// leave them for the next round if the task has just been canceled.
+fn Watch.accept(edit self, accepted: Batch, due: BatchSize) {
+  proved require due <= accepted.readings.size and @ledger.room(u64(due)) == u64(due)
+  proved require every i, reading in accepted.readings {
+    reading.sequence == @ledger.place +% u64(i)
   }
 
-  due = min(asked, needed)
+  proved require @misses.count() == 0
+  claim @continues(old self) and identical(@misses, old @misses) and @ahead == old @ahead
+  claim @ledger.place_index == old @ledger.place_index + due
+  claim every reading in accepted.readings { @ledger.keeps(reading.sequence, is_sound: true) }
+
   @ledger.accept(accepted.readings[..due])
   @ledger.keep(accepted.readings[due..])
-  prove every reading in accepted.readings { @ledger.keeps(reading.sequence, is_sound: true) }
-  prove every slot in arrived.frames {
-    slot is some(sent)
-      and batch.is_sound(sent, @rods)
-      and @ledger.keeps(sent.sequence, is_sound: true)
-  }
-
-  prove hides_nothing(:ok(reply), @ledger, old self)
-  prove loses_nothing(:ok(reply), place, @ledger, @rods)
-  requests.after(arrived, asked, is_whole: true)
 }
 
 // Takes every intact frame of a rejected batch into the ledger.
