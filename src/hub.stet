@@ -51,6 +51,11 @@ fn Verdict.is_whole(self) -> Bool {
 fn ask_for_batch(first: u64, size: BatchSize, rods: Rods) -> (Attempt, Verdict) {
   // A reply that's neither cut off nor shifted has exactly the frames that were asked for.
   claim if result.0.arrived.cut_off is none { result.0.arrived.frames.size == size }
+  claim every Hub.exchange returned answer {
+    if answer is :ok(Reply { bytes, .. }) {
+      arrival.has_every_intact_frame(result.0.arrived.frames, bytes)
+    }
+  }
 
   reply = ask(:ask_frames(first, u16(size)), size * frame_size)
   arrived = arrival.unpack(reply)

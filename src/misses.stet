@@ -50,6 +50,7 @@ pub fn Misses.after(edit self, attempt: Attempt, finding: Finding) {
 
   claim if (old self).are_at(attempt.first) { @are_at(attempt.first) }
   claim if lacks(frames, attempt.first, 1) { @all.size == old @all.size + 1 }
+  claim if finding is :intact { @all.is_empty() }
 
   // A reply with no intact frame is never held against one.
   claim if frames.all(slot => slot is none) { identical(@all, old @all) }

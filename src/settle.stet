@@ -139,6 +139,12 @@ fn Watch.try_batch(
   place = @place()
   (tried, verdict) = ask_for_batch(place, requests.size(needed, @ahead), @rods)
   finding = tried.finding()
+
+  // This keeps the proof that an accepted batch leaves no misses quick.
+  prove if verdict is :accepted(_) {
+    tried.arrived.frames[0]?.sequence == place and finding is :intact
+  }
+
   @misses.after(tried, finding)
   requests.after(tried.arrived, tried.asked, verdict.is_whole())
   can_reach_further = @ahead.after(tried, finding, requests)
@@ -156,6 +162,12 @@ fn Watch.try_batch(
     }
     :rejected(rejection) => {
       @salvage(tried.arrived.frames, rejection.problems)
+      prove every slot in tried.arrived.frames {
+        if slot is some(sent) and ledger.is_unsettled(sent.sequence, place) {
+          @ledger.keeps(sent.sequence, batch.is_sound(sent, @rods))
+        }
+      }
+
       prove every Hub.exchange returned answer { loses_nothing(answer, place, @ledger, @rods) }
       if tasks.is_canceled() or tried.arrived.cut_off == :canceled {
         fail :cut_off(place, :canceled)
