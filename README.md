@@ -1,23 +1,18 @@
 # tensiometer
-A Stet package that reads the tension in container lashing rods from a gauge hub. It decodes the hub's frames, converts their counts with each rod's calibration, and hands back whole batches. A batch with a gap, a damaged frame or a reading above a rod's proof load is rejected, with every reason. A watch builds on that: it retries for you, gets past overloads and lost frames, and warns before a rod is overloaded.
+This Stet package is for programs that watch a ship's container lashing rods. It reads each rod's strain gauge through a gauge hub, converts the counts to kilonewtons, and tells you when a rod's tension nears or passes its proof load.
 
-## Try the demo
-demo/ has a small dashboard and a simulated hub, on a ship that rolls into a warning and then an overload within ten seconds. The dashboard uses a watch, and shows each rod's level and silence, and any lost frames.
+The hub sends each sample as a numbered frame. Most programs read those with a **watch**, which retries for you, gets past overloads and lost frames, and warns before a rod is overloaded. A **client** is simpler: it gives you a whole batch of readings, or else every reason why it rejected the batch.
 
-    stet build demo/simulator.stet -o tmp/simulator
-    stet build demo/dashboard.stet -o tmp/dashboard
-    tmp/simulator --stop-after 30s &
-    sleep 1
-    tmp/dashboard --hub 127.0.0.1:7411 --from 0
+Start with the example below, and read the warnings in bold before you rely on a watch. The last two sections say what's proved, and what's only tested.
 
-## Use it
-Add the package with `stet add DIR ship/tensiometer`, and put `may use network, tasks` below its entry in package.stet. It can reach only the hub that you give it. This program also needs `may connect to 127.0.0.1:7411` in its own limits, and works with the simulator.
+## Keep a watch
+Make a program with `stet new DIR tool empty`, and run `stet add PATH ship/tensiometer` there, with the path of this folder. In its package.stet, put `may use network, tasks` below the package's entry, and `may connect to 127.0.0.1:7411` below `limits`, both indented. The package can reach only the hub that you give it. Then put this in src/main.stet:
 
 ```stet
 import grants
 import tasks
 import tls
-import ship/tensiometer { Client, Hub, Problem, Rod, Rods, TcpHub, Watch }
+import ship/tensiometer { Hub, Problem, Rod, Rods, TcpHub, Watch }
 
 // The scale is in newtons a count, and the proof load is in kilonewtons.
 const lashings: List<Rod> = [
@@ -27,10 +22,11 @@ const lashings: List<Rod> = [
   Rod { id: 4, offset: 0, scale: 1.262, proof_load: 245 },
 ]
 
-fn keep_watch(start: u64) {
+// A real program would start at tensiometer.live_sequence(), and go on for the whole voyage.
+fn keep_watch() {
   rods = Rods.new(lashings)
-  var watch = Watch.new(rods, start, warning_share: 80, calm_count: 8, silence_limit: 12)
-  loop {
+  var watch = Watch.new(rods, start: 0, warning_share: 80, calm_count: 8, silence_limit: 12)
+  while watch.place() < 84 {
     round = watch.next_round(4)
     for reading in round.overloads { Console.print("{Problem.overload(reading)}") }
     for frame in round.uncalibrated { Console.print("{frame}") }
@@ -49,16 +45,38 @@ fn keep_watch(start: u64) {
 
 fn main() {
   peer = grants.local_peer("127.0.0.1", 7411) else panic("that's a local address")
-  with Tls = tls.Off {}, Hub = TcpHub.new(peer) { keep_watch(tensiometer.live_sequence()) }
+  with Tls = tls.Off {}, Hub = TcpHub.new(peer) { keep_watch() }
 }
 ```
 
+To give it a hub, start the simulator from this package's folder. Its ship rolls into a warning and then an overload within ten seconds.
+
+```sh
+stet build demo/simulator.stet -o tmp/simulator
+tmp/simulator --stop-after 5m &
+```
+
+`stet run` in your program's folder then prints this:
+
+```text
+rod 1 became normal at frame 0
+rod 2 became normal at frame 1
+rod 3 became normal at frame 2
+rod 4 became normal at frame 3
+rod 4 became warning at frame 51
+rod 3 became warning at frame 54
+rod 4 reads 254.164 kN in frame 83, above its proof load of 245.000 kN
+rod 4 became overloaded at frame 83
+```
+
+For a fuller program, which also shows each rod's level, try `stet run demo/dashboard.stet -- --hub 127.0.0.1:7411 --from 0`.
+
 For a hub on another machine, use `grants.peer` (and drop `tls.Off`), or `grants.peer_plaintext` if it has no TLS. A `TcpHub` waits 10 seconds for each frame, unless you pass another `patience`. Give each task its own.
 
-A reading has its `rod`, `sequence`, `counts`, `proof_load` and `tension` in kilonewtons, and `newtons()`. Tension is `(counts - offset) × scale`, rounded up to a whole newton. A reading exactly at the proof load is accepted.
+A reading has its `rod`, `sequence`, `counts`, `proof_load` and `tension` in kilonewtons, and `newtons()`. Tension is `(counts - offset) × scale`, rounded up to a whole newton. A reading exactly at the proof load is accepted, and so is a negative one.
 
 ### Rounds
-A watch's `place()` is its first unsettled frame. `next_round(size)` settles the next 1 to 65,535 frames, and gives a `Round`, whose lists are each in frame order:
+A frame is *settled* once a watch has read it or given it up as lost, and the watch's `place()` is the first that isn't. `next_round(size)` settles the next 1 to 65,535 frames, and gives a `Round`, whose lists are each in frame order:
 
 | Field | What it has |
 |-|-|
@@ -76,6 +94,7 @@ A watch's `place()` is its first unsettled frame. `next_round(size)` settles the
 
 A round reports only when it ends, so a smaller one warns sooner. **Without a deadline, an overload that has arrived waits for its round's retries, and each can take the whole `patience`.** To warn and redraw on time, give it a deadline, as in `tasks.limit_waits(1s, () => watch.next_round(200))`. It then stops at once, and says that it was canceled. What had arrived counts as it would in any other reply: that round reports its overloads, and the next settles its frames.
 
+### Keeping up with the hub
 A real hub keeps only its latest frames, and goes on sampling while it's being asked. On a sound link, a watch loses only the frames that were gone when it first asked, or when an outage ended, whatever the rods read. That holds while **the hub keeps at least ten rounds' worth of frames, and takes at most a quarter of a round's worth between requests**. So rounds of 100 suit a hub that keeps 1,000 frames, and takes up to 25 samples between requests, counting the time that your program spends between rounds. Beyond that limit, use larger rounds. Otherwise the watch still accepts what arrives, but may lose the frames in between.
 
 **On a link that damages frames, a watch can fall behind its hub and lose sound ones, even within that limit.**
@@ -123,7 +142,7 @@ A refusal changes nothing. It's a `RezeroRefusal`, which prints as a sentence, a
 | `:not_slack(rod, tension)` | By the calibration that it was listed with, the rod reads more than a tenth of its proof load above or below zero, before or after rounding. Exactly a tenth is allowed. |
 | `:unwatchable(rod)` | With that offset, even the largest count wouldn't be above the proof load, so the rod could never show an overload. |
 
-### When a list of rods is refused
+## When a list of rods is refused
 `Rods.new` fails at the first rod in the list that has something wrong. A rod with both faults is refused as a repeat.
 
 | Failure | Meaning |
@@ -133,8 +152,8 @@ A refusal changes nothing. It's a `RezeroRefusal`, which prints as a sentence, a
 
 **This catches only some slips, and doesn't show that a calibration is right.** For a 245 kN rod with a scale of 0.05, it catches a scale typed in kilonewtons, or a proof load typed in newtons. With a scale of 2.5, both slips get through, and the rod then looks healthy at far above its proof load. So check each rod's figures against its certificate.
 
-### Read batches yourself
-A `Client` reads batches of 1 to 65,535 readings, and leaves the retries to you. Make one with `Client.new(rods, start)`.
+## Read batches yourself
+A `Client` reads batches of 1 to 65,535 readings, and leaves the retries to you. Import it from the package, and make one with `Client.new(rods, start)`.
 
 ```stet
 fn next_report(edit client: Client) -> Text {
@@ -143,8 +162,7 @@ fn next_report(edit client: Client) -> Text {
 }
 ```
 
-### When a batch is rejected
-Always show the rejection, since **that's where overloads are reported**. It comes only when the batch ends, so a smaller batch warns sooner. It prints as a sentence, `overloads()` gives those readings, and `problems` lists all that was wrong:
+A batch is rejected if it has any of the problems below. Always show the rejection, since **that's where overloads are reported**. It comes only when the batch ends, so a smaller batch warns sooner. It prints as a sentence, `overloads()` gives those readings, and `problems` lists all that was wrong:
 
 | Problem | Meaning |
 |-|-|
@@ -158,7 +176,7 @@ The client stays where it was, so the next call asks for the same frames, and re
 
 **A client never gets past an overload,** or a frame that's lost for good. To go on, start a new run with `Client.new(rods, rejection.resume_at)`. Retry first if that's advised, since the new run skips the frames that were damaged or missing, and any of those could be an overload. A watch does both for you.
 
-### Test with the fake hub
+## Test with the fake hub
 A test that says `with tensiometer` gets a fake hub, whose samples are numbered from 0. This one tests `next_report`:
 
 ```stet
@@ -197,56 +215,31 @@ Asked for frames, a hub streams that many from the first one on, and waits for a
 **A hub has to keep its numbering when it restarts,** since nothing in a frame shows a restart. If it starts again from 0, and has reached a client's place by the time that client asks or retries, the client carries on as if nothing had happened, and so does a watch. It never sees the new frames before that place, or the old ones that it had yet to read, so any overloads among them are missed.
 
 ## What's proved
-These hold for whatever bytes a `Hub` returns.
-- An accepted batch has as many readings as were asked for, with no gaps, and begins where the client's last accepted batch ended. A rejection leaves the client as it was.
-- No accepted reading is above its rod's proof load, even before rounding. Each reading is what its frame's bytes said, converted with that rod's calibration.
-- A batch is accepted exactly when all of its frames arrive end to end, undamaged, in sequence, from known rods and within their proof loads.
-- A rejection names every overload whose frame is intact in the reply, even after a lost or stray byte, and whatever else went wrong. A reply is only as long as was asked for, so a frame that stray bytes push past its end isn't named until a retry brings it whole.
-- Each overload that's named is an intact frame from the reply, and is above its rod's proof load. `overloads()` gives just those, in order.
-- A rejection gives at least one reason. Its `problems` are all that was wrong with the frames that were found, in order, and nothing else, and `resume_at` follows the last of those frames.
-- When the hub gives a reply, `is_worth_retrying()` is true exactly when it was cut off or shifted, or had a frame that was damaged or out of sequence. It's always true when there's no reply.
-- A client makes one request for each batch, for just that batch's frames, and hangs up exactly when a retry is advised. `live_sequence()` returns the position that the hub sent, and otherwise hangs up and fails.
-- A frame is encoded as the table above says, and is decoded only if its size, marker and checksum are right.
-- Decoding an encoded frame gives back the same rod, sequence and counts, and the same goes for the other records. A record with any one byte changed is refused.
-- A larger count never converts to a smaller tension, and a tension is the exact one rounded up to a whole newton.
-- `Rods.new` keeps each rod as it was given, and fails exactly when an id is repeated or a rod's largest count isn't above its proof load. The failure is for the first such rod, and has that rod's figures. It's a `DuplicateRod` exactly when that rod is a repeat.
-- Every rod that a client watches can be overloaded: an intact frame with its largest count rejects the batch, and is named as an overload.
+These promises hold for whatever bytes a `Hub` returns. These five matter most:
 
-For a watch:
-- A round never goes on asking for ever, and says that it stopped exactly when it settled fewer frames than were asked for. **That a watch gets past a bad frame is only tested.**
-- A round settles every frame from the old place to the new one, once each. Its `readings` are the accepted ones, in order, and none is above its proof load. Listing the lost and uncalibrated ones is only tested.
-- Every overload that's intact in a reply is reported by that round, unless it was reported before. Its rod is then overloaded, and stays so.
-- A frame that arrives intact is never lost, unless it was already settled. If it's from a listed rod and within its proof load, it's accepted by that round or waits for a later one, though a re-zero can make it an overload.
-- Each request in a round is for at least a quarter of the round, until a reply is garbled, or has a damaged frame or a gap inside it. That this keeps up with a hub within the limit is only tested.
-- A round's first request is for at most 16 frames, or the round's size if that's more.
-- A watch gives up a frame only after three replies lacked it and had a later frame intact. Such a reply counts against the frame at the place however it ended, even by a cancel.
-- The board has the warning share, calm count and silence limit that the watch was given, and no round changes them.
-- Each reading that the board takes in sets its rod's level, latest reading and peak as described above, gives a change exactly when the level changes, and touches no other rod. A rod whose latest reading is at or above the warning share, or more than half of its proof load below zero, is in warning or overloaded.
-- The board lists each rod by id, and calls one silent once its count of frames reaches the limit. That a watch gives the board every reading and loss in order, and the right count of frames, is only tested.
+1. **No overload is accepted.** Neither a client nor a watch accepts a reading above its rod's proof load.
+2. **No overload that arrives is hidden.** If its frame is intact anywhere in a reply, a client's rejection names it. A watch reports it in that round, unless it has done so before, and its rod stays overloaded. A reply is only as long as was asked for, so a frame that stray bytes push past its end hasn't arrived.
+3. **No frame is skipped.** An accepted batch has as many readings as were asked for, with no gaps, and begins where the last one ended. A round settles each frame from the old place to the new one exactly once, and its `readings` are the accepted ones, in order.
+4. **A watch doesn't lose a frame lightly.** It gives one up only after three replies lacked it and had a later frame intact, and such a reply counts even if it was canceled. A frame that arrives intact before it's settled is never lost. If it's from a listed rod and within its proof load, it's accepted or waits for a later round, though a re-zero can make it an overload.
+5. **Frames are read truly.** A frame is encoded as the protocol's table says, and is decoded only if its size, marker and checksum are right. Every record decodes to what was encoded, and is refused if any one byte is changed. A tension is the exact one rounded up, so a larger count never gives a smaller tension.
 
-For a re-zero:
-- It's refused exactly when the table above says, with that reason, and then changes nothing at all.
-- Otherwise it returns the counts of the rod's latest reading, which become its offset and read exactly 0 kN. It doesn't ask the hub, or change the place, the board or another rod's calibration.
-- However often a watch re-zeroes a rod, its zero stays within a tenth of its proof load of the one that this watch was given, even before rounding. Its scale and proof load stay as listed, it can still be overloaded, and no round changes its offset.
-- Each of the rod's frames that has arrived and is waiting to be settled is read again with the new offset. Other rods' waiting readings stay as they are. One that's then above the proof load isn't accepted, and the next round reports it, unless it was reported before.
+**A client** accepts a batch exactly when nothing is wrong with it, and each reading is what its frame said, by that rod's calibration, and is within the proof load even before rounding. A rejection leaves the client as it was, and gives at least one reason. It lists all that was wrong with the frames that were found, in order, and nothing else. `resume_at` follows the last of those frames. Each overload that it names is a real one in the reply, and `overloads()` gives just those. A client makes one request for each batch, for just its frames. It hangs up and advises a retry exactly when there was no reply, or one that was cut off, shifted, damaged or out of sequence. `live_sequence()` returns the position that the hub sent, or else hangs up and fails.
 
-Three things that those rules for a watch and a re-zero rely on are only tested:
-- That a reading is handed over unchanged. It's proved to match its frame when it's taken from a reply, and when a re-zero reads it again.
-- That no overload is reported twice, or falsely.
-- That after a re-zero, a watch still knows which waiting frames were "reported before". A slip there could leave an overload unreported after a second re-zero.
+**A round** never goes on asking for ever, and says that it stopped exactly when it settled too few frames. Its first request is for at most 16 frames, or its size if that's more. Each request is for at least a quarter of the round, until a reply is garbled, or has a damaged frame or a gap inside it.
 
-In these, "intact" means that 20 bytes have the marker and a good checksum, unless they straddle two frames of a reply that's nothing but good frames. A checksum catches accidents, and not forgery, and about one random change in four billion gets past it. The proofs rely on Stet's standard library, including its CRC-32.
+**The board** keeps the settings that it was given, and lists the rods by id. Each reading that it takes in sets that rod's level, latest reading and peak as described above, touches no other rod, and gives a change exactly when the level changes. A rod is never normal while its latest reading is at the warning share or above, or far below zero. It's called silent once its count of frames reaches the limit.
+
+**A list of rods** is kept as it was given, or refused, exactly as described above. So an intact frame with a listed rod's largest count always makes a client name an overload.
+
+**A re-zero** is refused exactly as its table says, and then changes nothing. Otherwise the latest counts become the rod's offset, and read exactly 0 kN. It doesn't ask the hub, or change the place, the board or another rod. The rod's waiting frames are read again, and the next round reports any that's then an overload, unless it was reported before. However often a rod is re-zeroed, its zero stays within a tenth of its proof load of the listed one, its scale and proof load stay as listed, and it can still be overloaded. No round changes an offset.
+
+Here "intact" means that 20 bytes have the marker and a good checksum, unless they straddle two frames of a reply that's nothing but good frames. A checksum catches accidents, and not forgery, and about one random change in four billion gets past it. The proofs rely on Stet's standard library, including its CRC-32. They also rely on a `Hub` to return a whole reply or say why not, which is checked on every call.
 
 ## What's only tested
-- The rest of a watch, against a plain model on generated voyages and faulty links, with and without re-zeros: that an overload or an outage costs no sound reading, that a frame that the hub always drops or damages is lost, the order of a round's lists, and the reasons for a stop. Cancellation and the longest stretches have tests of their own, and the largest round is run over a real socket.
-- That a watch gets past swallowed, short and damaged frames and greetings, and loses no other frame, with generated round sizes and deadlines, up to the limits above. The largest round meets those limits over a real socket.
-- A watch on generated hubs that keep only their latest frames, with outages: that within the limit it loses only frames that were gone, and that what the rods read never changes what's lost.
-- In a reply that a lost or stray byte has shifted: that the intact frames are listed once and in order, and how many damaged frames the other bytes count as. Its `resume_at` depends on both.
-- The byte layout of the records other than frames. A frame with any two bits flipped is tested on one sample.
-- The wording of a refused list of rods, a refused re-zero and a rejection, including that it prints every problem, and `newtons()`.
-- Which `LinkError` is given when a call to the `Hub` gets no answer, or when `live_sequence()` fails.
-- That `TcpHub` hands over the bytes that it read, and its time limits and reconnecting, on a simulated network with faults. The demo and the largest batch are also run over a real socket.
-- That a `TcpHub` reads a hub through `grants.peer`, and asks nothing of one whose certificate isn't trusted. The TLS there is simulated, so no test uses a real certificate.
-- The fake hub and the demo.
+1. **A watch gets past bad frames.** It's run past swallowed, short and damaged frames and greetings, with generated round sizes and deadlines up to the limits above, and has to lose no other frame.
+2. **A watch keeps up with its hub** on a sound link, within the limit above, whatever the rods read. It's run on generated hubs that keep only their latest frames, with outages.
+3. **A round's results are put together rightly.** A plain model checks them on generated voyages, with faulty links and re-zeros. That covers handing each reading over unchanged, listing lost and uncalibrated frames, the order of the lists, the reasons for a stop, and giving the board each reading and loss in order, with the right count of frames.
+4. **A watch reports no overload twice, or falsely.** The model checks this too. It includes remembering which waiting frames were reported before a re-zero, where a slip could leave an overload unreported after a second one.
+5. **A `TcpHub` hands over the bytes that it read,** keeps its time limits, reconnects, and asks nothing of a hub whose certificate isn't trusted. The network and its TLS are simulated, so no test uses a real certificate. The example above, the demo, and the largest batches and rounds are also run over a real socket.
 
-That a provider of `Hub` returns a whole reply, or says why not, is checked on every call.
+Tests also cover cancellation, the longest stretches, the fake hub, `newtons()`, the wording of messages, which `LinkError` is given, and the byte layout of the records other than frames. In a shifted reply, they cover listing each intact frame once and in order, and counting the damaged ones, on which `resume_at` depends. A frame with any two bits flipped is tested on one sample.
