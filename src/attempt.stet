@@ -46,9 +46,6 @@ pub fn Attempt.finding(self) -> Finding {
   for at, slot in @arrived.frames {
     invariant (next is none and earliest == 0) == @arrived.frames[..at].all(seen => seen is none)
     invariant (next is not none) == lacks(@arrived.frames[..at], @first, 1)
-    invariant if next is some(size) {
-      size < 1 << 63 and lacks(@arrived.frames[..at], @first, size)
-    }
 
     frame = slot else continue
     distance = later_by(frame.sequence, @first)

@@ -321,8 +321,6 @@ pub fn Ledger.reread(edit self, rod: Rod) {
     prove every overload: Reading {
       if so_far.reports(overload) { @reports(overload) }
     }
-
-    prove @has_reread_at(index, old self, rod)
   }
 }
 

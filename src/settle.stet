@@ -162,6 +162,8 @@ fn Watch.try_batch(
     }
     :rejected(rejection) => {
       @salvage(tried.arrived.frames, rejection.problems)
+
+      // Every intact frame of the reply is in `arrived`, and each of those has just been kept.
       prove every slot in tried.arrived.frames {
         if slot is some(sent) and ledger.is_unsettled(sent.sequence, place) {
           @ledger.keeps(sent.sequence, batch.is_sound(sent, @rods))
