@@ -21,6 +21,8 @@
 18. However often a rod is re-zeroed, its zero stays within a tenth of its proof load of the one that it was listed with.
 19. A rod is never normal while its latest reading is more than half of its proof load below zero.
 20. Within the limits in README.md, no spoiled or missing frame stops a watch for good, with or without deadlines.
+21. A stop for an outage never makes a watch forget a reply that counted against a frame.
+22. Frames that have been given up never make a later request longer to get past them.
 
 ## Other rules
 ### Rods and connections
@@ -40,6 +42,7 @@
 ### How much is asked for
 - A request is for at least a quarter of a round, and any frames past the round's end are kept for the next. That drops to two frames for the rest of a round once a reply is shifted, or has a damaged frame or a gap inside it.
 - A request grows to get past what's in its way, up to 116 frames, or half a round and 16 more. After stray bytes before the frame that's due, it has room for as many frames again. After a reply with no intact frame, even an empty one from a hub that could be reached, it doubles. That carries over, so the first round after an outage may wait for 16 frames, or a whole round's worth. But if a whole round's worth at the place is known to be spoiled, a round's first request is for just 16 frames, or a quarter of the round if that's more.
+- A loss ends that growth, even if it's only part of a stretch. Requests are then their usual size, in that round and later ones, until another reply has something in its way.
 
 ### When a round stops
 - A reply that ends before its first 20 bytes stops the round at once, unless it's a lone frame that timed out partway, since that may be a lost byte. Other replies with no intact frame stop it from the third for a frame, if the reply was cut off, or as garbled if the request can't grow. A call to the `Hub` that breaks stops it as garbled.
