@@ -21,6 +21,7 @@ pub data Link {
   most_bytes: Size? = none,  // of each reply
   ending: LinkError = :timed_out,  // of a reply that's short
   scripted: List<Reply> = [],  // what's sent in place of the first replies
+  outages: List<LinkError?> = [],  // a cycle of which requests fail before any byte comes
   deadline: Size? = none,  // how many frames' worth may come in a round before it's canceled
   is_connected: Bool = false,
   received: Size = 0,         // bytes, in this round
@@ -35,6 +36,8 @@ pub fn Link.begin_round(edit self) {
 pub Link is Hub {
   fn exchange(edit self, request: [u8], reply_size: Size) -> Hub.exchange {
     @requests.push(reply_size / frame_size)
+    if @next_outage() is some(cause) { return :ok(Reply { bytes: [], cut_off: cause }) }
+
     var reply = if @scripted.is_empty() { @carry(request, reply_size) } else { @scripted.remove(0) }
     reply.bytes.truncate(min(reply_size, @most_bytes else reply_size))
     if reply.bytes.size == reply_size { reply.cut_off = none }
@@ -48,6 +51,13 @@ pub Link is Hub {
   }
 
   fn hang_up(edit self) { @is_connected = false }
+}
+
+fn Link.next_outage(edit self) -> LinkError? {
+  if @outages.is_empty() { return none }
+  outage = @outages.remove(0)
+  @outages.push(outage)
+  outage
 }
 
 fn Link.carry(edit self, request: [u8], reply_size: Size) -> Reply {

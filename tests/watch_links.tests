@@ -130,6 +130,41 @@ test "a damaged frame isn't lost until the hub has a later one" {
   expect link.run(edit watch, 1, 2) == Tally { accepted: [2], lost: [1] } and watch.place() == 3
 }
 
+// Checks four rounds on a link that fails every second request, when frame 1 never gets through.
+fn expect_three_stops_and_a_loss(cause: LinkError) {
+  take_samples(10_000, overload: 2)
+  var watch = new_watch(), link = Link { outages: [none, cause] }
+  stops: List<Stop> = [:cut_off(1, cause)]
+  expect link.run(edit watch, 1, 4) == Tally { accepted: [0], overloads: [2], stops }
+  for _ in 0..2 {
+    expect link.run(edit watch, 1, 4) == Tally { stops } and watch.place() == 1
+  }
+
+  expect link.run(edit watch, 1, 4) == Tally { accepted: [3, 4], lost: [1] } and watch.place() == 5
+}
+
+test "replies count against a damaged frame across the outages that stop its rounds" {
+  Hub.corrupt_checksum(1, every_time)
+  expect_three_stops_and_a_loss(each(LinkError.closed, :timed_out, :canceled, :garbled))
+}
+
+test "and against a frame that's left out" {
+  Hub.drop_frame(1, every_time)
+  cause = each(LinkError.closed, :timed_out, :canceled, :garbled, :unreachable("refused"))
+  expect_three_stops_and_a_loss(cause)
+}
+
+test "an unreachable hub doesn't make a request grow, so a damaged frame takes one more round" {
+  take_samples(10_000)
+  refused = LinkError.unreachable("refused")
+  var watch = new_watch(), link = Link { target: :numbered([1]), outages: [none, refused] }
+  expect link.run(edit watch, 4, 4)
+    == Tally { accepted: [0], stops: List.filled(4, Stop.cut_off(1, refused)) }
+
+  expect link.run(edit watch, 1, 4)
+    == Tally { accepted: [2, 3], lost: [1], stops: [:cut_off(4, refused)] }
+}
+
 test "a damaged frame with nothing after it gets three tries in each round" {
   take_samples(1)
   var watch = new_watch(), link = Link { target: :numbered([0]) }
