@@ -217,6 +217,34 @@ test "a damaged frame costs three short requests" {
   ]
 }
 
+// Runs a round of four, and returns what it asked the hub for.
+fn Link.next_requests(edit self, edit watch: Watch) -> List<Message> {
+  earlier = Hub.exchange.calls.size
+  _ = @run(edit watch, 1, 4)
+  Hub.exchange.calls[earlier..].filter_map(call => Message.decode(call.args.request))
+}
+
+test "a request goes back to its usual size once damaged frames are given up" {
+  take_samples(10_000)
+  var watch = new_watch(), link = Link { target: :numbered(span(1, 10)) }
+  expect link.run(edit watch, 3, 4).lost == span(1, 10)
+  expect link.next_requests(edit watch).is_empty()
+  expect link.next_requests(edit watch) == [:ask_frames(17, 3)]
+  expect link.next_requests(edit watch) == [:ask_frames(20, 4)]
+}
+
+test "and once swallowed frames are" {
+  take_samples(10_000)
+  var watch = new_watch()
+  var link = Link { target: :numbered(span(1, 15)), spoil: :swallowed, ending: :closed }
+  expect link.run(edit watch, 3, 4)
+    == Tally { accepted: [0], stops: List.filled(3, Stop.cut_off(1, :closed)) }
+
+  expect link.run(edit watch, 1, 4) == Tally { lost: span(1, 15) } and watch.place() == 16
+  expect link.next_requests(edit watch) == [:ask_frames(17, 3)]
+  expect link.next_requests(edit watch) == [:ask_frames(20, 4)]
+}
+
 const largest: u64 = 18_446_744_073_709_551_615
 
 test "a stretch crosses the wrap, behind a greeting" with Hub = FakeHub.new(largest - 2) {
