@@ -1,8 +1,9 @@
-// Runs a watch over generated voyages and links, and checks each round against what was sent and a
-// plain model of the board.
+// Runs a watch over generated voyages and links, and checks each round and its requests against
+// what was sent and a plain model of the board.
 
 import tensiometer { FakeHub, Frame, Hub, Level, LevelChange, LinkError, Reply, Rod, RodStatus }
-import tensiometer { Kilonewtons, Reading, RezeroRefusal, Rods, Round, WarningShare, Watch }
+import tensiometer { Kilonewtons, Message, Reading, RezeroRefusal, Rods, Round, WarningShare }
+import tensiometer { Watch }
 
 // Rod 3 isn't listed. A count is a kilonewton, and a percent of the proof load.
 type RodId = u16 where 1 <= it <= 3
@@ -31,27 +32,37 @@ type Offset = Int where 0 <= it <= 70
 type Mishap =
   | clean
   | no_answer
+  | unreachable
   | closed_at(Offset)
+  | canceled_at(Offset)
   | stalled_at(Offset)
   | stray_bytes(at: Offset, size: Offset)
   | lost_byte(Offset)
   | refused(words: Offset)
 
-// `replies` has the intact frames of each one.
-type FaultyLink { mishaps: List<Mishap>, replies: List<List<Frame>> = [] }
+// A request for `count` frames from `first`, and the intact frames of its reply. It was blocked
+// unless that began with frame `first`.
+data Exchange { first: u64, count: Int, intact: List<Frame> = [], is_blocked: Bool = true }
+
+type FaultyLink { mishaps: List<Mishap>, exchanges: List<Exchange> = [] }
 
 FaultyLink is Hub {
   fn exchange(edit self, request: [u8], reply_size: Size) -> Hub.exchange {
+    some(:ask_frames(first, count)) = Message.decode(request) else panic("a watch asks for frames")
     mishap = @mishaps.pop() else Mishap.clean
-    if mishap == :no_answer { return :timed_out }
+    if mishap is :no_answer | :unreachable {
+      @exchanges.push(Exchange { first, count })
+      if mishap == :no_answer { return :timed_out }
+      return :ok(Reply { bytes: [], cut_off: :unreachable("refused") })
+    }
 
     :ok(reply) = Hub.exchange(request, reply_size) else panic("the fake answers")
     var bytes = copy reply.bytes, cause = LinkError.timed_out
     match mishap {
-      :clean | :no_answer => {}
-      :closed_at(at) => {
+      :clean | :no_answer | :unreachable => {}
+      :closed_at(at) | :canceled_at(at) => {
         bytes.truncate(at)
-        cause = :closed
+        cause = if mishap is :closed_at(_) { :closed } else { :canceled }
       }
       :stalled_at(at) => bytes.truncate(at)
       :stray_bytes(at, size) => if at < bytes.size {
@@ -70,7 +81,8 @@ FaultyLink is Hub {
       if Frame.decode(bytes[at..at + 20]) is some(frame) { intact.push(frame) }
     }
 
-    @replies.push(intact)
+    is_blocked = Frame.decode(bytes.first_items(20))?.sequence != first
+    @exchanges.push(Exchange { first, count, intact, is_blocked })
     cut_off: LinkError? = if bytes.size < reply_size { cause } else { none }
     :ok(Reply { bytes, cut_off })
   }
@@ -78,7 +90,7 @@ FaultyLink is Hub {
   fn hang_up(self) {}
 }
 
-fn FaultyLink.take_replies(edit self) -> List<List<Frame>> { replace(edit @replies, []) }
+fn FaultyLink.take_exchanges(edit self) -> List<Exchange> { replace(edit @exchanges, []) }
 
 data Settings { warning_share: WarningShare, calm_count: Few, silence_limit: Few }
 
@@ -102,6 +114,8 @@ data Model {
   arrived: Set<Int> = Set(),
   replies: List<List<Int>> = [],
   lost: List<Int> = [],
+  lacking: List<Int> = [],  // each reply that still counts is against the frames before this one
+  blocked_at: Int? = none,  // where the latest blocked request began
 }
 
 fn Model.index(self, sequence: u64) -> Int { Int(sequence -% @first) }
@@ -143,18 +157,37 @@ fn Model.settle_reading(edit self, at: Int, edit changes: List<LevelChange>) {
   @set_level(at, if is_warning { :warning } else { :normal }, edit changes)
 }
 
-// Takes only the place, the lost frames and the stop from `round`, and works out the rest of it.
-fn Model.follow(edit self, round: Round, place: u64, replies: [List<Frame>]) -> Round {
-  var expected = Round { lost: round.lost, stopped: round.stopped }
-  for reply in replies {
-    intact = reply.map(frame => @index(frame.sequence))
-    @arrived.extend(intact)
-    @replies.push(intact)
+// Checks a request that was made in a round of `size` frames, and takes in its reply.
+fn Model.exchange(edit self, exchange: Exchange, size: Few) {
+  first = @index(exchange.first)
+
+  // A frame that three replies have lacked isn't asked for again, whatever came between them.
+  expect @lacking.count(next => next > first) < 3
+
+  // A request is its usual size, unless one has been blocked since the last loss.
+  if @blocked_at is not some(at) or @lost.any(lost => at <= lost < first) {
+    expect exchange.count <= max(@settled + size - first, max(size.ceil_div(4), 2))
   }
 
+  intact = exchange.intact.map(frame => @index(frame.sequence))
+  @arrived.extend(intact)
+  @replies.push(intact)
+  if exchange.is_blocked { @blocked_at = first }
+
+  // This hub never answers with earlier frames.
+  if intact.min() is some(next) {
+    if next == first { @lacking.clear() } else { @lacking.push(next) }
+  }
+}
+
+// Takes only the place, the lost frames and the stop from `round`, and works out the rest of it.
+fn Model.follow(edit self, round: Round, size: Few, place: u64, exchanges: [Exchange]) -> Round {
+  var expected = Round { lost: round.lost, stopped: round.stopped }
   for stretch in round.lost {
     for at in @index(stretch.first)..=@index(stretch.last) { @lost.push(at) }
   }
+
+  for exchange in exchanges { @exchange(exchange, size) }
 
   end = @index(place)
   for at in 0..max(end, @samples.size) {
@@ -233,7 +266,7 @@ fn lost_on_voyage(
       size = sizes.get(turn % (sizes.size + 1)) else 1
       goal = model.settled + size
       round = with Hub = edit link { watch.next_round(size) }
-      expect round == model.follow(round, watch.place(), link.take_replies())
+      expect round == model.follow(round, size, watch.place(), link.take_exchanges())
       for rod in rezeroed {
         verdict = "{watch.rezero(rod)}" catch refusal { "{refusal}" }
         expect verdict == model.rezero(rod)
