@@ -33,7 +33,10 @@ pub spec fn Finding.is_true_of(self, attempt: Attempt) -> Bool {
   (self is :nothing) == frames.all(slot => slot is none)
     and (self is :intact) == (any slot in frames { slot?.sequence == attempt.first })
     and (self is :missed(_)) == lacks(frames, attempt.first, 1)
-    and if self is :missed(size) { lacks(frames, attempt.first, size) }
+    and if self is :missed(size) {
+      lacks(frames, attempt.first, size)
+        and any slot in frames { slot?.sequence == attempt.first +% size }
+    }
 }
 
 pub fn Attempt.finding(self) -> Finding {

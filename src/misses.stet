@@ -22,6 +22,21 @@ pub type Misses { all: List<Miss> = [] }
 
 pub spec fn Misses.count(self) -> Int { @all.size }
 
+// How many of the replies count against the frame that's `distance` past the place.
+pub spec fn Misses.against(self, distance: Int) -> Int { @all.count(miss => miss.size > distance) }
+
+// What that count should be after a reply with these `frames`, to a request from `place`.
+pub spec fn recount(count: Int, distance: Int, frames: [Frame?], place: u64) -> Int {
+  opaque
+  if frames.all(slot => slot is none) { return count }
+  if not lacks(frames, place, 1) { return 0 }
+  is_lacked = every slot in frames {
+    if slot is some(frame) { frame.sequence -% place > distance }
+  }
+
+  if is_lacked { count + 1 } else { count }
+}
+
 pub spec fn Misses.are_too_few(self) -> Bool { @all.size < least_misses }
 
 // Whether each miss is true of the frames from `place` on.
@@ -51,6 +66,9 @@ pub fn Misses.after(edit self, attempt: Attempt, finding: Finding) {
   claim if (old self).are_at(attempt.first) { @are_at(attempt.first) }
   claim if lacks(frames, attempt.first, 1) { @all.size == old @all.size + 1 }
   claim if finding is :intact { @all.is_empty() }
+  claim every distance: u64 {
+    @against(distance) == recount((old self).against(distance), distance, frames, attempt.first)
+  }
 
   // A reply with no intact frame is never held against one.
   claim if frames.all(slot => slot is none) { identical(@all, old @all) }
@@ -70,11 +88,8 @@ pub fn Misses.after(edit self, attempt: Attempt, finding: Finding) {
 // Moves on by `settled` frames. A reply that lacked later frames too still counts against them.
 // Otherwise each gap would take replies of its own, and on a fast hub each of those opens another.
 pub fn Misses.move_on(edit self, settled: u64) {
-  // No frame gains a miss.
-  claim every size: StretchSize {
-    @all.count(miss => miss.size >= size)
-      <= (old @all).count(miss => miss.size >= i128(size) + settled)
-  }
+  // No frame gains a miss, or loses one.
+  claim every distance: u64 { @against(distance) == (old self).against(distance + settled) }
 
   claim every place: u64 {
     if (old self).are_at(place) { @are_at(place +% settled) }

@@ -34,6 +34,7 @@ spec fn Watch.tries_left(self, retries: retry.Retries) -> Int {
 fn Watch.settle(edit self, size: BatchSize) -> Stop? {
   claim (result is none) == (@ledger.place_index >= old @ledger.place_index + size)
   claim @continues(old self)
+  claim @counts_every_reply(old self)
   claim every Hub.exchange returned answer { hides_nothing(answer, @ledger, old self) }
   claim every Hub.exchange(request, _) returned answer {
     Message.decode(request) is some(:ask_frames(first, _))
@@ -58,6 +59,7 @@ fn Watch.settle(edit self, size: BatchSize) -> Stop? {
         and loses_nothing(answer, first, @ledger, @rods)
     }
 
+    invariant @counts_every_reply(old self)
     invariant 4 * requests.least >= size or any Hub.exchange returned answer { is_flawed(answer) }
     invariant requests.is_held_to(max(size, 16)) or Hub.exchange called
     decreases (end - @ledger.place_index, @ledger.room(1), @tries_left(retries))
@@ -84,6 +86,8 @@ fn Watch.give_up(edit self, size: ledger.StretchSize) {
   proved require @misses.show_lost(@ledger.place, size)
   claim @continues(old self)
     and @ledger.place_index == old @ledger.place_index + (old @ledger).room(size)
+
+  claim @counts_every_reply(old self)
 
   lost = @ledger.room(size)
   @ledger.lose(size)
@@ -129,6 +133,8 @@ fn Watch.try_batch(
     }
   }
 
+  claim @counts_every_reply(old self)
+
   // Every try gets somewhere, so a round ends.
   claim if succeeds {
     @ledger.place_index > old @ledger.place_index
@@ -155,10 +161,12 @@ fn Watch.try_batch(
       prove every slot in tried.arrived.frames {
         slot is some(sent)
           and batch.is_sound(sent, @rods)
+          and batch.overload_in(sent, @rods) is none
           and @ledger.keeps(sent.sequence, is_sound: true)
       }
 
       prove every Hub.exchange returned answer { loses_nothing(answer, place, @ledger, @rods) }
+      prove every Hub.exchange returned answer { hides_nothing(answer, @ledger, old self) }
     }
     :rejected(rejection) => {
       @salvage(tried.arrived.frames, rejection.problems)
@@ -171,6 +179,7 @@ fn Watch.try_batch(
       }
 
       prove every Hub.exchange returned answer { loses_nothing(answer, place, @ledger, @rods) }
+      prove every Hub.exchange returned answer { hides_nothing(answer, @ledger, old self) }
       if tasks.is_canceled() or tried.arrived.cut_off == :canceled {
         fail :cut_off(place, :canceled)
       }
@@ -192,6 +201,7 @@ fn Watch.accept(edit self, accepted: Batch, due: BatchSize) {
   proved require @misses.count() == 0
   claim @continues(old self) and identical(@misses, old @misses) and @ahead == old @ahead
   claim @ledger.place_index == old @ledger.place_index + due
+  claim @ledger.place == old @ledger.place +% u64(due)
   claim every reading in accepted.readings { @ledger.keeps(reading.sequence, is_sound: true) }
 
   @ledger.accept(accepted.readings[..due])

@@ -110,6 +110,28 @@ spec fn is_flawed(answer: Hub.exchange) -> Bool {
   }
 }
 
+// How many replies count against `frame` after these calls, if `count` did before them.
+spec fn count_against(frame: u64, count: Int, calls: [CallOf<Hub.exchange>]) -> Int {
+  call = calls.last() else return count
+  so_far = count_against(frame, count, calls[..calls.size - 1])
+  some(:ask_frames(first, _)) = Message.decode(call.args.request) else return so_far
+  some(:ok(reply)) = call.result else return so_far
+  misses.recount(so_far, frame -% first, arrival.unpack(reply).frames, first)
+}
+
+// How many replies count against `frame`.
+spec fn Watch.misses_of(self, frame: u64) -> Int { @misses.against(frame -% @ledger.place) }
+
+// Whether the count against each unsettled frame has changed only by the hub's replies.
+spec fn Watch.counts_every_reply(self, before: Watch) -> Bool {
+  settled = @ledger.place_index - before.ledger.place_index
+  @ledger.place == before.ledger.place +% u64.wrap(settled) and every frame: u64 {
+    if frame -% before.ledger.place >= settled {
+      @misses_of(frame) == count_against(frame, before.misses_of(frame), Hub.exchange.calls)
+    }
+  }
+}
+
 // Settles the next `size` frames, or as many as it can.
 pub fn Watch.next_round(edit self, size: BatchSize) -> Round uses Hub, tasks {
   claim (result.stopped is none) == (@ledger.place_index >= old @ledger.place_index + size)
@@ -146,6 +168,9 @@ pub fn Watch.next_round(edit self, size: BatchSize) -> Round uses Hub, tasks {
 
   // A frame is lost only after three replies lacked it and had a later one, as `give_up` requires.
   claim never uses ledger.Ledger.lose except [Watch.give_up]
+
+  // However the round ends, it forgets no reply that counted against a frame.
+  claim @counts_every_reply(old self)
 
   // No sound reading is lost. It's accepted by this round, or else waits for a later one.
   claim every Hub.exchange(request, _) returned answer {
