@@ -56,6 +56,8 @@ pub fn Pace.new(round_size: BatchSize) -> Pace {
 
 // How many frames to ask for, when the next `needed` have yet to arrive.
 pub fn Pace.size(self, needed: BatchSize, ahead: Ahead = Ahead {}) -> BatchSize {
+  claim if ahead == Ahead {} { result <= max(needed, @least) }
+
   usual = max(min(needed, @most), @least)
   if @has_asked { return max(usual, min(ahead.reach, @longest_reach())) }
 
@@ -98,6 +100,7 @@ fn shows_a_flaw(arrived: Arrival) -> Bool {
 pub fn Ahead.after(edit self, attempt: Attempt, finding: Finding, pace: Pace) -> Bool {
   claim result == (@reach > old @reach)
   claim if finding is :nothing { @reach >= old @reach }
+  claim if finding is :intact and attempt.spoiled() == 0 { self == Ahead {} }
 
   Attempt { asked, arrived, .. } = attempt
   before = @reach

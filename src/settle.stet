@@ -49,6 +49,12 @@ fn Watch.settle(edit self, size: BatchSize) -> Stop? {
     frames_asked(request) <= max(size, 16) or Hub.exchange called
   }
 
+  claim before Hub.exchange(request, _) {
+    is_usual(request, old @ledger.place, size) or may_be_longer(old @ahead)
+  }
+
+  claim @ahead == pace.Ahead {} or may_be_longer(old @ahead)
+
   end = @ledger.place_index + size
   var requests = pace.Pace.new(size), retries = retry.Retries.new()
   while @ledger.place_index < end {
@@ -62,6 +68,8 @@ fn Watch.settle(edit self, size: BatchSize) -> Stop? {
     invariant @counts_every_reply(old self)
     invariant 4 * requests.least >= size or any Hub.exchange returned answer { is_flawed(answer) }
     invariant requests.is_held_to(max(size, 16)) or Hub.exchange called
+    invariant requests.least <= max(size.ceil_div(4), 2)
+    invariant @ahead == pace.Ahead {} or may_be_longer(old @ahead)
     decreases (end - @ledger.place_index, @ledger.room(1), @tries_left(retries))
 
     if tasks.is_canceled() { return :cut_off(@place(), :canceled) }
@@ -74,7 +82,12 @@ fn Watch.settle(edit self, size: BatchSize) -> Stop? {
     if @misses.loss(needed) is some(stretch) {
       @give_up(stretch)
     } else {
-      @try_batch(needed, edit requests, edit retries) catch stop { return stop }
+      @try_batch(needed, edit requests, edit retries) catch stop {
+        prove every Hub.exchange returned answer { hides_nothing(answer, @ledger, old self) }
+        return stop
+      }
+
+      prove every Hub.exchange returned answer { hides_nothing(answer, @ledger, old self) }
     }
   }
 
@@ -88,6 +101,7 @@ fn Watch.give_up(edit self, size: ledger.StretchSize) {
     and @ledger.place_index == old @ledger.place_index + (old @ledger).room(size)
 
   claim @counts_every_reply(old self)
+  claim @ahead == pace.Ahead {}
 
   lost = @ledger.room(size)
   @ledger.lose(size)
@@ -119,6 +133,8 @@ fn Watch.try_batch(
   claim Hub.exchange.calls.size == 1
   claim before Hub.exchange(request, _) {
     frames_asked(request) == (old requests).size(needed, old @ahead)
+      and Message.decode(request) is some(:ask_frames(first, _))
+      and first == old @ledger.place
   }
 
   claim requests.least == old requests.least
@@ -134,6 +150,8 @@ fn Watch.try_batch(
   }
 
   claim @counts_every_reply(old self)
+  claim @ahead == pace.Ahead {} or has_been_blocked()
+  claim requests.least <= max(old requests.least, 2)
 
   // Every try gets somewhere, so a round ends.
   claim if succeeds {
@@ -150,6 +168,8 @@ fn Watch.try_batch(
   prove if verdict is :accepted(_) {
     tried.arrived.frames[0]?.sequence == place and finding is :intact
   }
+
+  prove has_been_blocked() or (finding is :intact and tried.spoiled() == 0)
 
   @misses.after(tried, finding)
   requests.after(tried.arrived, tried.asked, verdict.is_whole())

@@ -47,6 +47,7 @@ pub fn Watch.new(
   claim identical(result.listed, old rods) and identical(result.rods, old rods)
   claim result.board.settings() == (warning_share, calm_count, silence_limit)
   claim every reading: Reading { not result.ledger.holds(reading) }
+  claim result.misses.count() == 0 and result.ahead == pace.Ahead {}
 
   Watch {
     board: board.Board.new(rods, warning_share, calm_count, silence_limit),
@@ -132,6 +133,33 @@ spec fn Watch.counts_every_reply(self, before: Watch) -> Bool {
   }
 }
 
+// Whether the hub's answer begins with the first frame that was asked for.
+spec fn leads_with_first(request: [u8], answer: Hub.exchange) -> Bool {
+  opaque
+  some(:ask_frames(first, _)) = Message.decode(request) else return false
+  :ok(reply) = answer else return false
+  frames = arrival.unpack(reply).frames
+  frames.size > 0 and frames[0]?.sequence == first
+}
+
+// Whether some reply has had something in the way of its first frame.
+spec fn has_been_blocked() -> Bool {
+  any Hub.exchange(request, _) returned answer { not leads_with_first(request, answer) }
+}
+
+// Whether a reply has been blocked since the last loss. `before` is what earlier rounds knew.
+spec fn may_be_longer(before: pace.Ahead) -> Bool {
+  (before != pace.Ahead {} or has_been_blocked())
+    and after ledger.Ledger.lose returned _ { has_been_blocked() }
+}
+
+// Whether a request stays within the round of `size` frames from `start`, or else is for no more
+// than the least that such a round asks for.
+spec fn is_usual(request: [u8], start: u64, size: BatchSize) -> Bool {
+  Message.decode(request) is some(:ask_frames(first, count))
+    and ((first -% start) + count <= size or count <= max(size.ceil_div(4), 2))
+}
+
 // Settles the next `size` frames, or as many as it can.
 pub fn Watch.next_round(edit self, size: BatchSize) -> Round uses Hub, tasks {
   claim (result.stopped is none) == (@ledger.place_index >= old @ledger.place_index + size)
@@ -201,6 +229,13 @@ pub fn Watch.next_round(edit self, size: BatchSize) -> Round uses Hub, tasks {
   claim before Hub.exchange(request, _) {
     frames_asked(request) <= max(size, 16) or Hub.exchange called
   }
+
+  // Frames that have been given up don't make a request longer, in this round or a later one.
+  claim before Hub.exchange(request, _) {
+    is_usual(request, old @ledger.place, size) or may_be_longer(old @ahead)
+  }
+
+  claim @ahead == pace.Ahead {} or may_be_longer(old @ahead)
 
   claim round.has_raised(@board, old @board, result.overloads)
   claim @board.settings() == (old @board).settings() and identical(@rods, old @rods)
