@@ -225,7 +225,9 @@ These promises hold for whatever bytes a `Hub` returns. These five matter most:
 
 **A client** accepts a batch exactly when nothing is wrong with it, and each reading is what its frame said, by that rod's calibration, and is within the proof load even before rounding. A rejection leaves the client as it was, and gives at least one reason. It lists all that was wrong with the frames that were found, in order, and nothing else. `resume_at` follows the last of those frames. Each overload that it names is a real one in the reply, and `overloads()` gives just those. A client makes one request for each batch, for just its frames. It hangs up and advises a retry exactly when there was no reply, or one that was cut off, shifted, damaged or out of sequence. `live_sequence()` returns the position that the hub sent, or else hangs up and fails.
 
-**A round** never goes on asking for ever, and says that it stopped exactly when it settled too few frames. Its first request is for at most 16 frames, or its size if that's more. Each request is for at least a quarter of the round, until a reply is garbled, or has a damaged frame or a gap inside it.
+**A round** never goes on asking for ever, and says that it stopped exactly when it settled too few frames. Its first request is for at most 16 frames, or its size if that's more. Each request is for at least a quarter of the round, until a reply is garbled, or has a damaged frame or a gap inside it. After a loss, each request in that round or a later one stays within its round, or else is for at most a quarter of it (rounded up) or two frames, until a reply doesn't begin with the frame that was asked for.
+
+**A stop** never makes a watch forget the replies that have counted against a frame. They count from round to round, until a reply has the frame that its request began at, or has only earlier frames.
 
 **The board** keeps the settings that it was given, and lists the rods by id. Each reading that it takes in sets that rod's level, latest reading and peak as described above, touches no other rod, and gives a change exactly when the level changes. A rod is never normal while its latest reading is at the warning share or above, or far below zero. It's called silent once its count of frames reaches the limit.
 
@@ -238,7 +240,7 @@ Here "intact" means that 20 bytes have the marker and a good checksum, unless th
 ## What's only tested
 1. **A watch gets past bad frames.** It's run past swallowed, short and damaged frames and greetings, with generated round sizes and deadlines up to the limits above, and has to lose no other frame.
 2. **A watch keeps up with its hub** on a sound link, within the limit above, whatever the rods read. It's run on generated hubs that keep only their latest frames, with outages.
-3. **A round's results are put together rightly.** A plain model checks them on generated voyages, with faulty links and re-zeros. That covers handing each reading over unchanged, listing lost and uncalibrated frames, the order of the lists, the reasons for a stop, and giving the board each reading and loss in order, with the right count of frames.
+3. **A round's results are put together rightly.** A plain model checks them on generated voyages, with faulty links and re-zeros. That covers handing each reading over unchanged, listing lost and uncalibrated frames, the order of the lists, the reasons for a stop, and giving the board each reading and loss in order, with the right count of frames. It also checks that a watch doesn't ask again for a frame that three replies have counted against.
 4. **A watch reports no overload twice, or falsely.** The model checks this too. It includes remembering which waiting frames were reported before a re-zero, where a slip could leave an overload unreported after a second one.
 5. **A `TcpHub` hands over the bytes that it read,** keeps its time limits, reconnects, and asks nothing of a hub whose certificate isn't trusted. The network and its TLS are simulated, so no test uses a real certificate. The example above, the demo, and the largest batches and rounds are also run over a real socket.
 
