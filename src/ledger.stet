@@ -310,6 +310,7 @@ pub fn Ledger.reread(edit self, rod: Rod) {
   }
 
   for at, index in indexes {
+    // Reading a frame again settles nothing, and drops no alarm.
     invariant @stands_at(old self)
     invariant every i in 0..at { @has_reread_at(indexes[i], old self, rod) }
     invariant every other: i128 {
